@@ -1,0 +1,115 @@
+// What makes a trip legal: its base, its connections and its duty periods.
+
+// A length of time, or a time counted from midnight at the start of the day, in one time zone.
+pub type Minutes = Int where 0 <= it <= 0xffff_ffff
+
+pub data Rules {
+  min_connection: Minutes,
+  max_duty: Minutes,
+  min_rest: Minutes,  // A gap this long ends a duty period.
+}
+
+pub data Flight { from: Text, to: Text, departs: Minutes, arrives: Minutes } where departs < arrives
+
+// Why a trip isn't legal. A number is the position of the flight at fault.
+pub type Fault =
+  | no_flights
+  | starts_away
+  | wrong_airport(Size)
+  | short_connection(Size)
+  | duty_too_long(Size)
+  | ends_away
+
+pub spec fn is_legal(rules: Rules, base: Text, flights: [Flight]) -> Bool {
+  flights.size > 0
+    and flights[0].from == base
+    and flights[flights.size - 1].to == base
+    and is_connected(rules, flights)
+    and is_within_duty(rules, flights)
+}
+
+pub spec fn is_connected(rules: Rules, flights: [Flight]) -> Bool {
+  every at in 1..flights.size {
+    flights[at].from == flights[at - 1].to
+      and flights[at].departs >= flights[at - 1].arrives + rules.min_connection
+  }
+}
+
+// True if no run of flights without a rest takes longer than the limit.
+pub spec fn is_within_duty(rules: Rules, flights: [Flight]) -> Bool {
+  every last in 0..flights.size { is_within_duty_at(rules, flights, last) }
+}
+
+spec fn is_within_duty_at(rules: Rules, flights: [Flight], last: Int) -> Bool {
+  every first in 0..flights.size {
+    if first <= last < flights.size and has_no_rest(rules, flights, first, last) {
+      flights[last].arrives - flights[first].departs <= rules.max_duty
+    }
+  }
+}
+
+spec fn has_no_rest(rules: Rules, flights: [Flight], first: Int, last: Int) -> Bool {
+  every at in 1..flights.size {
+    if first < at <= last {
+      flights[at].departs - flights[at - 1].arrives < rules.min_rest
+    }
+  }
+}
+
+pub fn Rules.can_connect(self, arrives: Minutes, departs: Minutes) -> Bool {
+  departs - arrives >= @min_connection
+}
+
+pub fn Rules.is_rest(self, arrives: Minutes, departs: Minutes) -> Bool {
+  departs - arrives >= @min_rest
+}
+
+// Returns the first thing that's wrong with a trip, or none if it's legal.
+pub fn Rules.find_fault(self, base: Text, flights: [Flight]) -> Fault? {
+  claim (result is none) == is_legal(self, base, flights)
+
+  if flights.is_empty() { return :no_flights }
+  if flights[0].from != base { return :starts_away }
+
+  var duty_first = 0
+  for at, flight in flights {
+    invariant 0 <= duty_first <= max(at - 1, 0)
+    invariant duty_first == 0
+      or @is_rest(flights[duty_first - 1].arrives, flights[duty_first].departs)
+    invariant has_no_rest(self, flights, duty_first, at - 1)
+    invariant every earlier in duty_first..at {
+      flights[duty_first].departs <= flights[earlier].departs
+    }
+
+    invariant is_connected(self, flights[..at])
+    invariant every last in 0..at { is_within_duty_at(self, flights, last) }
+
+    if at > 0 {
+      before = flights[at - 1]
+      if flight.from != before.to { return :wrong_airport(at) }
+      if not @can_connect(before.arrives, flight.departs) { return :short_connection(at) }
+      if @is_rest(before.arrives, flight.departs) { duty_first = at }
+    }
+
+    if flight.arrives - flights[duty_first].departs > @max_duty { return :duty_too_long(at) }
+  }
+
+  if flights[flights.size - 1].to != base { return :ends_away }
+  none
+}
+
+pub data Period { start: Minutes, end: Minutes }
+
+// Returns the duty periods of flights that are in order of time.
+pub fn Rules.duty_periods(self, flights: [Flight]) -> List<Period> {
+  var periods = List<Period>()
+  for flight in flights {
+    if edit periods.last() is some(period) and not @is_rest(period.end, flight.departs) {
+      period.end = flight.arrives
+    } else {
+      periods.push(Period { start: flight.departs, end: flight.arrives })
+    }
+  }
+
+  periods
+}
