@@ -1,0 +1,111 @@
+// The day's legs, deadhead seats and pairings. Every change to a pairing is made here.
+import idmap { Groups, Id, IdMap, NamedIdMap }
+import ./duty { Fault, Flight, Period, Rules }
+
+pub data Leg { name: Text, flight: Flight, crew: Crew }
+
+pub type Crew =
+  | elsewhere  // No pairing here was to fly the leg, so it's taken to have a crew.
+  | assigned(Place)
+  | stranded(Id<Pairing>)  // This pairing was to fly the leg, and broke before it got there.
+
+pub data Seat { name: Text, rider: Place? }
+
+// A position in a pairing's segments.
+pub data Place { pairing: Id<Pairing>, position: Size }
+
+// One flight of a pairing. The crew deadheads if it has a seat, and otherwise flies the leg.
+pub data Segment { leg: Id<Leg>, seat: Id<Seat>?, flight: Flight }
+
+pub type Status = as_planned | broken | repaired
+
+pub data Pairing {
+  name: Text,
+  base: Text,
+  status: Status,
+  segments: List<Segment>,  // For a broken pairing, these are the ones before the break.
+  planned_duty: List<Period>,
+}
+
+pub type Booking = fly(Id<Leg>) | ride(Id<Seat>)
+
+// A change that's refused leaves the roster as it was.
+pub type Refusal =
+  | name_in_use
+  | no_such_leg
+  | no_such_seat
+  | leg_taken(leg: Text)
+  | seat_taken(leg: Text, seat: Text)
+  | illegal(Fault)
+
+pub type Roster {
+  pub readonly rules: Rules,
+  pub readonly legs: NamedIdMap<Text, Leg> = NamedIdMap.new(),
+  pub readonly seats: IdMap<Seat> = IdMap.new(),
+  pub readonly cabins: Groups<Leg, Seat> = Groups.new(),
+  pub readonly pairings: NamedIdMap<Text, Pairing> = NamedIdMap.new(),
+}
+
+pub fn Roster.new(rules: Rules) -> Roster { Roster { rules } }
+
+pub fn Roster.add_leg(edit self, name: Text, flight: Flight) -> Id<Leg> {
+  @legs.add(name, Leg { name, flight, crew: :elsewhere }) else fail Refusal.name_in_use
+}
+
+pub fn Roster.add_seat(edit self, leg: Id<Leg>, name: Text) -> Id<Seat> {
+  if not @legs.has(leg) { fail Refusal.no_such_leg }
+  if @find_seat(leg, name) is not none { fail Refusal.name_in_use }
+
+  seat = @seats.add(Seat { name, rider: none })
+  @cabins.put(leg, seat)
+  seat
+}
+
+pub fn Roster.find_seat(self, leg: Id<Leg>, name: Str) -> Id<Seat>? {
+  @cabins.members_of(leg).first_where(seat => @seats.at(seat).name == name)
+}
+
+// Adds a pairing as it was planned, which has to be legal.
+pub fn Roster.add_pairing(edit self, name: Text, base: Text, bookings: [Booking]) -> Id<Pairing> {
+  segments = bookings.map(booking => @free_segment(booking))
+  flights = flights_of(segments)
+  if @rules.find_fault(base, flights) is some(fault) { fail Refusal.illegal(fault) }
+
+  planned_duty = @rules.duty_periods(flights)
+  pairing = @pairings.add(name, Pairing { name, base, status: :broken, segments: [], planned_duty })
+    else fail Refusal.name_in_use
+  for segment in segments { @push_segment(pairing, segment) }
+  @pairings.at(pairing).status = :as_planned
+  pairing
+}
+
+// Returns the segment that a booking would add, or fails if some pairing already has it.
+fn Roster.free_segment(self, booking: Booking) -> Segment {
+  match booking {
+    :fly(id) => {
+      leg = @legs.get(id) else fail Refusal.no_such_leg
+      if leg.crew is :assigned(_) { fail Refusal.leg_taken(leg.name) }
+      Segment { leg: id, seat: none, flight: leg.flight }
+    }
+    :ride(id) => {
+      leg_id = @cabins.owner_of(id) else fail Refusal.no_such_seat
+      leg = @legs.at(leg_id)
+      seat = @seats.at(id)
+      if seat.rider is not none { fail Refusal.seat_taken(leg.name, seat.name) }
+      Segment { leg: leg_id, seat: id, flight: leg.flight }
+    }
+  }
+}
+
+fn Roster.push_segment(edit self, pairing: Id<Pairing>, segment: Segment) {
+  place = Place { pairing, position: @pairings.at(pairing).segments.size }
+  if segment.seat is some(seat) {
+    @seats.at(seat).rider = place
+  } else {
+    @legs.at(segment.leg).crew = :assigned(place)
+  }
+
+  @pairings.at(pairing).segments.push(segment)
+}
+
+pub fn flights_of(segments: [Segment]) -> List<Flight> { segments.map(segment => segment.flight) }

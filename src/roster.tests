@@ -1,0 +1,75 @@
+import ./duty { Minutes }
+
+fn Roster.leg(self, name: Text) -> Id<Leg> { @legs.find(name) else panic("no leg {name}") }
+
+fn Roster.seat(self, leg: Text, name: Str) -> Id<Seat> {
+  @find_seat(@leg(leg), name) else panic("no seat {name}")
+}
+
+// Turns "out back/1A" into bookings to fly the leg `out`, and to ride in seat 1A of `back`.
+fn Roster.bookings(self, text: Str) -> List<Booking> {
+  text.words().map(word => match word.cut('/') {
+    (leg, some(seat)) => Booking.ride(@seat(leg, seat))
+    (leg, none) => Booking.fly(@leg(leg))
+  })
+}
+
+fn Roster.plan(edit self, name: Text, bookings: Str) -> Id<Pairing> {
+  @add_pairing(name, "ORD", @bookings(bookings))
+}
+
+const timetable: [(Str, Str, Str, Minutes, Minutes)] = [
+  ("out", "ORD", "DEN", 0, 100),
+  ("west", "DEN", "SFO", 130, 200),
+  ("east", "SFO", "DEN", 230, 300),
+  ("back", "DEN", "ORD", 330, 400),
+  ("late", "DEN", "ORD", 500, 601),
+]
+
+// Returns a roster with no pairings, in which each leg has the seats 1A and 1B.
+fn sample() -> Roster {
+  var roster = Roster.new(Rules { min_connection: 30, max_duty: 600, min_rest: 600 })
+  for (name, from, to, departs, arrives) in timetable {
+    leg = roster.add_leg(name, Flight { from, to, departs, arrives })
+    for seat in ["1A", "1B"] { _ = roster.add_seat(leg, seat) }
+  }
+
+  roster
+}
+
+test "a pairing holds the legs that it flies and the seats that it rides in" {
+  var roster = sample()
+  pairing = roster.plan("A", "out back/1B")
+  expect roster.pairings.at(pairing).status == :as_planned
+  expect roster.legs.at(roster.leg("out")).crew == :assigned(Place { pairing, position: 0 })
+  expect roster.legs.at(roster.leg("back")).crew == :elsewhere
+  expect roster.seats.at(roster.seat("back", "1B")).rider == Place { pairing, position: 1 }
+}
+
+test "a second pairing can't have the same leg or seat, and its attempt holds nothing" {
+  var roster = sample()
+  _ = roster.plan("A", "out back/1A")
+  expect roster.plan("B", "out back") fails Refusal.leg_taken("out")
+  expect roster.plan("B", "out/1A back/1A") fails Refusal.seat_taken("back", "1A")
+  _ = roster.plan("B", "out/1A back/1B")
+}
+
+test "an illegal pairing is refused" {
+  var roster = sample()
+  expect roster.plan("A", "out west") fails Refusal.illegal(:ends_away)
+  expect roster.plan("A", "out late") fails Refusal.illegal(:duty_too_long(1))
+  expect roster.pairings.by_id.size() == 0
+}
+
+test "a name can be used once" {
+  var roster = sample()
+  _ = roster.plan("A", "out back")
+  expect roster.plan("A", "out/1A back/1A") fails Refusal.name_in_use
+  expect roster.add_seat(roster.leg("out"), "1A") fails Refusal.name_in_use
+  expect roster.add_leg("out", Flight {
+    from: "A",
+    to: "B",
+    departs: 0,
+    arrives: 1,
+  }) fails Refusal.name_in_use
+}
