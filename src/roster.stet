@@ -79,6 +79,26 @@ pub fn Roster.add_pairing(edit self, name: Text, base: Text, bookings: [Booking]
   pairing
 }
 
+// Removes a leg and its seats. Each pairing that flew it or rode on it is cut off there.
+pub fn Roster.cancel(edit self, leg: Id<Leg>) {
+  if not @legs.has(leg) { fail Refusal.no_such_leg }
+
+  if @legs.at(leg).crew is :assigned(place) { @break_at(place) }
+  while @cabins.members_of(leg).last() is some(seat) {
+    if @seats.at(seat).rider is some(place) { @break_at(place) }
+    _ = @cabins.remove_member(seat)
+    _ = @seats.remove(seat)
+  }
+
+  _ = @legs.remove(leg)
+}
+
+// Takes this segment and all later ones from a pairing, since its crew can't get to them.
+fn Roster.break_at(edit self, place: Place) {
+  @pairings.at(place.pairing).status = :broken
+  while @pairings.at(place.pairing).segments.size > place.position { @pop_segment(place.pairing) }
+}
+
 // Returns the segment that a booking would add, or fails if some pairing already has it.
 fn Roster.free_segment(self, booking: Booking) -> Segment {
   match booking {
@@ -106,6 +126,15 @@ fn Roster.push_segment(edit self, pairing: Id<Pairing>, segment: Segment) {
   }
 
   @pairings.at(pairing).segments.push(segment)
+}
+
+fn Roster.pop_segment(edit self, pairing: Id<Pairing>) {
+  segment = @pairings.at(pairing).segments.pop() else panic("the pairing has a segment")
+  if segment.seat is some(seat) {
+    @seats.at(seat).rider = none
+  } else {
+    @legs.at(segment.leg).crew = :stranded(pairing)
+  }
 }
 
 pub fn flights_of(segments: [Segment]) -> List<Flight> { segments.map(segment => segment.flight) }

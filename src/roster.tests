@@ -73,3 +73,35 @@ test "a name can be used once" {
     arrives: 1,
   }) fails Refusal.name_in_use
 }
+
+fn Roster.leg_names(self, pairing: Id<Pairing>) -> Text {
+  @pairings.at(pairing).segments.map(segment => @legs.at(segment.leg).name).join(" ")
+}
+
+test "a cancellation cuts off the crew and the riders, and frees what came later" {
+  var roster = sample()
+  flying = roster.plan("A", "out west east back/1A")
+  riding = roster.plan("B", "out/1A west/1A east/1A back")
+  unaffected = roster.plan("C", "out/1B back/1B")
+  west = roster.leg("west")
+  roster.cancel(west)
+
+  for pairing in [flying, riding] {
+    expect roster.pairings.at(pairing).status == :broken and roster.leg_names(pairing) == "out"
+  }
+
+  expect roster.pairings.at(unaffected).status == :as_planned
+  expect roster.leg_names(unaffected) == "out back"
+  expect roster.legs.at(roster.leg("east")).crew == :stranded(flying)
+  expect roster.legs.at(roster.leg("back")).crew == :stranded(riding)
+  expect roster.seats.at(roster.seat("back", "1A")).rider is none
+  expect roster.legs.find("west") is none and roster.seats.size() == 8
+  expect roster.cancel(west) fails Refusal.no_such_leg
+}
+
+test "the earliest cancellation is the break, in whichever order they come" {
+  var roster = sample()
+  pairing = roster.plan("A", "out west east back")
+  for name in each(["west", "back"], ["back", "west"]) { roster.cancel(roster.leg(name)) }
+  expect roster.leg_names(pairing) == "out"
+}
