@@ -37,6 +37,8 @@ pub type Refusal =
   | leg_taken(leg: Text)
   | seat_taken(leg: Text, seat: Text)
   | illegal(Fault)
+  | not_broken
+  | no_crew(leg: Text)  // A deadhead can't count on a leg that nobody is there to fly.
 
 pub type Roster {
   pub readonly rules: Rules,
@@ -91,6 +93,25 @@ pub fn Roster.cancel(edit self, leg: Id<Leg>) {
   }
 
   _ = @legs.remove(leg)
+}
+
+// Repairs a broken pairing by adding bookings after the break, which have to make it legal.
+pub fn Roster.complete(edit self, pairing: Id<Pairing>, bookings: [Booking]) {
+  if @pairings.get(pairing)?.status != :broken { fail Refusal.not_broken }
+
+  added = bookings.map(booking => @free_segment(booking))
+  for segment in added {
+    leg = @legs.at(segment.leg)
+    if segment.seat is none and leg.crew is :elsewhere { fail Refusal.leg_taken(leg.name) }
+    if segment.seat is not none and leg.crew is :stranded(_) { fail Refusal.no_crew(leg.name) }
+  }
+
+  broken = @pairings.at(pairing)
+  flights = flights_of(broken.segments + added)
+  if @rules.find_fault(broken.base, flights) is some(fault) { fail Refusal.illegal(fault) }
+
+  for segment in added { @push_segment(pairing, segment) }
+  @pairings.at(pairing).status = :repaired
 }
 
 // Takes this segment and all later ones from a pairing, since its crew can't get to them.

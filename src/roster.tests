@@ -105,3 +105,35 @@ test "the earliest cancellation is the break, in whichever order they come" {
   for name in each(["west", "back"], ["back", "west"]) { roster.cancel(roster.leg(name)) }
   expect roster.leg_names(pairing) == "out"
 }
+
+test "a broken pairing is completed by a deadhead or by another's stranded leg" {
+  var roster = sample()
+  first = roster.plan("A", "out west east back/1A")
+  second = roster.plan("B", "out/1A west/1A east/1A back")
+  roster.cancel(roster.leg("west"))
+
+  expect roster.complete(first, roster.bookings("back/1A")) fails Refusal.no_crew("back")
+  roster.complete(first, roster.bookings("back"))
+  expect roster.complete(second, roster.bookings("back")) fails Refusal.leg_taken("back")
+  roster.complete(second, roster.bookings("back/1A"))
+
+  for pairing in [first, second] {
+    expect roster.pairings.at(pairing).status == :repaired
+    expect roster.leg_names(pairing) == "out back"
+    expect roster.complete(pairing, []) fails Refusal.not_broken
+  }
+}
+
+test "a completion has to be legal, and can't fly a leg that has a crew elsewhere" {
+  var roster = sample()
+  pairing = roster.plan("A", "out west east back/1A")
+  roster.cancel(roster.leg("west"))
+
+  expect roster.complete(pairing, []) fails Refusal.illegal(:ends_away)
+  expect roster.complete(pairing, roster.bookings("east")) fails Refusal.illegal(:wrong_airport(1))
+  expect roster.complete(pairing, roster.bookings("late/1A")) fails Refusal.illegal(
+    :duty_too_long(1)
+  )
+  expect roster.complete(pairing, roster.bookings("back")) fails Refusal.leg_taken("back")
+  expect roster.pairings.at(pairing).status == :broken and roster.leg_names(pairing) == "out"
+}
