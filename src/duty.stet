@@ -20,6 +20,26 @@ pub type Fault =
   | duty_too_long(Size)
   | ends_away
 
+pub Fault is Shown {
+  fn text(self) -> Text {
+    match self {
+      :no_flights => "it has no flights"
+      :starts_away => "it doesn't start at its base"
+      :wrong_airport(_) => "the crew is at another airport"
+      :short_connection(_) => "the connection is too short"
+      :duty_too_long(_) => "the duty period exceeds its limit"
+      :ends_away => "it doesn't end at its base"
+    }
+  }
+}
+
+pub fn Fault.position(self) -> Size? {
+  match self {
+    :wrong_airport(at) | :short_connection(at) | :duty_too_long(at) => at
+    :no_flights | :starts_away | :ends_away => none
+  }
+}
+
 pub spec fn is_legal(rules: Rules, base: Text, flights: [Flight]) -> Bool {
   flights.size > 0
     and flights[0].from == base

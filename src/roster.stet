@@ -40,6 +40,21 @@ pub type Refusal =
   | not_broken
   | no_crew(leg: Text)  // A deadhead can't count on a leg that nobody is there to fly.
 
+pub Refusal is Shown {
+  fn text(self) -> Text {
+    match self {
+      :name_in_use => "that name is already in use"
+      :no_such_leg => "there's no such leg"
+      :no_such_seat => "there's no such seat"
+      :leg_taken(leg) => "{leg} already has a crew"
+      :seat_taken(leg, seat) => "seat {leg}/{seat} is taken"
+      :illegal(fault) => "{fault}"
+      :not_broken => "the pairing isn't broken"
+      :no_crew(leg) => "{leg} has no crew to fly it"
+    }
+  }
+}
+
 pub type Roster {
   pub readonly rules: Rules,
   pub readonly legs: NamedIdMap<Text, Leg> = NamedIdMap.new(),
