@@ -27,6 +27,11 @@ pub data Pairing {
   planned_duty: List<Period>,
 }
 
+// Returns the airport where the pairing's segments leave its crew.
+pub fn Pairing.location(self) -> Str {
+  if @segments.last() is some(segment) { segment.flight.to } else { @base }
+}
+
 pub type Booking = fly(Id<Leg>) | ride(Id<Seat>)
 
 // A change that's refused leaves the roster as it was.
