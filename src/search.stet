@@ -161,7 +161,9 @@ fn Search.has_ridden_from(self, route: Size, airport: Str) -> Bool {
 }
 
 // Of routes that end with the same leg, drops each that `width` others outdo. This is what keeps
-// the number of routes from growing exponentially.
+// the number of routes from growing exponentially. It never loses the best repair. It can lose a
+// lower one, if the better routes would have to go in a circle to follow it, but then one of them
+// has a shortcut.
 fn without_outdone(take routes: List<Route>, width: Size) -> List<Route> {
   routes.sort_by(route => (route.rank(), -route.duty_start()))
   var kept = List<Route>()
