@@ -32,6 +32,8 @@ pub fn Pairing.location(self) -> Str {
   if @segments.last() is some(segment) { segment.flight.to } else { @base }
 }
 
+pub fn Pairing.is_at_base(self) -> Bool { @location() == @base }
+
 pub type Booking = fly(Id<Leg>) | ride(Id<Seat>)
 
 // A change that's refused leaves the roster as it was.
@@ -87,6 +89,14 @@ pub fn Roster.find_seat(self, leg: Id<Leg>, name: Str) -> Id<Seat>? {
   @cabins.members_of(leg).first_where(seat => @seats.at(seat).name == name)
 }
 
+pub fn Roster.is_broken(self, pairing: Id<Pairing>) -> Bool {
+  @pairings.get(pairing)?.status == :broken
+}
+
+pub fn Roster.broken_pairings(self) -> List<Id<Pairing>> {
+  @pairings.by_id.ids().filter(pairing => @is_broken(pairing))
+}
+
 // Adds a pairing as it was planned, which has to be legal.
 pub fn Roster.add_pairing(edit self, name: Text, base: Text, bookings: [Booking]) -> Id<Pairing> {
   segments = bookings.map(booking => @free_segment(booking))
@@ -117,7 +127,7 @@ pub fn Roster.cancel(edit self, leg: Id<Leg>) {
 
 // Repairs a broken pairing by adding bookings after the break, which have to make it legal.
 pub fn Roster.complete(edit self, pairing: Id<Pairing>, bookings: [Booking]) {
-  if @pairings.get(pairing)?.status != :broken { fail Refusal.not_broken }
+  if not @is_broken(pairing) { fail Refusal.not_broken }
 
   added = bookings.map(booking => @free_segment(booking))
   for segment in added {

@@ -38,7 +38,7 @@ pub fn best_repairs(
   rejected: [Repair],
   is_available: readonly fn(Leg, Seat) -> Bool,
 ) -> List<Repair> {
-  require roster.pairings.get(id)?.status == :broken
+  require roster.is_broken(id)
 
   pairing = roster.pairings.at(id)
   var search = Search { roster, id, pairing, width: count + rejected.size }

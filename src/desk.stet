@@ -1,0 +1,78 @@
+// A scheduler's review of a roster: the repairs on offer, and what was decided about them.
+import idmap { Id }
+import ./repairs { Repair }
+import ./roster { Leg, Pairing, Refusal, Roster, Seat }
+import ./search
+
+pub data NotOnOffer {}
+
+pub type Desk {
+  pub readonly roster: Roster,
+  count: Size,  // how many repairs to offer for a pairing at a time
+  offers: Map<Id<Pairing>, List<Repair>> = Map(),
+  rejected: Map<Id<Pairing>, List<Repair>> = Map(),
+}
+
+// Returns a desk with nothing on offer. Call `retry` for each broken pairing to get its offers.
+pub fn Desk.new(take roster: Roster, count: Size) -> Desk { Desk { roster, count } }
+
+// Returns what the last search found, best first. Another pairing's repair may have spoiled some.
+pub fn Desk.offers_for(self, pairing: Id<Pairing>) -> [Repair] { @offers.get(pairing) else [] }
+
+// Replaces a pairing's offers by searching the roster and the seats as they are now.
+pub fn Desk.retry(edit self, pairing: Id<Pairing>, is_available: readonly fn(Leg, Seat) -> Bool) {
+  if not @roster.is_broken(pairing) { fail Refusal.not_broken }
+  rejected = @rejected.get(pairing) else []
+  @offers[pairing] = search.best_repairs(@roster, pairing, @count, rejected, is_available)
+}
+
+// Makes the repair at this position in the pairing's offers, or else fails and changes nothing.
+pub fn Desk.accept(
+  edit self,
+  pairing: Id<Pairing>,
+  position: Size,
+  is_available: readonly fn(Leg, Seat) -> Bool,
+) {
+  repair = @offers_for(pairing).get(position) else fail NotOnOffer {}
+  repairs.apply(edit @roster, repair, is_available)
+  _ = @offers.swap_remove(pairing)
+}
+
+// Rules out the repair at this position for good, and searches again to fill its place.
+pub fn Desk.reject(
+  edit self,
+  pairing: Id<Pairing>,
+  position: Size,
+  is_available: readonly fn(Leg, Seat) -> Bool,
+) {
+  repair = @offers_for(pairing).get(position) else fail NotOnOffer {}
+  @rejected.get_or_insert(pairing, []).push(repair)
+  @retry(pairing, is_available)
+}
+
+// Cancels another leg. That withdraws all offers, since any of them may have counted on it.
+pub fn Desk.cancel(edit self, leg: Id<Leg>) {
+  @roster.cancel(leg)
+  @offers.clear()
+}
+
+// Gives each broken pairing its best repair, until no more can be saved.
+pub fn accept_best(edit roster: Roster, is_available: readonly fn(Leg, Seat) -> Bool) {
+  // Crews that are away from their base have the first pick of seats and fragments.
+  var waiting = roster.broken_pairings().sorted_by(id => roster.pairings.at(id).is_at_base())
+
+  // A repair gives stranded legs a crew. That opens their seats to pairings that had no repair.
+  loop {
+    var unsaved = List<Id<Pairing>>()
+    for id in waiting {
+      if search.best_repairs(roster, id, 1, [], is_available).first() is some(repair) {
+        repairs.apply(edit roster, repair, is_available)
+      } else {
+        unsaved.push(id)
+      }
+    }
+
+    if unsaved.size == waiting.size { return }
+    waiting = unsaved
+  }
+}

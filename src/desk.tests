@@ -1,0 +1,95 @@
+import ./repairs { Stale }
+import ./samples { any_seat, day, leg_named, pairing_named, summary, two_stranded }
+
+// A and B are stranded together, with one seat on the early flight and two on each later one.
+fn open_desk(count: Size) -> (Desk, Id<Pairing>, Id<Pairing>) {
+  roster = day("""
+    {two_stranded}
+    leg early DEN ORD 09:30 11:30
+    leg late DEN ORD 11:00 13:00
+    seats early 1A
+    seats late 1A 1B
+    """)
+  var desk = Desk.new(roster, count)
+  for pairing in roster.broken_pairings() { desk.retry(pairing, any_seat) }
+  (desk, pairing_named(roster, "A"), pairing_named(roster, "B"))
+}
+
+fn Desk.shown(self, pairing: Id<Pairing>) -> Text {
+  @offers_for(pairing).map(repair => summary(@roster, repair)).join(", ")
+}
+
+test "accepting an offer repairs the pairing, and ends its offers" {
+  var (desk, a, b) = open_desk(2)
+  expect desk.shown(a) == "*early +30, *home +60"
+  expect desk.accept(a, 2, any_seat) fails NotOnOffer {}
+  desk.accept(a, 1, any_seat)
+
+  expect desk.roster.pairings.at(a).segments[1].leg == leg_named(desk.roster, "home")
+  expect desk.roster.broken_pairings() == [b]
+  expect desk.reject(a, 0, any_seat) fails NotOnOffer {}
+  expect desk.retry(a, any_seat) fails Refusal.not_broken
+}
+
+test "a rejected repair gives way to the next, and never comes back" {
+  var (desk, a, b) = open_desk(2)
+  desk.reject(a, 0, any_seat)
+  expect desk.shown(a) == "*home +60, *late +120"
+  desk.reject(a, 1, any_seat)
+  desk.retry(a, any_seat)
+  expect desk.shown(a) == "*home +60"
+  desk.reject(a, 0, any_seat)
+  expect desk.shown(a) == "" and desk.roster.broken_pairings() == [a, b]
+}
+
+test "of two crews that were offered the last seat, the second has to retry" {
+  var (desk, a, b) = open_desk(1)
+  desk.accept(a, 0, any_seat)
+  expect desk.accept(b, 0, any_seat) fails Stale.no_seat("early")
+  desk.retry(b, any_seat)
+  expect desk.shown(b) == "*home +60"
+  desk.accept(b, 0, any_seat)
+}
+
+test "cancelling an accepted deadhead breaks the pairing again" {
+  var (desk, a, b) = open_desk(1)
+  desk.accept(a, 0, any_seat)
+  desk.cancel(leg_named(desk.roster, "early"))
+  expect desk.roster.broken_pairings() == [a, b] and desk.shown(b) == ""
+  desk.retry(a, any_seat)
+  expect desk.shown(a) == "*home +60"
+}
+
+test "accept_best comes back for a crew that can ride on a leg that another has taken over" {
+  var roster = day("""
+    leg a1 MSP DEN 06:00 08:00
+    leg a2 DEN MSP 09:00 11:00
+    leg b1 ORD DEN 06:00 08:00
+    leg b2 DEN SFO 08:30 09:00
+    leg b3 SFO DEN 09:30 10:00
+    leg b4 DEN ORD 15:00 15:30
+    leg home ORD MSP 01:30+1 03:00+1
+    seats b4 1A
+    seats home 1A
+    pairing A MSP a1 a2
+    pairing B ORD b1 b2 b3 b4
+    cancel a2 b2
+    """)
+  accept_best(edit roster, any_seat)
+  expect roster.broken_pairings() == []
+}
+
+test "accept_best leaves a stranded leg to the crew that needs it to get home" {
+  var roster = day("""
+    leg a1 ORD DEN 06:00 08:00
+    leg a2 DEN ORD 09:00 11:00
+    leg b1 ORD DEN 06:00 08:00
+    leg b2 DEN ORD 09:00 11:00
+    seats b1 1A
+    pairing A ORD a1 a2
+    pairing B ORD b1 b2
+    cancel a1 b2
+    """)
+  accept_best(edit roster, any_seat)
+  expect roster.broken_pairings() == [pairing_named(roster, "A")]
+}
