@@ -1,0 +1,35 @@
+import ./samples { day }
+
+test "a crew that was to ride on a leg that has lost its own crew is flagged" {
+  roster = day("""
+    leg a1 ORD DEN 06:00 08:00
+    leg a2 DEN ORD 23:00 01:00+1
+    leg b1 ORD DEN 07:00 09:00
+    leg c1 ORD MSP 06:00 07:00
+    leg c2 MSP ORD 08:00 09:00
+    leg c3 ORD MSP 10:00 11:00
+    leg c4 MSP ORD 12:00 13:00
+    seats a2 1A
+    pairing A ORD a1 a2
+    pairing B ORD b1 a2/1A
+    pairing C ORD c1 c2 c3 c4
+    cancel a1 c3
+    """)
+  expect roster_text(roster) == """
+    Roster
+      B (ORD): as planned
+        fly      b1 ORD 07:00 -> DEN 09:00
+        deadhead a2 DEN 23:00 -> ORD 01:00+1, seat 1A, BUT THIS LEG HAS NO CREW
+
+    Not saved
+      A (ORD): crew still at base
+      C (ORD): crew back at base from 09:00
+        fly      c1 ORD 06:00 -> MSP 07:00
+        fly      c2 MSP 08:00 -> ORD 09:00
+
+    Legs with no crew
+      c4 MSP 12:00 -> ORD 13:00
+      a2 DEN 23:00 -> ORD 01:00+1
+
+    """
+}
