@@ -5,10 +5,18 @@ import system
 import ./day_file
 import ./desk
 import ./report
+import ./review { Review }
 import ./roster { Roster }
 
-// Repairs the pairings that a day's cancellations have broken, and prints the roster.
-data Options { day: cli.File }
+// Offers repairs for the pairings that a day's cancellations have broken, reads your decisions from
+// standard input, and prints the roster.
+data Options {
+  day: cli.File,
+  accept_best: Bool,       // accept each pairing's best repair without asking
+  offers: OfferCount = 3,  // how many repairs to offer for a pairing at a time
+}
+
+type OfferCount = Int where 1 <= it <= 0xffff_ffff
 
 Options is cli.Cli { day as "DAY" }
 
@@ -25,11 +33,44 @@ fn load_day(file: cli.File) -> Roster {
 
 fn repair(options: Options) -> Roster {
   var roster = load_day(options.day)
+  if not options.accept_best { return ask_scheduler(roster, options.offers) }
+
   desk.accept_best(edit roster, (_, _) => true) catch _ {
     panic("the seats don't change, so a repair that was just found applies")
   }
 
   roster
+}
+
+// The dialogue goes to standard error, so that standard output has only the roster.
+fn ask_scheduler(take roster: Roster, count: OfferCount) -> Roster {
+  if roster.broken_pairings().is_empty() { return roster }
+
+  var session = Review.new(roster, count)
+  say("{session.all_offers()}Type {review.usage}.\n")
+
+  var input = io.stdin(), line_number = 0
+  while not session.is_done {
+    next = input.read_line() catch e { fail BadInput { message: e.unquoted() } }
+    line = next else break
+    line_number += 1
+    reply = session.decide(line.utf8_lossy()) catch e {
+      // A person can type the line again. A script would go on to accept what it meant to reject.
+      if not Terminal.is_terminal(:input) {
+        fail BadInput { message: "decision {line_number}: {e.message}" }
+      }
+
+      "{e.message}\n"
+    }
+
+    say(reply)
+  }
+
+  session.desk.roster
+}
+
+fn say(lines: Str) {
+  if not lines.is_empty() { io.print_error(lines.trim_suffix("\n")) }
 }
 
 fn main() -> u8 {

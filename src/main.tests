@@ -1,5 +1,5 @@
 // These tests run the real main on a simulated machine.
-import server/scenarios { CommandResult, run_command, start_command }
+import server/scenarios { CommandResult, becomes_true, run_command, start_command }
 
 const storm: [u8] = embed "../examples/storm.txt"
 
@@ -34,7 +34,7 @@ const sent_home = """
 
 test "the exit code is 0 if every pairing is saved" with scenarios {
   with_tool(() => {
-    expect run_command("day") == CommandResult { stdout: sent_home }
+    expect run_command("day --accept-best") == CommandResult { stdout: sent_home }
   })
 }
 
@@ -61,7 +61,7 @@ test "the example storm has a rejoin, a merge, a deadhead home and a loss" with 
 
     """
   with_tool(() => {
-    expect run_command("storm") == CommandResult { exit_code: 1, stdout: roster }
+    expect run_command("storm --accept-best") == CommandResult { exit_code: 1, stdout: roster }
   })
 }
 
@@ -76,8 +76,43 @@ test "a day that can't be loaded exits with 2" with scenarios {
 
 test "output that's lost exits with 3" with scenarios {
   with_tool(() => {
-    process = start_command("day")
+    process = start_command("day --accept-best")
     process.close_output()
     expect process.wait_for_exit(1m) == 3
+  })
+}
+
+const first_offers = """
+  A (ORD): crew stranded at DEN from 08:00
+    1. +60 min duty, 1 deadhead
+       deadhead home DEN 10:00 -> ORD 12:00
+  Type accept PAIRING [N], reject PAIRING [N], retry PAIRING [without LEG...] or done.
+
+  """
+
+test "a pairing is repaired only if the scheduler accepts" with scenarios {
+  with_tool(() => {
+    expect run_command("day", input: "accept A\n")
+      == CommandResult { stdout: sent_home, stderr: first_offers + "A is repaired.\n" }
+
+    for input in ["", "reject A\n", "done\naccept A\n"] {
+      result = run_command("day", input: input)
+      expect result.exit_code == 1 and result.stdout.contains("Not saved\n  A (ORD)")
+    }
+  })
+}
+
+test "a mistake stops a script, and a person can try again" with scenarios {
+  with_tool(() => {
+    expect run_command("day", input: "reject B\naccept A\n") == CommandResult {
+      exit_code: 2,
+      stderr: first_offers + "repair: decision 1: there's no pairing B\n",
+    }
+
+    process = start_command("day", has_terminal: true)
+    process.type_text("accept B\n")
+    expect becomes_true(1s, () => process.terminal_output().contains("there's no pairing B"))
+    process.type_text("accept A\ndone\n")
+    expect process.wait_for_exit(1m) == 0
   })
 }

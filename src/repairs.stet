@@ -18,6 +18,24 @@ pub data Repair {
 // Why a repair no longer applies, besides the roster's own refusals.
 pub type Stale = pairing_changed | leg_cancelled | no_seat(leg: Text)
 
+pub Stale is Shown {
+  fn text(self) -> Text {
+    match self {
+      :pairing_changed => "the pairing has changed"
+      :leg_cancelled => "a leg has been cancelled"
+      :no_seat(leg) => "{leg} has no seat left"
+    }
+  }
+}
+
+// Returns the pairing's own stranded legs that a repair doesn't fly, in order of departure.
+pub fn dropped_legs(roster: Roster, repair: Repair) -> List<Id<Leg>> {
+  roster.legs.by_id.ids()
+    .filter(leg => roster.legs.at(leg).crew == :stranded(repair.pairing))
+    .filter(leg => not repair.steps.any(step => step.leg == leg))
+    .sorted_by(leg => roster.legs.at(leg).flight.departs)
+}
+
 // Returns a seat on this leg that no pairing holds, and that the caller's lookup allows.
 pub fn open_seat(
   roster: Roster,

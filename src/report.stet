@@ -1,5 +1,7 @@
-// Writes out a roster for a scheduler to read.
+// Writes out a roster and its repairs for a scheduler to read.
+import idmap { Id }
 import ./clock
+import ./repairs { Repair, Step }
 import ./roster { Leg, Pairing, Roster, Segment }
 
 // Lists the pairings that can be flown, then those that weren't saved, then the legs with no crew.
@@ -21,6 +23,33 @@ pub fn roster_text(roster: Roster) -> Text {
   if not unsaved.is_empty() { text.add("\nNot saved\n{unsaved}") }
   if not uncovered.is_empty() { text.add("\nLegs with no crew\n{uncovered}") }
   text
+}
+
+// Lists a broken pairing's repairs, numbered from 1.
+pub fn offers_text(roster: Roster, id: Id<Pairing>, offers: [Repair]) -> Text {
+  var text = "{heading(roster.pairings.at(id))}\n"
+  if offers.is_empty() { text.add("  no repair found\n") }
+  for position, repair in offers {
+    deadheads = repair.deadheads.with_noun("deadhead", "deadheads")
+    text.add("  {position + 1}. +{repair.added_duty} min duty, {deadheads}\n")
+    if repair.steps.is_empty() { text.add("     end the trip here\n") }
+    for step in repair.steps { text.add("     {step_line(roster, id, step)}\n") }
+
+    dropped = repairs.dropped_legs(roster, repair).map(leg => roster.legs.at(leg).name).join(" ")
+    if not dropped.is_empty() { text.add("     drops    {dropped}\n") }
+  }
+
+  text
+}
+
+fn step_line(roster: Roster, pairing: Id<Pairing>, step: Step) -> Text {
+  leg = roster.legs.at(step.leg)
+  if step.is_deadhead { return "deadhead {leg_line(leg)}" }
+  if leg.crew is :stranded(owner) and owner != pairing {
+    "fly      {leg_line(leg)}, merged from {roster.pairings.at(owner).name}"
+  } else {
+    "fly      {leg_line(leg)}"
+  }
 }
 
 fn heading(pairing: Pairing) -> Text {

@@ -18,9 +18,15 @@ expect_text() {
   grep -qF -- "$2" "$1" || { echo "expected '$2' in $1, but got: $(cat "$1")"; exit 1; }
 }
 
-expect_exit 1 "$PROGRAM" "$(dirname "$0")/../examples/storm.txt"
+storm="$(dirname "$0")/../examples/storm.txt"
+expect_exit 1 "$PROGRAM" "$storm" --accept-best
 expect_text out 'deadhead F91 DEN 09:30 -> SFO 12:00, seat 3C'
 expect_text out 'P4 (DEN): crew stranded at ASE from 09:00'
+
+printf 'reject P1\naccept P1\n' > decisions
+expect_exit 1 "$PROGRAM" "$storm" < decisions
+expect_text err 'merged from P3'
+expect_text out 'deadhead F90 DEN 15:00 -> ORD 17:30, seat 12A'
 
 expect_exit 2 "$PROGRAM" missing
 expect_text err 'no such file or folder'

@@ -1,0 +1,61 @@
+import ./samples { day, two_stranded }
+
+// A can merge with the rest of B, or ride on `home` or `late`. The crew of B is still at its base.
+fn start() -> Review {
+  roster = day("""
+    leg a1 ORD DEN 06:00 08:00
+    leg a2 DEN SFO 09:00 10:00
+    leg a3 SFO ORD 10:30 12:00
+    leg b1 ORD DEN 07:00 09:00
+    leg b2 DEN ORD 09:30 11:30
+    leg home DEN ORD 10:00 12:00
+    leg late DEN ORD 11:00 13:00
+    seats home 1A
+    seats late 1A
+    pairing A ORD a1 a2 a3
+    pairing B ORD b1 b2
+    cancel a2 b1
+    """)
+  Review.new(roster, 1)
+}
+
+test "the offers say what's merged and what's dropped" {
+  expect start().all_offers() == """
+    A (ORD): crew stranded at DEN from 08:00
+      1. +0 min duty, 0 deadheads
+         fly      b2 DEN 09:30 -> ORD 11:30, merged from B
+         drops    a3
+    B (ORD): crew still at base
+      no repair found
+
+    """
+}
+
+test "a retry avoids the legs that it names, until the next retry" {
+  var review = start()
+  expect review.decide("retry A without home").contains("b2")
+  expect review.decide("reject A 1  # not that crew").contains("deadhead late")
+  expect review.decide("retry A").contains("deadhead home")
+  expect review.decide("accept A 1") == "A is repaired.\n"
+}
+
+test "a repair that another has spoiled is refused with the reason" {
+  var review = Review.new(day(two_stranded.replace("1A 1B", "1A")), 1)
+  _ = review.decide("accept B")
+  expect review.decide("accept A")
+    == "A is still broken, as home has no seat left. Accept another repair, or retry A.\n"
+  expect review.decide("retry A").ends_with("no repair found\n")
+}
+
+test "a line that makes no sense is a mistake" {
+  var review = start()
+  expect review.decide(each("accept", "yes A", "retry A without", "accept A 1 2")) fails Mistake {
+    message: "expected {usage}",
+  }
+
+  number = each("0", "2", "-1", "x")
+  expect review.decide("reject A {number}") fails Mistake { message: "A has no repair {number}" }
+  expect review.decide("retry A without x") fails Mistake { message: "there's no leg x" }
+  _ = review.decide("accept A")
+  expect review.decide("retry A") fails Mistake { message: "A isn't broken" }
+}
