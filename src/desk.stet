@@ -21,6 +21,8 @@ pub fn Desk.offers_for(self, pairing: Id<Pairing>) -> [Repair] { @offers.get(pai
 
 // Replaces a pairing's offers by searching the roster and the seats as they are now.
 pub fn Desk.retry(edit self, pairing: Id<Pairing>, is_available: readonly fn(Leg, Seat) -> Bool) {
+  claim identical(@roster, old @roster)
+
   if not @roster.is_broken(pairing) { fail Refusal.not_broken }
   rejected = @rejected.get(pairing) else []
   @offers[pairing] = search.best_repairs(@roster, pairing, @count, rejected, is_available)
@@ -33,6 +35,11 @@ pub fn Desk.accept(
   position: Size,
   is_available: readonly fn(Leg, Seat) -> Bool,
 ) {
+  claim if fails { identical(self, old self) }
+  claim if succeeds {
+    @roster.has_repaired(old @roster, (old self).offers_for(pairing)[position].pairing)
+  }
+
   repair = @offers_for(pairing).get(position) else fail NotOnOffer {}
   repairs.apply(edit @roster, repair, is_available)
   _ = @offers.swap_remove(pairing)
@@ -45,6 +52,8 @@ pub fn Desk.reject(
   position: Size,
   is_available: readonly fn(Leg, Seat) -> Bool,
 ) {
+  claim identical(@roster, old @roster)
+
   repair = @offers_for(pairing).get(position) else fail NotOnOffer {}
   @rejected.get_or_insert(pairing, []).push(repair)
   @retry(pairing, is_available)

@@ -50,6 +50,12 @@ pub fn open_seat(
 
 // Makes the repair, or else fails and changes nothing. The lookup is asked about the seats again.
 pub fn apply(edit roster: Roster, repair: Repair, is_available: readonly fn(Leg, Seat) -> Bool) {
+  claim if fails {
+    identical(roster, old roster)
+  } else {
+    roster.has_repaired(old roster, repair.pairing)
+  }
+
   if roster.pairings.get(repair.pairing)?.segments.size != repair.kept {
     fail Stale.pairing_changed
   }

@@ -1,6 +1,6 @@
 // The day's legs, deadhead seats and pairings. Every change to a pairing is made here.
 import idmap { Groups, Id, IdMap, NamedIdMap }
-import ./duty { Fault, Flight, Period, Rules }
+import ./duty { Fault, Flight, Period, Rules, is_legal }
 
 pub data Leg { name: Text, flight: Flight, crew: Crew }
 
@@ -69,6 +69,46 @@ pub type Roster {
   pub readonly cabins: Groups<Leg, Seat> = Groups.new(),
   pub readonly pairings: NamedIdMap<Text, Pairing> = NamedIdMap.new(),
 }
+  claim @cabins.joins(@legs.by_id, @seats)
+  // Each segment is on a leg that exists, and is the one holder of that leg or of its seat.
+  claim every id: Id<Pairing> {
+    if @pairings.get(id) is some(pairing) {
+      every position, segment in pairing.segments {
+        @describes(segment) and @holder(segment) == Place { pairing: id, position }
+      }
+    }
+  }
+  // Nothing is held for a pairing that doesn't use it.
+  claim every id: Id<Leg> {
+    if @legs.get(id)?.crew is some(:assigned(place)) {
+      @segment_at(place) is some(segment) and segment.leg == id and segment.seat is none
+    }
+  }
+  claim every id: Id<Seat> {
+    if @seats.get(id)?.rider is some(place) { @segment_at(place)?.seat == id }
+  }
+  // A pairing that isn't broken keeps all the rules.
+  claim every id: Id<Pairing> {
+    if @pairings.get(id) is some(pairing) and pairing.status != :broken {
+      is_legal(@rules, pairing.base, flights_of(pairing.segments))
+    }
+  }
+
+// True if the segment has the flight of a leg in the roster, and any seat is on that leg.
+spec fn Roster.describes(self, segment: Segment) -> Bool {
+  @legs.get(segment.leg)?.flight == segment.flight
+    and if segment.seat is some(seat) { @cabins.owner_of(seat) == segment.leg }
+}
+
+spec fn Roster.segment_at(self, place: Place) -> Segment? {
+  (try @pairings.get(place.pairing)).segments.get(place.position)
+}
+
+// Returns who holds the segment's seat, or its leg if it has no seat.
+spec fn Roster.holder(self, segment: Segment) -> Place? {
+  if segment.seat is some(seat) { return @seats.get(seat)?.rider }
+  if @legs.get(segment.leg)?.crew is some(:assigned(place)) { place } else { none }
+}
 
 pub fn Roster.new(rules: Rules) -> Roster { Roster { rules } }
 
@@ -106,17 +146,28 @@ pub fn Roster.add_pairing(edit self, name: Text, base: Text, bookings: [Booking]
   planned_duty = @rules.duty_periods(flights)
   pairing = @pairings.add(name, Pairing { name, base, status: :broken, segments: [], planned_duty })
     else fail Refusal.name_in_use
-  for segment in segments { @push_segment(pairing, segment) }
-  @pairings.at(pairing).status = :as_planned
+  @finish(pairing, segments, :as_planned)
   pairing
 }
 
 // Removes a leg and its seats. Each pairing that flew it or rode on it is cut off there.
 pub fn Roster.cancel(edit self, leg: Id<Leg>) {
+  claim succeeds == (old @legs).has(leg)
+  claim if fails { identical(self, old self) }
+  claim every other: Id<Leg> {
+    @legs.has(other) == (other != leg and (old @legs).has(other))
+  }
+
+  claim @spared_others(old self, leg)
+
   if not @legs.has(leg) { fail Refusal.no_such_leg }
 
   if @legs.at(leg).crew is :assigned(place) { @break_at(place) }
   while @cabins.members_of(leg).last() is some(seat) {
+    invariant every other: Id<Leg> { @legs.has(other) == (old @legs).has(other) }
+    invariant @legs.at(leg).crew is not :assigned(_)
+    invariant @spared_others(old self, leg)
+
     if @seats.at(seat).rider is some(place) { @break_at(place) }
     _ = @cabins.remove_member(seat)
     _ = @seats.remove(seat)
@@ -125,8 +176,20 @@ pub fn Roster.cancel(edit self, leg: Id<Leg>) {
   _ = @legs.remove(leg)
 }
 
+// True if the rules are as they were, and so is each pairing that had no use for this leg.
+pub spec fn Roster.spared_others(self, before: Roster, leg: Id<Leg>) -> Bool {
+  @rules == before.rules and every id: Id<Pairing> {
+    if before.pairings.get(id) is some(pairing)
+        and every segment in pairing.segments { segment.leg != leg } {
+      @pairings.get(id) == pairing
+    }
+  }
+}
+
 // Repairs a broken pairing by adding bookings after the break, which have to make it legal.
 pub fn Roster.complete(edit self, pairing: Id<Pairing>, bookings: [Booking]) {
+  claim if fails { identical(self, old self) } else { @has_repaired(old self, pairing) }
+
   if not @is_broken(pairing) { fail Refusal.not_broken }
 
   added = bookings.map(booking => @free_segment(booking))
@@ -140,14 +203,92 @@ pub fn Roster.complete(edit self, pairing: Id<Pairing>, bookings: [Booking]) {
   flights = flights_of(broken.segments + added)
   if @rules.find_fault(broken.base, flights) is some(fault) { fail Refusal.illegal(fault) }
 
-  for segment in added { @push_segment(pairing, segment) }
-  @pairings.at(pairing).status = :repaired
+  @finish(pairing, added, :repaired)
+}
+
+// True if this pairing was broken and is now repaired, with its base and its earlier segments, and
+// no other pairing has changed.
+pub spec fn Roster.has_repaired(self, before: Roster, id: Id<Pairing>) -> Bool {
+  broken = before.pairings.get(id) else return false
+  repaired = @pairings.get(id) else return false
+  broken.status == :broken
+    and repaired.status == :repaired
+    and repaired.base == broken.base
+    and repaired.segments.first_items(broken.segments.size) == broken.segments
+    and @changed_only(before, id)
+}
+
+// Adds the segments that make a broken pairing legal.
+fn Roster.finish(edit self, pairing: Id<Pairing>, added: [Segment], status: Status) {
+  spec start = old @pairings.at(pairing)
+  proved require @is_broken(pairing)
+  proved require every segment in added { @describes(segment) and @holder(segment) is none }
+  proved require is_legal(
+    @rules,
+    @pairings.at(pairing).base,
+    flights_of(@pairings.at(pairing).segments + added),
+  )
+  claim @pairings.get(pairing) == Pairing { ..start, status, segments: start.segments + added }
+  claim @changed_only(old self, pairing)
+
+  for at, segment in added {
+    invariant @pairings.get(pairing) == Pairing { ..start, segments: start.segments + added[..at] }
+    invariant @changed_only(old self, pairing)
+    invariant every later in at..added.size {
+      @describes(added[later]) and @holder(added[later]) is none
+    }
+
+    proof departs_in_order(@rules, flights_of(start.segments + added))
+    @push_segment(pairing, segment)
+  }
+
+  @pairings.at(pairing).status = status
+}
+
+spec fn Roster.changed_only(self, before: Roster, pairing: Id<Pairing>) -> Bool {
+  @rules == before.rules and every other: Id<Pairing> {
+    other == pairing or @pairings.get(other) == before.pairings.get(other)
+  }
+}
+
+proof fn departs_in_order(rules: Rules, flights: [Flight]) {
+  require duty.is_connected(rules, flights)
+  claim every later in 0..flights.size {
+    every earlier in 0..later { flights[earlier].departs < flights[later].departs }
+  }
+
+  if flights.size > 1 { departs_in_order(rules, flights[..flights.size - 1]) }
 }
 
 // Takes this segment and all later ones from a pairing, since its crew can't get to them.
 fn Roster.break_at(edit self, place: Place) {
+  proved require @pairings.has(place.pairing)
+  claim @segment_at(place) is none
+  claim @changed_only(old self, place.pairing)
+  claim @only_released(old self)
+
   @pairings.at(place.pairing).status = :broken
-  while @pairings.at(place.pairing).segments.size > place.position { @pop_segment(place.pairing) }
+  while @pairings.at(place.pairing).segments.size > place.position {
+    invariant @is_broken(place.pairing)
+    invariant @changed_only(old self, place.pairing)
+    invariant @only_released(old self)
+
+    @pop_segment(place.pairing)
+  }
+}
+
+// True if the legs and seats are the same ones, and none has a new holder.
+spec fn Roster.only_released(self, before: Roster) -> Bool {
+  identical(@cabins, before.cabins)
+    and every id: Id<Leg> {
+      @legs.has(id) == before.legs.has(id)
+        and if @legs.get(id)?.crew is some(:assigned(place)) {
+          before.legs.get(id)?.crew == :assigned(place)
+        }
+    }
+    and every id: Id<Seat> {
+      if @seats.get(id)?.rider is some(place) { before.seats.get(id)?.rider == place }
+    }
 }
 
 // Returns the segment that a booking would add, or fails if some pairing already has it.
@@ -169,6 +310,8 @@ fn Roster.free_segment(self, booking: Booking) -> Segment {
 }
 
 fn Roster.push_segment(edit self, pairing: Id<Pairing>, segment: Segment) {
+  proved require @is_broken(pairing) and @describes(segment) and @holder(segment) is none
+
   place = Place { pairing, position: @pairings.at(pairing).segments.size }
   if segment.seat is some(seat) {
     @seats.at(seat).rider = place
@@ -180,6 +323,8 @@ fn Roster.push_segment(edit self, pairing: Id<Pairing>, segment: Segment) {
 }
 
 fn Roster.pop_segment(edit self, pairing: Id<Pairing>) {
+  proved require @is_broken(pairing)
+
   segment = @pairings.at(pairing).segments.pop() else panic("the pairing has a segment")
   if segment.seat is some(seat) {
     @seats.at(seat).rider = none
@@ -189,3 +334,20 @@ fn Roster.pop_segment(edit self, pairing: Id<Pairing>) {
 }
 
 pub fn flights_of(segments: [Segment]) -> List<Flight> { segments.map(segment => segment.flight) }
+
+// No crew is sent to a leg that has gone, and no two are sent to fly one leg or to sit in one seat.
+pub proof fn nothing_is_missing_or_shared(roster: Roster, a: Id<Pairing>, b: Id<Pairing>) {
+  require roster.pairings.has(a) and roster.pairings.has(b)
+  claim every segment in roster.pairings.at(a).segments { roster.legs.has(segment.leg) }
+  claim if a != b {
+    every ours in roster.pairings.at(a).segments {
+      every theirs in roster.pairings.at(b).segments {
+        if ours.seat is none {
+          theirs.leg != ours.leg or theirs.seat is not none
+        } else {
+          theirs.seat != ours.seat
+        }
+      }
+    }
+  }
+}
