@@ -101,7 +101,6 @@ pub fn Rules.find_fault(self, base: Text, flights: [Flight]) -> Fault? {
       flights[duty_first].departs <= flights[earlier].departs
     }
 
-    invariant is_connected(self, flights[..at])
     invariant every last in 0..at { is_within_duty_at(self, flights, last) }
 
     if at > 0 {

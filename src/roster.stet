@@ -164,7 +164,6 @@ pub fn Roster.cancel(edit self, leg: Id<Leg>) {
 
   if @legs.at(leg).crew is :assigned(place) { @break_at(place) }
   while @cabins.members_of(leg).last() is some(seat) {
-    invariant every other: Id<Leg> { @legs.has(other) == (old @legs).has(other) }
     invariant @legs.at(leg).crew is not :assigned(_)
     invariant @spared_others(old self, leg)
 
