@@ -65,10 +65,15 @@ pub fn Desk.cancel(edit self, leg: Id<Leg>) {
   @offers.clear()
 }
 
-// Gives each broken pairing its best repair, until no more can be saved.
+// Gives each broken pairing its best repair, until no more can be saved. It fails only if the
+// lookup takes back a seat that it has just allowed. The earlier repairs then stand, so call it
+// again.
 pub fn accept_best(edit roster: Roster, is_available: readonly fn(Leg, Seat) -> Bool) {
-  // Crews that are away from their base have the first pick of seats and fragments.
-  var waiting = roster.broken_pairings().sorted_by(id => roster.pairings.at(id).is_at_base())
+  // Crews that are away from their base have the first pick of seats and fragments, and first among
+  // them are those with only one way home.
+  var waiting = roster.broken_pairings()
+  choices = Map.of(waiting, id => (id, search.best_repairs(roster, id, 2, [], is_available).size))
+  waiting.sort_by(id => (roster.pairings.at(id).is_at_base(), choices[id]))
 
   // A repair gives stranded legs a crew. That opens their seats to pairings that had no repair.
   loop {

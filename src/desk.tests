@@ -93,3 +93,21 @@ test "accept_best leaves a stranded leg to the crew that needs it to get home" {
   accept_best(edit roster, any_seat)
   expect roster.broken_pairings() == [pairing_named(roster, "A")]
 }
+
+test "accept_best leaves the last seat to the crew that can't wait for the next flight" {
+  var roster = day("""
+    leg a1 ORD DEN 06:00 08:00
+    leg a2 DEN ORD 09:00 11:00
+    leg b1 ORD DEN 02:00 04:00
+    leg b2 DEN ORD 09:00 11:00
+    leg early DEN ORD 09:30 11:30
+    leg late DEN ORD 11:00 13:00
+    seats early 1A
+    seats late 1A
+    pairing A ORD a1 a2
+    pairing B ORD b1 b2
+    cancel a2 b2
+    """)
+  accept_best(edit roster, any_seat)
+  expect roster.broken_pairings() == []
+}
