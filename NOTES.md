@@ -19,4 +19,26 @@
 4. No leg is flown by two pairings, and no deadhead seat is held by two.
 5. No pairing refers to a cancelled leg, whether to fly it or to ride on it.
 6. Only a repair that the scheduler accepts changes the roster, and it changes no other pairing.
-7. Repairs are offered best first, and no crew is given up on while there's a way to bring it home.
+7. Repairs are offered best first, and a pairing that can be repaired with the seats and legs that are
+   free is offered its best repair.
+
+## Other rules
+- The spec gives no time of day for the storm. A crew flies its pairing up to the first cancelled leg,
+  and one that hasn't left its base isn't sent out before its planned first departure.
+- A pairing loses everything after the break at once. Its later legs and seats are open to any repair.
+- A pairing whose crew is at its base is still broken. If it has flown, one repair is to end the trip
+  there. If it hasn't, it's saved only by flying some leg.
+- Repairs that tie are ranked by how many of the pairing's own legs they keep, and then by arrival.
+- A rest isn't duty, so a flight after a night's rest can rank above a long wait for an earlier one.
+- Deadheads in a row never return to an airport. Below the best repair, a roundabout route may be left
+  out if a shorter one exists, even if the scheduler has rejected the shorter one.
+- A leg that's in no pairing is taken to have a crew of its own, so it can be ridden but not flown.
+- No repair deadheads on a leg that has lost its crew. A pairing that already did isn't counted as
+  broken, since the leg isn't cancelled, but the roster flags that line.
+- A repair's seats are chosen when it's accepted. If another crew has taken what it needs, it's refused.
+- A rejected repair is never offered again. `without` lasts until that pairing's next retry.
+- `--accept-best` repairs one pairing at a time: crews away from base before the others, and in each
+  group those with only one repair first. It doesn't look for the best roster as a whole.
+- A pairing that's left undecided is listed as not saved.
+- A file with a pairing that's illegal as planned is refused whole.
+- A mistyped decision can be typed again at a terminal. From a file or a pipe, it ends the run with 2.
