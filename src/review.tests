@@ -59,3 +59,30 @@ test "a line that makes no sense is a mistake" {
   _ = review.decide("accept A")
   expect review.decide("retry A") fails Mistake { message: "A isn't broken" }
 }
+
+test "a crew that's back at its base can end the trip, or ride out to rejoin it" {
+  roster = day("""
+    leg a1 ORD DEN 06:00 07:00
+    leg a2 DEN ORD 07:30 08:30
+    leg a3 ORD MSP 09:00 10:00
+    leg a4 MSP DEN 11:00 12:00
+    leg a5 DEN ORD 13:00 14:00
+    leg north ORD MSP 09:30 10:30
+    seats north 1A
+    pairing A ORD a1 a2 a3 a4 a5
+    cancel a3
+    """)
+  var review = Review.new(roster, 3)
+  expect review.all_offers() == """
+    A (ORD): crew back at base from 08:30
+      1. +0 min duty, 0 deadheads
+         end the trip here
+         drops    a4 a5
+      2. +0 min duty, 1 deadhead
+         deadhead north ORD 09:30 -> MSP 10:30
+         fly      a4 MSP 11:00 -> DEN 12:00
+         fly      a5 DEN 13:00 -> ORD 14:00
+
+    """
+  expect review.decide("") == "" and review.decide("accept A") == "A is repaired.\n"
+}

@@ -137,3 +137,13 @@ test "a completion has to be legal, and can't fly a leg that has a crew elsewher
   expect roster.complete(pairing, roster.bookings("back")) fails Refusal.leg_taken("back")
   expect roster.pairings.at(pairing).status == :broken and roster.leg_names(pairing) == "out"
 }
+
+test "the id of a cancelled leg, or of one of its seats, can't be used again" {
+  var roster = sample()
+  leg = roster.leg("back")
+  plans = [roster.bookings("out back"), roster.bookings("out back/1A")]
+  roster.cancel(leg)
+  expect roster.add_seat(leg, "1C") fails Refusal.no_such_leg
+  expect roster.add_pairing("A", "ORD", plans[0]) fails Refusal.no_such_leg
+  expect roster.add_pairing("A", "ORD", plans[1]) fails Refusal.no_such_seat
+}
