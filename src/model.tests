@@ -5,6 +5,7 @@ import random { Rng }
 import ./duty { Flight, Rules }
 import ./repairs { Repair, Step }
 import ./roster { Booking, Leg, Pairing, Roster, Seat }
+import ./samples { day, pairing_named, summary }
 import ./search
 
 // Returns each minute that a crew is on duty, or none if it can't fly these flights in turn.
@@ -102,15 +103,21 @@ fn expect_rules_hold(roster: Roster) {
   expect roster.seats.values.count(seat => seat.rider is not none) == ridden.size
 }
 
-const airports: List<Text> = ["ORD", "DEN", "SFO", "MSP"]
+const all_airports: List<Text> = ["ORD", "DEN", "SFO", "MSP", "ASE"]
+
+// The kind of day to draw. The fewer its airports, the more ways there are between two of them.
+data Shape {
+  min_connection: Int where 0 <= it <= 3,
+  max_duty: Int where 4 <= it <= 40,
+  min_rest: Int where 0 <= it <= 40,
+  airports: Int where 2 <= it <= 5,
+}
 
 // Returns a day of a few pairings, each of which is a random walk that came back to its base.
-fn random_day(edit rng: Rng) -> Roster {
-  var roster = Roster.new(Rules {
-    min_connection: rng.between(0, 2),
-    max_duty: rng.between(6, 20),
-    min_rest: rng.between(3, 12),
-  })
+fn random_day(edit rng: Rng, shape: Shape) -> Roster {
+  Shape { min_connection, max_duty, min_rest, .. } = shape
+  var roster = Roster.new(Rules { min_connection, max_duty, min_rest })
+  airports = all_airports[..shape.airports]
 
   for number in 0..36 {
     route = rng.sample(airports, 2)
@@ -166,31 +173,174 @@ fn checked_repairs(roster: Roster, id: Id<Pairing>, planned: [Int]) -> List<Repa
   found
 }
 
-// Cancels legs and repairs pairings in turn, so that repaired pairings break again.
-fn weather_storm(seed: u64) {
-  var rng = random.new(seed)
-  var roster = random_day(edit rng)
-  planned = Map.of(roster.pairings.by_id.ids(), id => {
+// True if a way takes two deadheads or more to an airport where a cheaper way has the crew before
+// they leave, and from which it goes on just the same. Only such a way may be left out.
+fn is_roundabout(roster: Roster, id: Id<Pairing>, way: Way, ways: [Way]) -> Bool {
+  for end in 2..=way.steps.size {
+    if not way.steps[end - 2..end].all(step => step.is_deadhead) { continue }
+    leaves = roster.legs.at(way.steps[end - 2].leg).flight.departs
+    airport = roster.legs.at(way.steps[end - 1].leg).flight.to
+    rest = way.steps[end..]
+    for other in ways {
+      if (other.rank.0, other.rank.1) >= (way.rank.0, way.rank.1) { continue }
+      if other.steps.last_items(rest.size) != rest { continue }
+      lead =
+        other.steps[..other.steps.size - rest.size].map(step => roster.legs.at(step.leg).flight)
+      trip = flights(roster, roster.pairings.at(id)) + lead
+      last = trip.last() else return true  // The crew can wait at its base.
+      if last.to == airport and last.arrives <= leaves { return true }
+    }
+  }
+
+  false
+}
+
+// Checks all that the search promises of a list of up to `count` offers. `ways` are the model's.
+fn expect_best_offers(
+  roster: Roster,
+  id: Id<Pairing>,
+  offers: [Repair],
+  count: Size,
+  rejected: [Repair],
+  ways: [Way],
+) {
+  way_of = Map.of(ways, way => (way.steps, way))
+  for offer in offers {
+    expect way_of.has(offer.steps) and not rejected.has(offer)
+    expect offer == repair_by(roster, id, way_of[offer.steps])
+  }
+
+  ranks = offers.map(offer => way_of[offer.steps].rank)
+  expect ranks.is_sorted() and offers.size <= count
+  expect Set.of(offers.map(offer => offer.steps)).size == offers.size
+
+  for way in ways {
+    repair = repair_by(roster, id, way)
+    if offers.has(repair) or rejected.has(repair) { continue }
+    if offers.size == count and ranks.all(rank => rank <= way.rank) { continue }
+    expect is_roundabout(roster, id, way, ways)
+  }
+}
+
+fn repair_by(roster: Roster, id: Id<Pairing>, way: Way) -> Repair {
+  kept = roster.pairings.at(id).segments.size
+  Repair { pairing: id, kept, steps: way.steps, added_duty: way.rank.0, deadheads: way.rank.1 }
+}
+
+// Checks short lists of offers after rejections of the best, and of any. Returns every repair.
+fn repairs_checked_after_rejections(
+  edit rng: Rng,
+  roster: Roster,
+  id: Id<Pairing>,
+  planned: [Int],
+) -> List<Repair> {
+  ways = all_ways(roster, id, planned, []).sorted_by(way => way.rank)
+  every_repair = ways.map(way => repair_by(roster, id, way))
+  for count in 1..=3 {
+    some_count = rng.below(min(ways.size, 6) + 1)
+    for rejected in [[], copy every_repair[..some_count], rng.sample(every_repair, some_count)] {
+      offers = search.best_repairs(roster, id, count, rejected, is_on_sale)
+      expect_best_offers(roster, id, offers, count, rejected, ways)
+    }
+  }
+
+  every_repair
+}
+
+// Returns the minutes that each pairing of a day with no cancellations is on duty.
+fn planned_minutes(roster: Roster) -> Map<Id<Pairing>, List<Int>> {
+  Map.of(roster.pairings.by_id.ids(), id => {
     pairing = roster.pairings.at(id)
     (id, duty_minutes(roster.rules, pairing.base, flights(roster, pairing)) else panic("illegal"))
   })
+}
 
+// Cancels legs and repairs pairings in turn, so that repaired pairings break again.
+fn weather_storm(
+  edit rng: Rng,
+  shape: Shape,
+  check_repairs: fn(edit Rng, Roster, Id<Pairing>, [Int]) -> List<Repair>,
+) {
+  var roster = random_day(edit rng, shape)
+  planned = planned_minutes(roster)
   for _ in 0..3 {
     for leg in rng.sample(roster.legs.by_id.ids(), 4) { roster.cancel(leg) }
     expect_rules_hold(roster)
 
     for id, minutes in planned {
       if roster.pairings.at(id).status != :broken { continue }
-      repair = rng.choice(checked_repairs(roster, id, minutes)) else continue
+      choices = check_repairs(edit rng, roster, id, minutes)
+      repair = rng.choice(choices) else continue
       repairs.apply(edit roster, repair, is_on_sale)
       expect_rules_hold(roster)
     }
   }
 }
 
-// The seeds are fixed because the model is stricter than the search promises to be: it also expects
-// the rare roundabout route that `without_outdone` may drop. None of these days has one.
+// The seeds are fixed because this is stricter than the search promises to be: it also expects the
+// rare roundabout route that `without_outdone` may drop. None of these days has one.
 test "the search finds what the model does, and the rules hold through a storm" {
   set_time_limit(120s)
-  for seed in 0..3000 { weather_storm(u64(seed)) }
+  for seed in 0..3000 {
+    var rng = random.new(u64(seed))
+    shape = Shape {
+      min_connection: rng.between(0, 2),
+      max_duty: rng.between(6, 20),
+      min_rest: rng.between(3, 12),
+      airports: 4,
+    }
+
+    weather_storm(
+      edit rng,
+      shape,
+      (edit _, roster, id, planned) => checked_repairs(roster, id, planned),
+    )
+  }
+}
+
+test "on any day, only a roundabout repair is missing from the offers" (seed: u64, shape: Shape) {
+  set_time_limit(120s)
+  var rng = random.new(seed)
+  for _ in 0..10 {
+    weather_storm(edit rng, shape, repairs_checked_after_rejections)
+  }
+}
+
+// Random days almost never have one. Here `north1` and `north2` crowd out the route by `b2`.
+test "a repair is roundabout only if it comes round to where the crew could have waited" {
+  roster = day("""
+    leg a1 ORD DEN 06:00 07:00
+    leg a2 DEN ORD 14:00 15:00
+    leg b1 ORD DEN 06:00 07:00
+    leg b2 DEN ASE 08:00 08:30
+    leg b3 ASE ORD 09:00 10:00
+    leg north1 DEN MSP 07:30 08:30
+    leg north2 DEN MSP 07:40 08:40
+    leg north3 ASE MSP 09:00 09:30
+    leg west MSP SFO 10:00 11:00
+    leg back SFO DEN 11:30 12:30
+    leg home DEN ORD 13:00 14:00
+    leg slow SFO ORD 12:00 15:30
+    seats north1 1A
+    seats north2 1A
+    seats north3 1A
+    seats west 1A
+    seats back 1A
+    seats home 1A
+    seats slow 1A
+    pairing A ORD a1 a2
+    pairing B ORD b1 b2 b3
+    cancel a2 b1 b3
+    """)
+  id = pairing_named(roster, "A")
+  ways = all_ways(roster, id, List.filled_by(9 * 60, minute => 6 * 60 + minute), [])
+    .sorted_by(way => way.rank)
+  roundabout = ways.filter(way => is_roundabout(roster, id, way, ways))
+  expect ways.size == 5
+  expect roundabout.map(way => summary(roster, repair_by(roster, id, way)))
+    == ["b2 *north3 *west *back *home +0"]
+
+  rejected = [repair_by(roster, id, ways[0])]
+  offers = search.best_repairs(roster, id, 1, rejected, is_on_sale)
+  expect_best_offers(roster, id, offers, 1, rejected, ways)
 }
