@@ -111,6 +111,7 @@ data Shape {
   max_duty: Int where 4 <= it <= 40,
   min_rest: Int where 0 <= it <= 40,
   airports: Int where 2 <= it <= 5,
+  round_trips: Int where 0 <= it <= 4,  // how many legs land where they took off
 }
 
 // Returns a day of a few pairings, each of which is a random walk that came back to its base.
@@ -122,7 +123,8 @@ fn random_day(edit rng: Rng, shape: Shape) -> Roster {
   for number in 0..36 {
     route = rng.sample(airports, 2)
     departs = rng.below(30)
-    flight = Flight { from: route[0], to: route[1], departs, arrives: departs + rng.between(1, 3) }
+    to = if number < shape.round_trips { route[0] } else { route[1] }
+    flight = Flight { from: route[0], to, departs, arrives: departs + rng.between(1, 3) }
     leg = roster.add_leg("F{number}", flight)
     for seat in ["sold", "1A", "1B"][..rng.below(4)] { _ = roster.add_seat(leg, seat) }
   }
@@ -288,6 +290,7 @@ test "the search finds what the model does, and the rules hold through a storm" 
       max_duty: rng.between(6, 20),
       min_rest: rng.between(3, 12),
       airports: 4,
+      round_trips: 0,
     }
 
     weather_storm(

@@ -99,6 +99,8 @@ fn Search.add(edit self, airport: Str, route: Route) {
 fn Search.routes_onto(self, step: Step) -> List<Route> {
   flight = @roster.legs.at(step.leg).flight
   waiting = @waiting.get(flight.from) else return []
+  if step.is_deadhead and flight.to == flight.from { return [] }  // It's a circle by itself.
+
   waiting.filter_map(previous => {
     route = try @extended(previous, step)
     if @is_too_costly(route) { return none }

@@ -85,6 +85,11 @@ test "deadheads don't go in a circle" {
   expect offers(lines) == ["*home +0"]
 }
 
+test "a leg that lands where it took off is no deadhead" {
+  lines = stranded + seated("tour", "DEN DEN 09:00 10:00") + seated("home", "DEN ORD 12:00 14:00")
+  expect offers(lines) == ["*home +0"]
+}
+
 test "a costlier route is kept if only it has the duty time to get home" {
   lines = seated("direct", "ORD SFO 06:00 10:00")
     + seated("north", "ORD MSP 08:00 09:00")
