@@ -79,6 +79,25 @@ test "accept_best comes back for a crew that can ride on a leg that another has 
   expect roster.broken_pairings() == []
 }
 
+port Reservations {
+  is_unsold(seat: Str) readonly -> Bool
+}
+
+test "accept_best keeps its earlier repairs if a seat is taken back, and can be called again" {
+  var roster = day(two_stranded)
+
+  // Each crew's seat is asked about for the order of turns, for its search, and for its repair.
+  for answer in [true, true, true, true, true, false] { Reservations.is_unsold.answer_next(answer) }
+  expect accept_best(
+    edit roster,
+    (_, seat) => Reservations.is_unsold(seat.name),
+  ) fails Stale.no_seat("home")
+  expect roster.broken_pairings() == [pairing_named(roster, "B")]
+
+  accept_best(edit roster, any_seat)
+  expect roster.broken_pairings() == []
+}
+
 test "accept_best leaves a stranded leg to the crew that needs it to get home" {
   var roster = day("""
     leg a1 ORD DEN 06:00 08:00

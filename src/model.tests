@@ -37,13 +37,13 @@ fn flights(roster: Roster, pairing: Pairing) -> List<Flight> {
 }
 
 // The lookup that these tests use.
-fn is_on_sale(_leg: Leg, seat: Seat) -> Bool { seat.name != "sold" }
+pub fn is_on_sale(_leg: Leg, seat: Seat) -> Bool { seat.name != "sold" }
 
 // What a repair is ranked by: added duty, deadheads, the pairing's own legs and the time it's home.
-data Way { steps: List<Step>, rank: (Int, Int, Int, Int) }
+pub data Way { steps: List<Step>, rank: (Int, Int, Int, Int) }
 
 // Returns every repair that begins with these steps. `planned` is the pairing's minutes of duty.
-fn all_ways(roster: Roster, id: Id<Pairing>, planned: [Int], steps: List<Step>) -> List<Way> {
+pub fn all_ways(roster: Roster, id: Id<Pairing>, planned: [Int], steps: List<Step>) -> List<Way> {
   pairing = roster.pairings.at(id)
   trip = flights(roster, pairing) + steps.map(step => roster.legs.at(step.leg).flight)
   minutes = duty_minutes(roster.rules, pairing.base, trip) else return []
@@ -80,7 +80,7 @@ fn all_ways(roster: Roster, id: Id<Pairing>, planned: [Int], steps: List<Step>) 
   ways
 }
 
-fn expect_rules_hold(roster: Roster) {
+pub fn expect_rules_hold(roster: Roster) {
   var flown = List<Id<Leg>>(), ridden = List<Id<Seat>>()
   for pairing in roster.pairings.by_id.values {
     for segment in pairing.segments {
@@ -106,7 +106,7 @@ fn expect_rules_hold(roster: Roster) {
 const all_airports: List<Text> = ["ORD", "DEN", "SFO", "MSP", "ASE"]
 
 // The kind of day to draw. The fewer its airports, the more ways there are between two of them.
-data Shape {
+pub data Shape {
   min_connection: Int where 0 <= it <= 3,
   max_duty: Int where 4 <= it <= 40,
   min_rest: Int where 0 <= it <= 40,
@@ -115,7 +115,7 @@ data Shape {
 }
 
 // Returns a day of a few pairings, each of which is a random walk that came back to its base.
-fn random_day(edit rng: Rng, shape: Shape) -> Roster {
+pub fn random_day(edit rng: Rng, shape: Shape) -> Roster {
   Shape { min_connection, max_duty, min_rest, .. } = shape
   var roster = Roster.new(Rules { min_connection, max_duty, min_rest })
   airports = all_airports[..shape.airports]
@@ -250,7 +250,7 @@ fn repairs_checked_after_rejections(
 }
 
 // Returns the minutes that each pairing of a day with no cancellations is on duty.
-fn planned_minutes(roster: Roster) -> Map<Id<Pairing>, List<Int>> {
+pub fn planned_minutes(roster: Roster) -> Map<Id<Pairing>, List<Int>> {
   Map.of(roster.pairings.by_id.ids(), id => {
     pairing = roster.pairings.at(id)
     (id, duty_minutes(roster.rules, pairing.base, flights(roster, pairing)) else panic("illegal"))
