@@ -42,8 +42,15 @@ pub fn is_on_sale(_leg: Leg, seat: Seat) -> Bool { seat.name != "sold" }
 // What a repair is ranked by: added duty, deadheads, the pairing's own legs and the time it's home.
 pub data Way { steps: List<Step>, rank: (Int, Int, Int, Int) }
 
-// Returns every repair that begins with these steps. `planned` is the pairing's minutes of duty.
-pub fn all_ways(roster: Roster, id: Id<Pairing>, planned: [Int], steps: List<Step>) -> List<Way> {
+// Returns every repair that begins with these steps. `planned` is the pairing's minutes of duty,
+// and `full` names legs on which the lookup allows no seat.
+pub fn all_ways(
+  roster: Roster,
+  id: Id<Pairing>,
+  planned: [Int],
+  steps: List<Step>,
+  full: [Text] = [],
+) -> List<Way> {
   pairing = roster.pairings.at(id)
   trip = flights(roster, pairing) + steps.map(step => roster.legs.at(step.leg).flight)
   minutes = duty_minutes(roster.rules, pairing.base, trip) else return []
@@ -69,12 +76,13 @@ pub fn all_ways(roster: Roster, id: Id<Pairing>, planned: [Int], steps: List<Ste
 
   for leg in roster.legs.by_id.ids() {
     is_deadhead = roster.legs.at(leg).crew is not :stranded(_)
+    if is_deadhead and full.has(roster.legs.at(leg).name) { continue }
     seats = roster.cabins.members_of(leg).map(seat => roster.seats.at(seat))
     if is_deadhead and not seats.any(seat => seat.rider is none and seat.name != "sold") {
       continue
     }
 
-    ways.append(all_ways(roster, id, planned, steps + [Step { leg, is_deadhead }]))
+    ways.append(all_ways(roster, id, planned, steps + [Step { leg, is_deadhead }], full))
   }
 
   ways
@@ -198,7 +206,7 @@ fn is_roundabout(roster: Roster, id: Id<Pairing>, way: Way, ways: [Way]) -> Bool
 }
 
 // Checks all that the search promises of a list of up to `count` offers. `ways` are the model's.
-fn expect_best_offers(
+pub fn expect_best_offers(
   roster: Roster,
   id: Id<Pairing>,
   offers: [Repair],
