@@ -41,11 +41,19 @@ pub fn Fault.position(self) -> Size? {
 }
 
 pub spec fn is_legal(rules: Rules, base: Text, flights: [Flight]) -> Bool {
-  flights.size > 0
-    and flights[0].from == base
-    and flights[flights.size - 1].to == base
+  flights.size > 0 and flights[flights.size - 1].to == base and is_flyable(rules, base, flights)
+}
+
+// True if a crew can set out from its base and take these flights in turn, wherever they leave it.
+pub spec fn is_flyable(rules: Rules, base: Text, flights: [Flight]) -> Bool {
+  (flights.size == 0 or flights[0].from == base)
     and is_connected(rules, flights)
     and is_within_duty(rules, flights)
+}
+
+pub proof fn start_is_flyable(rules: Rules, base: Text, flights: [Flight], start: [Flight]) {
+  require is_flyable(rules, base, flights) and start.is_prefix_of(flights)
+  claim is_flyable(rules, base, start)
 }
 
 pub spec fn is_connected(rules: Rules, flights: [Flight]) -> Bool {

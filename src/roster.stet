@@ -1,6 +1,6 @@
 // The day's legs, deadhead seats and pairings. Every change to a pairing is made here.
 import idmap { Groups, Id, IdMap, NamedIdMap }
-import ./duty { Fault, Flight, Period, Rules, is_legal }
+import ./duty { Fault, Flight, Period, Rules, is_flyable, is_legal }
 
 pub data Leg { name: Text, flight: Flight, crew: Crew }
 
@@ -86,6 +86,12 @@ pub type Roster {
   }
   claim every id: Id<Seat> {
     if @seats.get(id)?.rider is some(place) { @segment_at(place)?.seat == id }
+  }
+  // Even a broken pairing starts at its base, makes its connections and keeps its duty limit.
+  claim every id: Id<Pairing> {
+    if @pairings.get(id) is some(pairing) {
+      is_flyable(@rules, pairing.base, flights_of(pairing.segments))
+    }
   }
   // A pairing that isn't broken keeps all the rules.
   claim every id: Id<Pairing> {
@@ -238,6 +244,12 @@ fn Roster.finish(edit self, pairing: Id<Pairing>, added: [Segment], status: Stat
     }
 
     proof departs_in_order(@rules, flights_of(start.segments + added))
+    proof duty.start_is_flyable(
+      @rules,
+      start.base,
+      flights_of(start.segments + added),
+      flights_of(@pairings.at(pairing).segments + [segment]),
+    )
     @push_segment(pairing, segment)
   }
 
@@ -310,6 +322,11 @@ fn Roster.free_segment(self, booking: Booking) -> Segment {
 
 fn Roster.push_segment(edit self, pairing: Id<Pairing>, segment: Segment) {
   proved require @is_broken(pairing) and @describes(segment) and @holder(segment) is none
+  proved require is_flyable(
+    @rules,
+    @pairings.at(pairing).base,
+    flights_of(@pairings.at(pairing).segments + [segment]),
+  )
 
   place = Place { pairing, position: @pairings.at(pairing).segments.size }
   if segment.seat is some(seat) {
@@ -330,9 +347,21 @@ fn Roster.pop_segment(edit self, pairing: Id<Pairing>) {
   } else {
     @legs.at(segment.leg).crew = :stranded(pairing)
   }
+
+  proof duty.start_is_flyable(
+    @rules,
+    @pairings.at(pairing).base,
+    flights_of((old @pairings).at(pairing).segments),
+    flights_of(@pairings.at(pairing).segments),
+  )
 }
 
-pub fn flights_of(segments: [Segment]) -> List<Flight> { segments.map(segment => segment.flight) }
+pub fn flights_of(segments: [Segment]) -> List<Flight> {
+  claim result.size == segments.size
+  claim every at, segment in segments { result[at] == segment.flight }
+
+  segments.map(segment => segment.flight)
+}
 
 // No crew is sent to a leg that has gone, and no two are sent to fly one leg or to sit in one seat.
 pub proof fn nothing_is_missing_or_shared(roster: Roster, a: Id<Pairing>, b: Id<Pairing>) {
