@@ -61,6 +61,12 @@ pub fn Desk.reject(
 
 // Cancels another leg. That withdraws all offers, since any of them may have counted on it.
 pub fn Desk.cancel(edit self, leg: Id<Leg>) {
+  claim succeeds == (old @roster).legs.has(leg)
+  claim if fails { identical(self, old self) } else { @roster.has_cancelled(old @roster, leg) }
+  claim if succeeds {
+    every pairing: Id<Pairing> { @offers_for(pairing).is_empty() }
+  }
+
   @roster.cancel(leg)
   @offers.clear()
 }

@@ -159,19 +159,15 @@ pub fn Roster.add_pairing(edit self, name: Text, base: Text, bookings: [Booking]
 // Removes a leg and its seats. Each pairing that flew it or rode on it is cut off there.
 pub fn Roster.cancel(edit self, leg: Id<Leg>) {
   claim succeeds == (old @legs).has(leg)
-  claim if fails { identical(self, old self) }
-  claim every other: Id<Leg> {
-    @legs.has(other) == (other != leg and (old @legs).has(other))
-  }
-
-  claim @spared_others(old self, leg)
+  claim if fails { identical(self, old self) } else { @has_cancelled(old self, leg) }
 
   if not @legs.has(leg) { fail Refusal.no_such_leg }
 
   if @legs.at(leg).crew is :assigned(place) { @break_at(place) }
   while @cabins.members_of(leg).last() is some(seat) {
-    invariant @legs.at(leg).crew is not :assigned(_)
-    invariant @spared_others(old self, leg)
+    invariant @legs.has(leg) and @legs.at(leg).crew is not :assigned(_)
+    invariant @cut_only_at(old self, leg)
+    invariant @kept_other_legs(old self, leg)
 
     if @seats.at(seat).rider is some(place) { @break_at(place) }
     _ = @cabins.remove_member(seat)
@@ -181,13 +177,55 @@ pub fn Roster.cancel(edit self, leg: Id<Leg>) {
   _ = @legs.remove(leg)
 }
 
-// True if the rules are as they were, and so is each pairing that had no use for this leg.
-pub spec fn Roster.spared_others(self, before: Roster, leg: Id<Leg>) -> Bool {
-  @rules == before.rules and every id: Id<Pairing> {
-    if before.pairings.get(id) is some(pairing)
-        and every segment in pairing.segments { segment.leg != leg } {
-      @pairings.get(id) == pairing
+// True if the leg is gone, each pairing that used it is broken and has exactly its segments before
+// it, and every other pairing is as it was.
+pub spec fn Roster.has_cancelled(self, before: Roster, leg: Id<Leg>) -> Bool {
+  not @legs.has(leg)
+    and @rules == before.rules
+    and @kept_other_legs(before, leg)
+    and every id: Id<Pairing> {
+      if before.pairings.get(id) is some(was)
+          and was.segments.find_where(segment => segment.leg == leg) is some(position) {
+        @pairings.get(id) == was.cut_at(position)
+      } else {
+        @pairings.get(id) == before.pairings.get(id)
+      }
     }
+}
+
+spec fn Pairing.cut_at(self, position: Size) -> Pairing {
+  Pairing { ..self, status: :broken, segments: @segments.first_items(position) }
+}
+
+// True if each pairing is as it was, or else is cut off where it used this leg.
+spec fn Roster.cut_only_at(self, before: Roster, leg: Id<Leg>) -> Bool {
+  @rules == before.rules and every id: Id<Pairing> {
+    @pairings.get(id) == before.pairings.get(id)
+      or (before.pairings.get(id) is some(was)
+        and @pairings.get(id) is some(now)
+        and was.segments.get(now.segments.size)?.leg == leg
+        and now == was.cut_at(now.segments.size))
+  }
+}
+
+// True if every leg but this one is still there with its seats, and has only been released.
+spec fn Roster.kept_other_legs(self, before: Roster, leg: Id<Leg>) -> Bool {
+  every id: Id<Leg> { id == leg or @is_kept_or_stranded(before, id) } and every id: Id<Seat> {
+    if before.cabins.owner_of(id) != leg {
+      @cabins.owner_of(id) == before.cabins.owner_of(id)
+        and @seats.get(id)?.name == before.seats.get(id)?.name
+    }
+  }
+}
+
+// True if a leg is as it was, unless its pairing has lost it, which leaves it stranded.
+spec fn Roster.is_kept_or_stranded(self, before: Roster, id: Id<Leg>) -> Bool {
+  if before.legs.get(id) is some(was)
+      and was.crew is :assigned(place)
+      and @segment_at(place) is none {
+    @legs.get(id) == Leg { ..was, crew: :stranded(place.pairing) }
+  } else {
+    @legs.get(id) == before.legs.get(id)
   }
 }
 
@@ -273,14 +311,17 @@ proof fn departs_in_order(rules: Rules, flights: [Flight]) {
 
 // Takes this segment and all later ones from a pairing, since its crew can't get to them.
 fn Roster.break_at(edit self, place: Place) {
-  proved require @pairings.has(place.pairing)
-  claim @segment_at(place) is none
+  spec start = old @pairings.at(place.pairing)
+  proved require @segment_at(place) is not none
+  claim @pairings.get(place.pairing) == start.cut_at(place.position)
   claim @changed_only(old self, place.pairing)
   claim @only_released(old self)
 
   @pairings.at(place.pairing).status = :broken
   while @pairings.at(place.pairing).segments.size > place.position {
-    invariant @is_broken(place.pairing)
+    invariant @pairings.get(place.pairing) is some(now)
+      and now.segments.size >= place.position
+      and now == start.cut_at(now.segments.size)
     invariant @changed_only(old self, place.pairing)
     invariant @only_released(old self)
 
@@ -291,14 +332,10 @@ fn Roster.break_at(edit self, place: Place) {
 // True if the legs and seats are the same ones, and none has a new holder.
 spec fn Roster.only_released(self, before: Roster) -> Bool {
   identical(@cabins, before.cabins)
-    and every id: Id<Leg> {
-      @legs.has(id) == before.legs.has(id)
-        and if @legs.get(id)?.crew is some(:assigned(place)) {
-          before.legs.get(id)?.crew == :assigned(place)
-        }
-    }
+    and every id: Id<Leg> { @is_kept_or_stranded(before, id) }
     and every id: Id<Seat> {
-      if @seats.get(id)?.rider is some(place) { before.seats.get(id)?.rider == place }
+      @seats.get(id)?.name == before.seats.get(id)?.name
+        and if @seats.get(id)?.rider is some(place) { before.seats.get(id)?.rider == place }
     }
 }
 
