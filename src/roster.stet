@@ -231,12 +231,16 @@ spec fn Roster.is_kept_or_stranded(self, before: Roster, id: Id<Leg>) -> Bool {
 
 // Repairs a broken pairing by adding bookings after the break, which have to make it legal.
 pub fn Roster.complete(edit self, pairing: Id<Pairing>, bookings: [Booking]) {
+  claim succeeds == (old self).can_complete(pairing, bookings)
   claim if fails { identical(self, old self) } else { @has_repaired(old self, pairing) }
+  claim if succeeds { are_booked(@gained(old self, pairing), bookings) }
 
   if not @is_broken(pairing) { fail Refusal.not_broken }
 
   added = bookings.map(booking => @free_segment(booking))
-  for segment in added {
+  for at, segment in added {
+    invariant every booking in bookings[..at] { @is_open(booking) }
+
     leg = @legs.at(segment.leg)
     if segment.seat is none and leg.crew is :elsewhere { fail Refusal.leg_taken(leg.name) }
     if segment.seat is not none and leg.crew is :stranded(_) { fail Refusal.no_crew(leg.name) }
@@ -244,21 +248,111 @@ pub fn Roster.complete(edit self, pairing: Id<Pairing>, bookings: [Booking]) {
 
   broken = @pairings.at(pairing)
   flights = flights_of(broken.segments + added)
+  prove flights
+    == flights_of(broken.segments) + existing(bookings.map(booking => @flight_of(booking)))
   if @rules.find_fault(broken.base, flights) is some(fault) { fail Refusal.illegal(fault) }
 
   @finish(pairing, added, :repaired)
+  prove @gained(old self, pairing) == added
 }
 
-// True if this pairing was broken and is now repaired, with its base and its earlier segments, and
-// no other pairing has changed.
+// True if the pairing is broken, each booking is open to a repair, and they make it legal.
+pub spec fn Roster.can_complete(self, id: Id<Pairing>, bookings: [Booking]) -> Bool {
+  every booking in bookings { @is_open(booking) }
+    and @is_saved_by(id, bookings.map(booking => @flight_of(booking)))
+}
+
+// True if the pairing is broken, and these flights all exist and would make it legal.
+pub spec fn Roster.is_saved_by(self, id: Id<Pairing>, added: [Flight?]) -> Bool {
+  pairing = @pairings.get(id) else return false
+  pairing.status == :broken
+    and every flight in added { flight is not none }
+    and is_legal(@rules, pairing.base, flights_of(pairing.segments) + existing(added))
+}
+
+spec fn existing(flights: [Flight?]) -> [Flight] {
+  claim if every flight in flights { flight is not none } {
+    result.size == flights.size and every at, flight in flights { flight == result[at] }
+  }
+
+  if flights.is_empty() { return [] }
+  earlier = existing(flights[..flights.size - 1])
+  if flights[flights.size - 1] is some(last) { earlier + [last] } else { earlier }
+}
+
+// A repair may fly a stranded leg, or ride in a free seat of a leg that has a crew.
+pub spec fn Roster.is_open(self, booking: Booking) -> Bool {
+  match booking {
+    :fly(leg) => @is_stranded(leg)
+    :ride(seat) => @cabins.owner_of(seat) is some(leg)
+      and not @is_stranded(leg)
+      and @seats.get(seat)?.rider is none
+  }
+}
+
+pub spec fn Roster.is_stranded(self, leg: Id<Leg>) -> Bool {
+  @legs.get(leg)?.crew is some(:stranded(_))
+}
+
+pub spec fn Roster.flight_of(self, booking: Booking) -> Flight? {
+  match booking {
+    :fly(leg) => @legs.get(leg)?.flight
+    :ride(seat) => @legs.get(try @cabins.owner_of(seat))?.flight
+  }
+}
+
+// True if the segments are on just these legs and seats, in this order.
+pub spec fn are_booked(segments: [Segment], bookings: [Booking]) -> Bool {
+  segments.size == bookings.size and every at, segment in segments {
+    bookings[at] == if segment.seat is some(seat) { :ride(seat) } else { :fly(segment.leg) }
+  }
+}
+
+// Returns the segments that have been added to a pairing.
+pub spec fn Roster.gained(self, before: Roster, id: Id<Pairing>) -> [Segment] {
+  was = before.pairings.get(id) else return []
+  now = @pairings.get(id) else return []
+  now.segments[min(was.segments.size, now.segments.size)..]
+}
+
+// True if this pairing has been repaired, and nothing else has changed.
 pub spec fn Roster.has_repaired(self, before: Roster, id: Id<Pairing>) -> Bool {
+  @is_repaired_since(before, id) and @changed_only(before, id) and @only_crewed(before)
+}
+
+// True if this pairing was broken and is now repaired, with its base and its earlier segments. Each
+// new leg that it flies had lost its crew, and each that it rides on has one.
+pub spec fn Roster.is_repaired_since(self, before: Roster, id: Id<Pairing>) -> Bool {
   broken = before.pairings.get(id) else return false
-  repaired = @pairings.get(id) else return false
+  added = @gained(before, id)
   broken.status == :broken
-    and repaired.status == :repaired
-    and repaired.base == broken.base
-    and repaired.segments.first_items(broken.segments.size) == broken.segments
-    and @changed_only(before, id)
+    and @pairings.get(id) is some(repaired)
+    and repaired == Pairing { ..broken, status: :repaired, segments: repaired.segments }
+    and broken.segments.is_prefix_of(repaired.segments)
+    and every segment in added {
+      if segment.seat is none {
+        before.is_stranded(segment.leg)
+      } else {
+        not @is_stranded(segment.leg)
+      }
+    }
+}
+
+// True if the legs and seats are the same ones, and only a stranded leg has a new crew.
+pub spec fn Roster.only_crewed(self, before: Roster) -> Bool {
+  @has_same_timetable(before) and every id: Id<Leg> {
+    before.is_stranded(id) or @legs.get(id) == before.legs.get(id)
+  }
+}
+
+// True if the legs and seats are the same ones, whoever holds them.
+spec fn Roster.has_same_timetable(self, before: Roster) -> Bool {
+  identical(@cabins, before.cabins)
+    and every id: Id<Seat> { @seats.get(id)?.name == before.seats.get(id)?.name }
+    and every id: Id<Leg> {
+      @legs.get(id)?.name == before.legs.get(id)?.name
+        and @legs.get(id)?.flight == before.legs.get(id)?.flight
+    }
 }
 
 // Adds the segments that make a broken pairing legal.
@@ -273,10 +367,12 @@ fn Roster.finish(edit self, pairing: Id<Pairing>, added: [Segment], status: Stat
   )
   claim @pairings.get(pairing) == Pairing { ..start, status, segments: start.segments + added }
   claim @changed_only(old self, pairing)
+  claim @only_booked(old self, added)
 
   for at, segment in added {
     invariant @pairings.get(pairing) == Pairing { ..start, segments: start.segments + added[..at] }
     invariant @changed_only(old self, pairing)
+    invariant @only_booked(old self, added)
     invariant every later in at..added.size {
       @describes(added[later]) and @holder(added[later]) is none
     }
@@ -297,6 +393,14 @@ fn Roster.finish(edit self, pairing: Id<Pairing>, added: [Segment], status: Stat
 spec fn Roster.changed_only(self, before: Roster, pairing: Id<Pairing>) -> Bool {
   @rules == before.rules and every other: Id<Pairing> {
     other == pairing or @pairings.get(other) == before.pairings.get(other)
+  }
+}
+
+// True if the legs and seats are the same ones, and only a leg that's flown here has a new crew.
+spec fn Roster.only_booked(self, before: Roster, added: [Segment]) -> Bool {
+  @has_same_timetable(before) and every id: Id<Leg> {
+    @legs.get(id) == before.legs.get(id)
+      or any segment in added { segment.leg == id and segment.seat is none }
   }
 }
 
@@ -331,11 +435,10 @@ fn Roster.break_at(edit self, place: Place) {
 
 // True if the legs and seats are the same ones, and none has a new holder.
 spec fn Roster.only_released(self, before: Roster) -> Bool {
-  identical(@cabins, before.cabins)
+  @has_same_timetable(before)
     and every id: Id<Leg> { @is_kept_or_stranded(before, id) }
     and every id: Id<Seat> {
-      @seats.get(id)?.name == before.seats.get(id)?.name
-        and if @seats.get(id)?.rider is some(place) { before.seats.get(id)?.rider == place }
+      if @seats.get(id)?.rider is some(place) { before.seats.get(id)?.rider == place }
     }
 }
 
