@@ -12,6 +12,21 @@ pub type Desk {
   offers: Map<Id<Pairing>, List<Repair>> = Map(),
   rejected: Map<Id<Pairing>, List<Repair>> = Map(),
 }
+  // Only a broken pairing has offers. They're its own, and none has ever been rejected.
+  claim every pairing, offers in @offers {
+    every offer in offers {
+      offer.pairing == pairing and @roster.is_broken(pairing) and not @has_rejected(offer)
+    }
+  }
+  claim every method {
+    every repair: Repair {
+      if (old self).has_rejected(repair) { @has_rejected(repair) }
+    }
+  }
+
+pub spec fn Desk.has_rejected(self, repair: Repair) -> Bool {
+  @rejected.get(repair.pairing) is some(rejected) and rejected.has(repair)
+}
 
 // Returns a desk with nothing on offer. Call `retry` for each broken pairing to get its offers.
 pub fn Desk.new(take roster: Roster, count: Size) -> Desk { Desk { roster, count } }
@@ -21,6 +36,7 @@ pub fn Desk.offers_for(self, pairing: Id<Pairing>) -> [Repair] { @offers.get(pai
 
 // Replaces a pairing's offers by searching the roster and the seats as they are now.
 pub fn Desk.retry(edit self, pairing: Id<Pairing>, is_available: readonly fn(Leg, Seat) -> Bool) {
+  claim succeeds == (old @roster).is_broken(pairing)
   claim identical(@roster, old @roster)
 
   if not @roster.is_broken(pairing) { fail Refusal.not_broken }
@@ -35,9 +51,17 @@ pub fn Desk.accept(
   position: Size,
   is_available: readonly fn(Leg, Seat) -> Bool,
 ) {
+  spec offer = (old self).offers_for(pairing).get(position)
+  claim succeeds == (offer is some(chosen) and repairs.can_apply(old @roster, chosen, is_available))
   claim if fails { identical(self, old self) }
   claim if succeeds {
-    @roster.has_repaired(old @roster, (old self).offers_for(pairing)[position].pairing)
+    offer is some(chosen)
+      and chosen.pairing == pairing
+      and repairs.is_made(old @roster, @roster, chosen)
+  }
+
+  claim if succeeds {
+    repairs.took_allowed_seats(old @roster, @roster, pairing, is_available)
   }
 
   repair = @offers_for(pairing).get(position) else fail NotOnOffer {}
@@ -52,9 +76,12 @@ pub fn Desk.reject(
   position: Size,
   is_available: readonly fn(Leg, Seat) -> Bool,
 ) {
+  spec offer = (old self).offers_for(pairing).get(position)
+  claim if offer is some(chosen) { succeeds and @has_rejected(chosen) } else { fails NotOnOffer }
   claim identical(@roster, old @roster)
 
   repair = @offers_for(pairing).get(position) else fail NotOnOffer {}
+  _ = @offers.swap_remove(pairing)
   @rejected.get_or_insert(pairing, []).push(repair)
   @retry(pairing, is_available)
 }

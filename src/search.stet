@@ -39,6 +39,8 @@ pub fn best_repairs(
   is_available: readonly fn(Leg, Seat) -> Bool,
 ) -> List<Repair> {
   require roster.is_broken(id)
+  claim result.size <= count
+  claim every repair in result { repair.pairing == id and not rejected.has(repair) }
 
   pairing = roster.pairings.at(id)
   var search = Search { roster, id, pairing, width: count + rejected.size }
@@ -56,8 +58,12 @@ pub fn best_repairs(
     }
   }
 
-  var found = search.finished.map(at => search.repair(at))
-  found.retain(repair => not rejected.has(repair))
+  var found = List<Repair>()
+  for at in search.finished {
+    repair = search.repair(at)
+    if not rejected.has(repair) { found.push(repair) }
+  }
+
   found.truncate(count)
   found
 }
