@@ -102,6 +102,18 @@ pub fn Desk.cancel(edit self, leg: Id<Leg>) {
 // lookup takes back a seat that it has just allowed. The earlier repairs then stand, so call it
 // again.
 pub fn accept_best(edit roster: Roster, is_available: readonly fn(Leg, Seat) -> Bool) {
+  claim only_repaired(old roster, roster)
+  claim all_took_allowed_seats(old roster, roster, is_available)
+
+  // It stops only when the search finds nothing for any pairing that's still broken.
+  claim if succeeds {
+    every id: Id<Pairing> {
+      if roster.is_broken(id) {
+        search.best_repairs(roster, id, 1, [], is_available).is_empty()
+      }
+    }
+  }
+
   // Crews that are away from their base have the first pick of seats and fragments, and first among
   // them are those with only one way home.
   var waiting = roster.broken_pairings()
@@ -110,10 +122,35 @@ pub fn accept_best(edit roster: Roster, is_available: readonly fn(Leg, Seat) -> 
 
   // A repair gives stranded legs a crew. That opens their seats to pairings that had no repair.
   loop {
+    invariant only_repaired(old roster, roster)
+    invariant all_took_allowed_seats(old roster, roster, is_available)
+
+    invariant every id: Id<Pairing> {
+      if roster.is_broken(id) { waiting.has(id) }
+    }
+
+    spec start = roster
     var unsaved = List<Id<Pairing>>()
-    for id in waiting {
+    for at, id in waiting {
+      invariant only_repaired(old roster, roster)
+      invariant all_took_allowed_seats(old roster, roster, is_available)
+
+      invariant every each: Id<Pairing> {
+        if roster.is_broken(each) { unsaved.has(each) or waiting[at..].has(each) }
+      }
+
+      invariant unsaved.size <= at
+      invariant if unsaved.size == at {
+        identical(roster, start) and every each in unsaved {
+          roster.is_broken(each)
+            and search.best_repairs(roster, each, 1, [], is_available).is_empty()
+        }
+      }
+
       if search.best_repairs(roster, id, 1, [], is_available).first() is some(repair) {
+        spec earlier = roster
         repairs.apply(edit roster, repair, is_available)
+        proof seats_stay_allowed(old roster, earlier, roster, id, is_available)
       } else {
         unsaved.push(id)
       }
@@ -121,5 +158,50 @@ pub fn accept_best(edit roster: Roster, is_available: readonly fn(Leg, Seat) -> 
 
     if unsaved.size == waiting.size { return }
     waiting = unsaved
+  }
+}
+
+// True if each pairing is as it was, or else was broken and has been repaired.
+pub spec fn only_repaired(before: Roster, after: Roster) -> Bool {
+  after.rules == before.rules and after.only_crewed(before) and every id: Id<Pairing> {
+    after.pairings.get(id) == before.pairings.get(id) or after.is_repaired_since(before, id)
+  }
+}
+
+pub spec fn all_took_allowed_seats(
+  before: Roster,
+  after: Roster,
+  is_available: readonly fn(Leg, Seat) -> Bool,
+) -> Bool {
+  every id: Id<Pairing> { repairs.took_allowed_seats(before, after, id, is_available) }
+}
+
+proof fn seats_stay_allowed(
+  first: Roster,
+  earlier: Roster,
+  now: Roster,
+  id: Id<Pairing>,
+  is_available: readonly fn(Leg, Seat) -> Bool,
+) {
+  require only_repaired(first, earlier) and all_took_allowed_seats(first, earlier, is_available)
+  require now.has_repaired(earlier, id)
+    and repairs.took_allowed_seats(earlier, now, id, is_available)
+  claim all_took_allowed_seats(first, now, is_available)
+
+  prove earlier.pairings.get(id) == first.pairings.get(id)
+  prove now.gained(first, id) == now.gained(earlier, id)
+  prove every seat: Id<Seat> {
+    if earlier.seats.get(seat) is some(free) and free.rider is none {
+      first.seats.get(seat) == free
+    }
+  }
+
+  prove repairs.took_allowed_seats(first, now, id, is_available)
+  prove every other: Id<Pairing> {
+    other == id or now.gained(first, other) == earlier.gained(first, other)
+  }
+
+  prove every other: Id<Pairing> {
+    other == id or repairs.took_allowed_seats(first, now, other, is_available)
   }
 }

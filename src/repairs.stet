@@ -127,7 +127,12 @@ pub spec fn took_allowed_seats(
   is_available: readonly fn(Leg, Seat) -> Bool,
 ) -> Bool {
   every segment in after.gained(before, pairing) {
-    if segment.seat is some(seat) { is_allowed(before, segment.leg, seat, is_available) }
+    if segment.seat is some(id) {
+      after.legs.get(segment.leg) is some(leg)
+        and before.seats.get(id) is some(seat)
+        and seat.rider is none
+        and is_available(leg, seat)
+    }
   }
 }
 
