@@ -52,16 +52,16 @@ pub fn Desk.accept(
   is_available: readonly fn(Leg, Seat) -> Bool,
 ) {
   spec offer = (old self).offers_for(pairing).get(position)
-  claim succeeds == (offer is some(chosen) and repairs.can_apply(old @roster, chosen, is_available))
   claim if fails { identical(self, old self) }
   claim if succeeds {
     offer is some(chosen)
       and chosen.pairing == pairing
+      and repairs.fits(old @roster, chosen)
       and repairs.is_made(old @roster, @roster, chosen)
   }
 
-  claim if succeeds {
-    repairs.took_allowed_seats(old @roster, @roster, pairing, is_available)
+  claim if fails and offer is some(chosen) {
+    not repairs.fits(old @roster, chosen) or repairs.lacked_a_seat(old @roster, chosen)
   }
 
   repair = @offers_for(pairing).get(position) else fail NotOnOffer {}
@@ -103,14 +103,9 @@ pub fn Desk.cancel(edit self, leg: Id<Leg>) {
 // again.
 pub fn accept_best(edit roster: Roster, is_available: readonly fn(Leg, Seat) -> Bool) {
   claim only_repaired(old roster, roster)
-  claim all_took_allowed_seats(old roster, roster, is_available)
-
-  // It stops only when the search finds nothing for any pairing that's still broken.
   claim if succeeds {
     every id: Id<Pairing> {
-      if roster.is_broken(id) {
-        search.best_repairs(roster, id, 1, [], is_available).is_empty()
-      }
+      if roster.is_broken(id) { found_no_repair(roster, id) }
     }
   }
 
@@ -123,34 +118,24 @@ pub fn accept_best(edit roster: Roster, is_available: readonly fn(Leg, Seat) -> 
   // A repair gives stranded legs a crew. That opens their seats to pairings that had no repair.
   loop {
     invariant only_repaired(old roster, roster)
-    invariant all_took_allowed_seats(old roster, roster, is_available)
-
     invariant every id: Id<Pairing> {
       if roster.is_broken(id) { waiting.has(id) }
     }
 
-    spec start = roster
     var unsaved = List<Id<Pairing>>()
     for at, id in waiting {
       invariant only_repaired(old roster, roster)
-      invariant all_took_allowed_seats(old roster, roster, is_available)
-
       invariant every each: Id<Pairing> {
         if roster.is_broken(each) { unsaved.has(each) or waiting[at..].has(each) }
       }
 
       invariant unsaved.size <= at
       invariant if unsaved.size == at {
-        identical(roster, start) and every each in unsaved {
-          roster.is_broken(each)
-            and search.best_repairs(roster, each, 1, [], is_available).is_empty()
-        }
+        every each in unsaved { found_no_repair(roster, each) }
       }
 
       if search.best_repairs(roster, id, 1, [], is_available).first() is some(repair) {
-        spec earlier = roster
         repairs.apply(edit roster, repair, is_available)
-        proof seats_stay_allowed(old roster, earlier, roster, id, is_available)
       } else {
         unsaved.push(id)
       }
@@ -168,40 +153,13 @@ pub spec fn only_repaired(before: Roster, after: Roster) -> Bool {
   }
 }
 
-pub spec fn all_took_allowed_seats(
-  before: Roster,
-  after: Roster,
-  is_available: readonly fn(Leg, Seat) -> Bool,
-) -> Bool {
-  every id: Id<Pairing> { repairs.took_allowed_seats(before, after, id, is_available) }
-}
-
-proof fn seats_stay_allowed(
-  first: Roster,
-  earlier: Roster,
-  now: Roster,
-  id: Id<Pairing>,
-  is_available: readonly fn(Leg, Seat) -> Bool,
-) {
-  require only_repaired(first, earlier) and all_took_allowed_seats(first, earlier, is_available)
-  require now.has_repaired(earlier, id)
-    and repairs.took_allowed_seats(earlier, now, id, is_available)
-  claim all_took_allowed_seats(first, now, is_available)
-
-  prove earlier.pairings.get(id) == first.pairings.get(id)
-  prove now.gained(first, id) == now.gained(earlier, id)
-  prove every seat: Id<Seat> {
-    if earlier.seats.get(seat) is some(free) and free.rider is none {
-      first.seats.get(seat) == free
-    }
-  }
-
-  prove repairs.took_allowed_seats(first, now, id, is_available)
-  prove every other: Id<Pairing> {
-    other == id or now.gained(first, other) == earlier.gained(first, other)
-  }
-
-  prove every other: Id<Pairing> {
-    other == id or repairs.took_allowed_seats(first, now, other, is_available)
+// True if this very roster has been searched for the pairing's best repair, and there was none.
+spec fn found_no_repair(roster: Roster, id: Id<Pairing>) -> Bool {
+  any search.best_repairs(searched, pairing, count, rejected, _) returned found {
+    identical(searched, roster)
+      and pairing == id
+      and count > 0
+      and rejected.is_empty()
+      and found.is_empty()
   }
 }

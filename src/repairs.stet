@@ -50,61 +50,58 @@ pub fn open_seat(
 
 // Makes the repair, or else fails and changes nothing. The lookup is asked about the seats again.
 pub fn apply(edit roster: Roster, repair: Repair, is_available: readonly fn(Leg, Seat) -> Bool) {
-  claim succeeds == can_apply(old roster, repair, is_available)
   claim if fails { identical(roster, old roster) } else { is_made(old roster, roster, repair) }
+
+  // proved.stet goes on to say when there's a seat.
   claim if succeeds {
-    took_allowed_seats(old roster, roster, repair.pairing, is_available)
+    fits(old roster, repair)
+  } else {
+    not fits(old roster, repair) or lacked_a_seat(old roster, repair)
   }
 
   if roster.pairings.get(repair.pairing)?.segments.size != repair.kept {
     fail Stale.pairing_changed
   }
 
-  var bookings = List<Booking>()
-  for at, step in repair.steps {
-    invariant bookings.size == at
-      and every earlier, booking in bookings { is_for(roster, booking, repair.steps[earlier]) }
-    invariant every booking in bookings {
-      if booking is :ride(seat) {
-        roster.cabins.owner_of(seat) is some(leg) and is_allowed(roster, leg, seat, is_available)
-      }
-    }
-
-    leg = roster.legs.get(step.leg) else fail Stale.leg_cancelled
-    if step.is_deadhead {
-      seat = open_seat(roster, step.leg, is_available) else fail Stale.no_seat(leg.name)
-      bookings.push(:ride(seat))
-    } else {
-      bookings.push(:fly(step.leg))
-    }
-  }
-
+  bookings = repair.steps.map(step => booking_for(roster, step, is_available))
+  prove bookings.size == repair.steps.size
+    and every at, step in repair.steps { is_for(roster, bookings[at], step) }
   prove bookings.map(booking => roster.flight_of(booking))
     == repair.steps.map(step => roster.legs.get(step.leg)?.flight)
+  prove if fits(roster, repair) { roster.can_complete(repair.pairing, bookings) }
   roster.complete(repair.pairing, bookings)
 }
 
-// True if the pairing is still broken at the same point, each leg to fly is stranded, each leg to
-// ride on has a crew and a seat, and the whole trip would be legal.
-pub spec fn can_apply(
+fn booking_for(
   roster: Roster,
-  repair: Repair,
+  step: Step,
   is_available: readonly fn(Leg, Seat) -> Bool,
-) -> Bool {
+) -> Booking {
+  claim if succeeds { is_for(roster, result, step) }
+
+  leg = roster.legs.get(step.leg) else fail Stale.leg_cancelled
+  if not step.is_deadhead { return :fly(step.leg) }
+  :ride(open_seat(roster, step.leg, is_available) else fail Stale.no_seat(leg.name))
+}
+
+// True if the pairing is still broken at the same point, each leg to fly is stranded, each leg to
+// ride on has a crew, and the whole trip would be legal.
+pub spec fn fits(roster: Roster, repair: Repair) -> Bool {
   roster.pairings.get(repair.pairing)?.segments.size == repair.kept
-    and every step in repair.steps {
-      if step.is_deadhead {
-        not roster.is_stranded(step.leg) and any seat in roster.cabins.members_of(step.leg) {
-          is_allowed(roster, step.leg, seat, is_available)
-        }
-      } else {
-        roster.is_stranded(step.leg)
-      }
-    }
+    and every step in repair.steps { roster.is_stranded(step.leg) != step.is_deadhead }
     and roster.is_saved_by(
       repair.pairing,
       repair.steps.map(step => roster.legs.get(step.leg)?.flight),
     )
+}
+
+// True if a seat was sought on one of the repair's deadheads, and there was none.
+pub spec fn lacked_a_seat(roster: Roster, repair: Repair) -> Bool {
+  any step in repair.steps {
+    step.is_deadhead and any open_seat(asked, leg, _) returned seat {
+      seat is none and identical(asked, roster) and leg == step.leg
+    }
+  }
 }
 
 // True if the repair's pairing has gained exactly its steps, and nothing else has changed.
@@ -119,37 +116,11 @@ pub spec fn is_made(before: Roster, after: Roster, repair: Repair) -> Bool {
     }
 }
 
-// True if each seat that the pairing has gained was free, and is one that the lookup allows.
-pub spec fn took_allowed_seats(
-  before: Roster,
-  after: Roster,
-  pairing: Id<Pairing>,
-  is_available: readonly fn(Leg, Seat) -> Bool,
-) -> Bool {
-  every segment in after.gained(before, pairing) {
-    if segment.seat is some(id) {
-      after.legs.get(segment.leg) is some(leg)
-        and before.seats.get(id) is some(seat)
-        and seat.rider is none
-        and is_available(leg, seat)
-    }
-  }
-}
-
-spec fn is_allowed(
-  roster: Roster,
-  leg_id: Id<Leg>,
-  seat_id: Id<Seat>,
-  is_available: readonly fn(Leg, Seat) -> Bool,
-) -> Bool {
-  leg = roster.legs.get(leg_id) else return false
-  seat = roster.seats.get(seat_id) else return false
-  seat.rider is none and is_available(leg, seat)
-}
-
 spec fn is_for(roster: Roster, booking: Booking, step: Step) -> Bool {
   match booking {
     :fly(leg) => leg == step.leg and not step.is_deadhead
-    :ride(seat) => roster.cabins.owner_of(seat) == step.leg and step.is_deadhead
+    :ride(seat) => roster.cabins.owner_of(seat) == step.leg
+      and step.is_deadhead
+      and roster.seats.get(seat)?.rider is none
   }
 }
