@@ -37,6 +37,10 @@ fn Review.offers(self, pairing: Id<Pairing>) -> Text {
 
 // Carries out a line, and returns the reply.
 pub fn Review.decide(edit self, line: Str) -> Text {
+  claim if fails { identical(@desk.roster, old @desk.roster) }
+  claim identical(@desk.roster, old @desk.roster)
+    or line.cut('#').0.words().list() is ["accept", ..]
+
   content = line.cut('#').0
   words = content.words().list()
   match words {
@@ -56,6 +60,16 @@ pub fn Review.decide(edit self, line: Str) -> Text {
 }
 
 fn Review.accept(edit self, name: Str, number: Str) -> Text {
+  // If anything changes, it's that the pairing with this name gets the offer with this number.
+  claim identical(@desk.roster, old @desk.roster)
+    or (succeeds
+      and (old @desk).roster.pairings.find(name) is some(pairing)
+      and number.to_int() is some(n)
+      and n >= 1
+      and (old @desk).offers_for(pairing).get(n - 1) is some(offer)
+      and offer.pairing == pairing
+      and repairs.is_made(old @desk.roster, @desk.roster, offer))
+
   pairing = @broken_pairing(name)
   position = @offer_position(pairing, number)
   @desk.accept(pairing, position, (_, _) => true) catch e {

@@ -145,6 +145,19 @@ pub fn Roster.broken_pairings(self) -> List<Id<Pairing>> {
 
 // Adds a pairing as it was planned, which has to be legal.
 pub fn Roster.add_pairing(edit self, name: Text, base: Text, bookings: [Booking]) -> Id<Pairing> {
+  claim if fails {
+    identical(self, old self)
+  } else {
+    not (old @pairings).has(result) and @changed_only(old self, result)
+  }
+
+  claim if succeeds {
+    @pairings.get(result) is some(added)
+      and added.base == base
+      and added.status == :as_planned
+      and are_booked(added.segments, bookings)
+  }
+
   segments = bookings.map(booking => @free_segment(booking))
   flights = flights_of(segments)
   if @rules.find_fault(base, flights) is some(fault) { fail Refusal.illegal(fault) }
