@@ -61,7 +61,7 @@ pub fn Desk.accept(
   }
 
   claim if fails and offer is some(chosen) {
-    not repairs.fits(old @roster, chosen) or repairs.lacked_a_seat(old @roster, chosen)
+    not repairs.fits(old @roster, chosen) or repairs.lacked_a_seat(chosen)
   }
 
   repair = @offers_for(pairing).get(position) else fail NotOnOffer {}

@@ -28,7 +28,7 @@ pub fn use_changing_lookup(
 }
 
 pub fn apply(edit roster: Roster, repair: Repair, allowed: [(Leg, Seat)]) {
-  claim found_any_seat_there_was(allowed)
+  claim found_any_seat_there_was(old roster, allowed)
   claim succeeds == can_apply(old roster, repair, allowed)
   claim before Roster.complete(now, _, bookings) { are_allowed(now, bookings, allowed) }
 
@@ -37,7 +37,7 @@ pub fn apply(edit roster: Roster, repair: Repair, allowed: [(Leg, Seat)]) {
 
 pub fn accept(edit session: Desk, pairing: Id<Pairing>, position: Size, allowed: [(Leg, Seat)]) {
   spec offer = (old session).offers_for(pairing).get(position)
-  claim found_any_seat_there_was(allowed)
+  claim found_any_seat_there_was((old session).roster, allowed)
   claim succeeds == (offer is some(repair) and can_apply((old session).roster, repair, allowed))
   claim before Roster.complete(now, _, bookings) { are_allowed(now, bookings, allowed) }
 
@@ -58,8 +58,8 @@ spec fn can_apply(roster: Roster, repair: Repair, allowed: [(Leg, Seat)]) -> Boo
 }
 
 // True if each time a seat was sought, one was found just if the leg had one.
-spec fn found_any_seat_there_was(allowed: [(Leg, Seat)]) -> Bool {
-  every repairs.open_seat(roster, leg, _) returned seat {
+spec fn found_any_seat_there_was(roster: Roster, allowed: [(Leg, Seat)]) -> Bool {
+  every repairs.open_seat(_, leg, _) returned seat {
     (seat is not none) == has_seat(roster, leg, allowed)
   }
 }

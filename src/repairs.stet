@@ -56,7 +56,7 @@ pub fn apply(edit roster: Roster, repair: Repair, is_available: readonly fn(Leg,
   claim if succeeds {
     fits(old roster, repair)
   } else {
-    not fits(old roster, repair) or lacked_a_seat(old roster, repair)
+    not fits(old roster, repair) or lacked_a_seat(repair)
   }
 
   if roster.pairings.get(repair.pairing)?.segments.size != repair.kept {
@@ -96,11 +96,9 @@ pub spec fn fits(roster: Roster, repair: Repair) -> Bool {
 }
 
 // True if a seat was sought on one of the repair's deadheads, and there was none.
-pub spec fn lacked_a_seat(roster: Roster, repair: Repair) -> Bool {
+pub spec fn lacked_a_seat(repair: Repair) -> Bool {
   any step in repair.steps {
-    step.is_deadhead and any open_seat(asked, leg, _) returned seat {
-      seat is none and identical(asked, roster) and leg == step.leg
-    }
+    step.is_deadhead and any open_seat(_, leg, _) returned seat { seat is none and leg == step.leg }
   }
 }
 

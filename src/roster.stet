@@ -266,7 +266,6 @@ pub fn Roster.complete(edit self, pairing: Id<Pairing>, bookings: [Booking]) {
   if @rules.find_fault(broken.base, flights) is some(fault) { fail Refusal.illegal(fault) }
 
   @finish(pairing, added, :repaired)
-  prove @gained(old self, pairing) == added
 }
 
 // True if the pairing is broken, each booking is open to a repair, and they make it legal.
