@@ -1,5 +1,5 @@
 // These tests run the real main on a simulated machine.
-import server/scenarios { CommandResult, becomes_true, run_command, start_command }
+import server/scenarios { CommandResult, becomes_true, run_command, start_command, write_file }
 
 const storm: [u8] = embed "../examples/storm.txt"
 
@@ -114,5 +114,19 @@ test "a mistake stops a script, and a person can try again" with scenarios {
     expect becomes_true(1s, () => process.terminal_output().contains("there's no pairing B"))
     process.type_text("accept A\ndone\n")
     expect process.wait_for_exit(1m) == 0
+  })
+}
+
+test "three repairs are offered, or as many as --offers says" with scenarios {
+  with_tool(() => {
+    var day = copy one_stranded
+    for minute in 1..=4 {
+      day.add("\nleg later{minute} DEN ORD 10:00 12:0{minute}\nseats later{minute} 1A")
+    }
+
+    write_file("many", day)
+    for (command, count) in [("many", 3), ("many --offers 1", 1), ("many --offers 4", 4)] {
+      expect run_command(command).stderr.count("min duty") == count
+    }
   })
 }

@@ -1,7 +1,7 @@
-import ./samples { day, two_stranded }
+import ./samples { day, pairing_named, summary, two_stranded }
 
 // A can merge with the rest of B, or ride on `home` or `late`. The crew of B is still at its base.
-fn start() -> Review {
+fn start(count: Size = 1) -> Review {
   roster = day("""
     leg a1 ORD DEN 06:00 08:00
     leg a2 DEN SFO 09:00 10:00
@@ -16,7 +16,7 @@ fn start() -> Review {
     pairing B ORD b1 b2
     cancel a2 b1
     """)
-  Review.new(roster, 1)
+  Review.new(roster, count)
 }
 
 test "the offers say what's merged and what's dropped" {
@@ -37,6 +37,41 @@ test "a retry avoids the legs that it names, until the next retry" {
   expect review.decide("reject A 1  # not that crew").contains("deadhead late")
   expect review.decide("retry A").contains("deadhead home")
   expect review.decide("accept A 1") == "A is repaired.\n"
+}
+
+fn Review.shown(self) -> List<Text> {
+  @desk.offers_for(pairing_named(@desk.roster, "A")).map(repair => summary(@desk.roster, repair))
+}
+
+test "accept makes the repair with that number" {
+  var review = start(3)
+  (number, leg) = each((1, "b2"), (2, "home"), (3, "late"))
+  _ = review.decide("accept A {number}")
+  roster = review.desk.roster
+  expect roster.pairings.at(pairing_named(roster, "A")).segments
+      .map(segment => roster.legs.at(segment.leg).name)
+      .join(" ")
+    == "a1 {leg}"
+}
+
+test "reject rules out the repair with that number" {
+  var review = start(3)
+  var offers: List<Text> = ["b2 +0", "*home +0", "*late +60"]
+  expect review.shown() == offers
+
+  position = each(0..3)
+  _ = review.decide("reject A {position + 1}")
+  _ = offers.remove(position)
+  expect review.shown() == offers
+}
+
+test "a retry avoids every leg that it names, and a plain one forgets them" {
+  var review = start(3)
+  _ = review.decide("retry A without home late")
+  expect review.shown() == ["b2 +0"]
+  _ = review.decide("retry A")
+  _ = review.decide("reject A")
+  expect review.shown() == ["*home +0", "*late +60"]
 }
 
 test "a repair that another has spoiled is refused with the reason" {
