@@ -81,7 +81,7 @@ pub fn Desk.reject(
   claim identical(@roster, old @roster)
 
   repair = @offers_for(pairing).get(position) else fail NotOnOffer {}
-  _ = @offers.swap_remove(pairing)
+  _ = @offers.swap_remove(pairing)  // A rejected repair mustn't be on offer, even until the retry.
   @rejected.get_or_insert(pairing, []).push(repair)
   @retry(pairing, is_available)
 }
