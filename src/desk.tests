@@ -42,6 +42,12 @@ test "a rejected repair gives way to the next, and never comes back" {
   expect desk.shown(a) == "" and desk.roster.broken_pairings() == [a, b]
 }
 
+test "a desk that offers every repair there is can reject one" {
+  var (desk, a, _) = open_desk(Size.largest())
+  desk.reject(a, 0, any_seat)
+  expect desk.shown(a) == "*home +60, *late +120"
+}
+
 test "of two crews that were offered the last seat, the second has to retry" {
   var (desk, a, b) = open_desk(1)
   desk.accept(a, 0, any_seat)
