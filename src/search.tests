@@ -112,3 +112,12 @@ test "the lookup's refusals and the rejected repairs are left out" {
   expect best_repairs(roster, id, 1, [best], any_seat) == [second]
   expect best_repairs(roster, id, 9, [], (leg, _) => leg.name != "home") == [second]
 }
+
+test "any count gives that many of the repairs that are left" (count: Size, rejections: u8) {
+  roster = day(two_stranded + "\n" + seated("late", "DEN ORD 11:00 13:00"))
+  id = pairing_named(roster, "A")
+  all = best_repairs(roster, id, 9, [], any_seat)
+  rejected = all.first_items(Int(rejections) % 3)
+  expect best_repairs(roster, id, count, rejected, any_seat)
+    == all[rejected.size..].first_items(count)
+}
