@@ -24,7 +24,7 @@ type Search {
   roster: read Roster,
   id: Id<Pairing>,
   pairing: read Pairing,
-  width: Size,  // how many repairs to find
+  width: Int,  // how many repairs to find
   routes: List<Route> = [],
   waiting: Map<Text, List<Size>> = Map(),  // the routes that end at each airport
   finished: List<Size> = [],               // the best routes that end at the base, in order
@@ -172,7 +172,7 @@ fn Search.has_ridden_from(self, route: Size, airport: Str) -> Bool {
 // the number of routes from growing exponentially. It never loses the best repair. It can lose a
 // lower one, if the better routes would have to go in a circle to follow it, but then one of them
 // has a shortcut.
-fn without_outdone(take routes: List<Route>, width: Size) -> List<Route> {
+fn without_outdone(take routes: List<Route>, width: Int) -> List<Route> {
   routes.sort_by(route => (route.rank(), -route.duty_start()))
   var kept = List<Route>()
   for route in routes {
