@@ -42,6 +42,10 @@ def is_cancelled(leg):
     return ("H0" in (origin, destination) and departs >= 720) or random.random() < 0.05
 
 
+def count_broken(pairings, cancelled):
+    return sum(not cancelled.isdisjoint(names) for _, names in pairings.values())
+
+
 def write_day(legs, pairings, cancelled):
     with open("day", "w") as day:
         print(f"min_connection {MIN_CONNECTION}\nmax_duty {MAX_DUTY}\nmin_rest {MIN_REST}", file=day)
@@ -50,7 +54,8 @@ def write_day(legs, pairings, cancelled):
             print("seats", name, "1A 1B", file=day)
         for name, (base, names) in pairings.items():
             print("pairing", name, base, *names, file=day)
-        print("cancel", *sorted(cancelled), file=day)
+        if cancelled:
+            print("cancel", *sorted(cancelled), file=day)
 
 
 def check_roster(text, legs, pairings, cancelled):
@@ -89,13 +94,18 @@ def run(*options):
     return result
 
 
-random.seed(1)
-legs, pairings = plan_day(int(sys.argv[1]) if len(sys.argv) > 1 else 1500)
-cancelled = {name for name, leg in legs.items() if is_cancelled(leg)}
-broken = sum(not cancelled.isdisjoint(names) for _, names in pairings.values())
-write_day(legs, pairings, cancelled)
+def main():
+    random.seed(1)
+    legs, pairings = plan_day(int(sys.argv[1]) if len(sys.argv) > 1 else 1500)
+    cancelled = {name for name, leg in legs.items() if is_cancelled(leg)}
+    broken = count_broken(pairings, cancelled)
+    write_day(legs, pairings, cancelled)
 
-assert run().stderr.count("): crew ") == broken
-repaired = check_roster(run("--accept-best").stdout, legs, pairings, cancelled)
-print(f"{len(legs)} legs, {broken} broken pairings, {repaired} repaired")
-assert repaired > broken / 2
+    assert run().stderr.count("): crew ") == broken
+    repaired = check_roster(run("--accept-best").stdout, legs, pairings, cancelled)
+    print(f"{len(legs)} legs, {broken} broken pairings, {repaired} repaired")
+    assert repaired > broken / 2
+
+
+if __name__ == "__main__":
+    main()

@@ -1,0 +1,70 @@
+#!/usr/bin/env python3
+"""Checks that repairs stay quick when pairings last for days, whatever the storm does.
+
+Each broken pairing may add half of the time that the file takes with no cancellations, so it's the
+same test on a slow machine.
+"""
+import os
+import random
+import resource
+import subprocess
+import sys
+
+sys.dont_write_bytecode = True
+from large_day import HUBS, MIN_REST, SPOKES, check_roster, count_broken, write_day
+
+DAYS, LEGS = 4, 12_000
+
+
+def plan_trips():
+    """Returns the legs, and pairings of one to four days with four legs a day."""
+    legs, pairings = {}, {}
+    while len(legs) < LEGS:
+        first, last = sorted([random.randrange(DAYS), random.randrange(DAYS)])
+        base = airport = random.choice(HUBS)
+        names, minute = [], 0
+        for day in range(first, last + 1):
+            minute = max(day * 1440 + random.randrange(330, 780), minute + MIN_REST)
+            overnight = base if day == last else random.choice(HUBS)
+            for stop in [random.choice(SPOKES), random.choice(HUBS), random.choice(SPOKES), overnight]:
+                arrives = minute + random.randrange(45, 120)
+                names.append(f"F{len(legs)}")
+                legs[names[-1]] = (airport, stop, minute, arrives)
+                airport, minute = stop, arrives + random.randrange(30, 75)
+        pairings[f"P{len(pairings)}"] = (base, names)
+    return legs, pairings
+
+
+def run(*options):
+    """Returns the roster, and the seconds of processor time that it took."""
+    before = resource.getrusage(resource.RUSAGE_CHILDREN)
+    command = [os.environ["PROGRAM"], "day", *options]
+    result = subprocess.run(command, stdin=subprocess.DEVNULL, capture_output=True, text=True)
+    after = resource.getrusage(resource.RUSAGE_CHILDREN)
+    assert result.returncode == ("\nNot saved\n" in result.stdout), result.stderr
+    return result.stdout, after.ru_utime + after.ru_stime - before.ru_utime - before.ru_stime
+
+
+def check_storm(title, legs, pairings, cancelled):
+    write_day(legs, pairings, set())
+    calm = sum(run()[1] for _ in range(5)) / 5
+
+    write_day(legs, pairings, cancelled)
+    broken = count_broken(pairings, cancelled)
+    seconds, limit = run()[1], calm + broken * calm / 2
+    print(f"{title}: {broken} broken pairings took {seconds:.1f} s, of {limit:.1f} s allowed")
+    assert seconds < limit
+    check_roster(run("--accept-best")[0], legs, pairings, cancelled)
+
+
+def closing(legs, airports, start, end):
+    return {
+        name
+        for name, (origin, destination, departs, _) in legs.items()
+        if (origin in airports or destination in airports) and start <= departs < end
+    }
+
+
+random.seed(1)
+legs, pairings = plan_trips()
+check_storm("H0 closes for good", legs, pairings, closing(legs, {"H0"}, 720, float("inf")))
