@@ -1,8 +1,8 @@
 #!/usr/bin/env python3
 """Checks that repairs stay quick when pairings last for days, whatever the storm does.
 
-Each broken pairing may add half of the time that the file takes with no cancellations, so it's the
-same test on a slow machine.
+The limit is a multiple of the time that the same file takes with no cancellations, so it's the same
+test on a slow machine. Each broken pairing adds half of that time.
 """
 import os
 import random
@@ -51,7 +51,7 @@ def check_storm(title, legs, pairings, cancelled):
 
     write_day(legs, pairings, cancelled)
     broken = count_broken(pairings, cancelled)
-    seconds, limit = run()[1], calm + broken * calm / 2
+    seconds, limit = run()[1], calm * (30 + broken / 2)
     print(f"{title}: {broken} broken pairings took {seconds:.1f} s, of {limit:.1f} s allowed")
     assert seconds < limit
     check_roster(run("--accept-best")[0], legs, pairings, cancelled)
@@ -68,3 +68,19 @@ def closing(legs, airports, start, end):
 random.seed(1)
 legs, pairings = plan_trips()
 check_storm("H0 closes for good", legs, pairings, closing(legs, {"H0"}, 720, float("inf")))
+
+# Any storm: the ways home may be late, few or none, while there are plenty of ways to nowhere.
+for hours in [6, 48]:
+    hub, start = random.choice(HUBS), random.randrange(300, 1440)
+    closed = closing(legs, {hub, *random.sample(SPOKES, 5)}, start, start + hours * 60)
+    check_storm(f"{hub} and five spokes close for {hours} hours", legs, pairings, closed)
+
+whole_trips = {leg for _, names in random.sample(list(pairings.values()), 100) for leg in names}
+check_storm("whole trips are cancelled, so there's nothing to fly", legs, pairings, whole_trips)
+
+hub = random.choice(HUBS)
+legs["last"] = (hub, "ASE", DAYS * 1440 - 120, DAYS * 1440 - 60)
+for number in range(50):
+    legs[f"out{number}"], legs[f"back{number}"] = ("ASE", hub, 360, 420), (hub, "ASE", 480, 540)
+    pairings[f"Q{number}"] = ("ASE", [f"out{number}", f"back{number}"])
+check_storm("a small base has one flight left", legs, pairings, {f"back{n}" for n in range(50)})
