@@ -288,7 +288,7 @@ fn weather_storm(
 }
 
 // The seeds are fixed because this is stricter than the search promises to be: it also expects the
-// rare roundabout route that `without_outdone` may drop. None of these days has one.
+// rare roundabout route that `is_outdone` may drop. None of these days has one.
 test "the search finds what the model does, and the rules hold through a storm" {
   set_time_limit(120s)
   for seed in 0..3000 {
