@@ -121,3 +121,34 @@ test "a crew that's back at its base can end the trip, or ride out to rejoin it"
     """
   expect review.decide("") == "" and review.decide("accept A") == "A is repaired.\n"
 }
+
+test "a crew whose merge is rejected is offered the long way home" {
+  var lines = """
+    leg a1 ORD DEN 06:00 07:00
+    leg a2 DEN ORD 14:00 15:00
+    leg b1 ORD DEN 06:00 07:00
+    leg b2 DEN ASE 07:30 08:30
+    leg b3 ASE ORD 09:00 10:00
+    leg north DEN MSP 09:10 10:10
+    leg west MSP SFO 11:00 12:00
+    leg east SFO ASE 12:30 13:30
+    leg home ASE ORD 14:00 15:00
+    seats north 1A
+    seats west 1A
+    seats east 1A
+    seats home 1A
+    pairing A ORD a1 a2
+    pairing B ORD b1 b2 b3
+    cancel a2 b1 b3
+    """
+
+  // These get the crew onto `west` just as cheaply, but it couldn't then ride back to ASE.
+  for n in 1..=4 {
+    lines.add("\nleg hop{n} ASE MSP 09:0{n} 10:0{n}\nseats hop{n} 1A")
+  }
+
+  var review = Review.new(day(lines), 3)
+  expect review.shown()[0] == "b2 *home +0"
+  _ = review.decide("reject A")
+  expect review.shown() == ["*north *west *east *home +0"]
+}
