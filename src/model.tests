@@ -2,6 +2,7 @@
 // of legs, and counts duty a minute at a time. It calls none of the library's rules.
 import idmap { Id }
 import random { Rng }
+import ./day_file
 import ./duty { Flight, Rules }
 import ./repairs { Repair, Step }
 import ./roster { Booking, Leg, Pairing, Roster, Seat }
@@ -224,11 +225,12 @@ pub fn expect_best_offers(
   expect ranks.is_sorted() and offers.size <= count
   expect Set.of(offers.map(offer => offer.steps)).size == offers.size
 
-  for way in ways {
-    repair = repair_by(roster, id, way)
-    if offers.has(repair) or rejected.has(repair) { continue }
+  open = ways.filter(way => not rejected.has(repair_by(roster, id, way)))
+  expect ranks.first() == open.map(way => way.rank).min()
+  for way in open {
+    if offers.has(repair_by(roster, id, way)) { continue }
     if offers.size == count and ranks.all(rank => rank <= way.rank) { continue }
-    expect is_roundabout(roster, id, way, ways)
+    expect is_roundabout(roster, id, way, open)
   }
 }
 
@@ -314,6 +316,66 @@ test "on any day, only a roundabout repair is missing from the offers" (seed: u6
   var rng = random.new(seed)
   for _ in 0..10 {
     weather_storm(edit rng, shape, repairs_checked_after_rejections)
+  }
+}
+
+// Returns a day on which A is stranded at DEN, and can get home by way of every other airport. The
+// other flights are random. Some have many twins, which compete with that route in the search.
+fn crowded_day(edit rng: Rng) -> Roster {
+  stop = all_airports[rng.between(2, 4)]
+  var roster = day_file.load("""
+    min_connection 0
+    max_duty 30
+    min_rest {rng.between(2, 30)}
+    leg a1 ORD DEN 00:00 00:01
+    leg a2 DEN ORD 00:01 00:02
+    leg b1 ORD DEN 00:00 00:01
+    leg b2 DEN {stop} 00:01 00:02
+    leg b3 {stop} ORD 00:02 00:03
+    pairing A ORD a1 a2
+    pairing B ORD b1 b2 b3
+    cancel a2 b1 b3
+    """)
+
+  stops = all_airports[1..2] + rng.sample(all_airports[2..], 3) + all_airports[..1]
+  var seated = List<Flight>()
+  for at in 0..4 {
+    seated.push(Flight {
+      from: stops[at],
+      to: stops[at + 1],
+      departs: 4 + 2 * at,
+      arrives: 5 + 2 * at,
+    })
+  }
+
+  for _ in 0..4 {
+    ends = rng.sample(all_airports[1..], 2)
+    departs = rng.between(1, 8)
+    flight = Flight { from: ends[0], to: ends[1], departs, arrives: departs + 1 }
+    seated.grow_by(if rng.chance(0.4) { 6 } else { 1 }, flight)
+  }
+
+  for number, flight in seated {
+    _ = roster.add_seat(roster.add_leg("F{number}", flight), "1A")
+  }
+
+  roster
+}
+
+test "a scheduler who keeps rejecting is offered every repair, best first" (seed: u64) {
+  set_time_limit(120s)
+  var rng = random.new(seed)
+  for _ in 0..10 {
+    roster = crowded_day(edit rng)
+    id = pairing_named(roster, "A")
+    ways = all_ways(roster, id, [0, 1], [])
+    count = rng.between(1, 3)
+    var rejected = List<Repair>()
+    loop {
+      offers = search.best_repairs(roster, id, count, rejected, is_on_sale)
+      expect_best_offers(roster, id, offers, count, rejected, ways)
+      rejected.push(rng.choice(offers) else break)
+    }
   }
 }
 
