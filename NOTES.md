@@ -20,7 +20,7 @@
 5. No pairing refers to a cancelled leg, whether to fly it or to ride on it.
 6. Only a repair that the scheduler accepts changes the roster, and it changes no other pairing.
 7. Repairs are offered best first, and a pairing that can be repaired with the seats and legs that are
-   free is offered its best repair.
+   free is offered its best repair that hasn't been rejected.
 
 ## Other rules
 - The spec gives no time of day for the storm. A crew flies its pairing up to the first cancelled leg,
@@ -30,8 +30,8 @@
   there. If it hasn't, it's saved only by flying some leg.
 - Repairs that tie are ranked by how many of the pairing's own legs they keep, and then by arrival.
 - A rest isn't duty, so a flight after a night's rest can rank above a long wait for an earlier one.
-- Deadheads in a row never return to an airport. Below the best repair, a roundabout route may be left
-  out if a shorter one exists, even if the scheduler has rejected the shorter one.
+- Deadheads in a row never return to an airport. Below the first offer, a roundabout route may be left
+  out until the scheduler has rejected the shorter one.
 - A leg that's in no pairing is taken to have a crew of its own, so it can be ridden but not flown.
 - No repair deadheads on a leg that has lost its crew. A pairing that already did isn't counted as
   broken, since the leg isn't cancelled, but the roster flags that line.

@@ -379,7 +379,7 @@ test "a scheduler who keeps rejecting is offered every repair, best first" (seed
   }
 }
 
-// Random days almost never have one. Here `north1` and `north2` crowd out the route by `b2`.
+// Random days almost never have one. Here it's the route by `b2` that comes back to DEN.
 test "a repair is roundabout only if it comes round to where the crew could have waited" {
   roster = day("""
     leg a1 ORD DEN 06:00 07:00

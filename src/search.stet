@@ -15,6 +15,10 @@ data Route {
   duty: Period?,  // This is the latest duty period, or none if the crew hasn't set out yet.
   cost: Cost,
   has_flown: Bool,  // This is false if every step since the break is a deadhead.
+
+  // A fork is the first route, or one that a rejected repair begins with. This is the position of
+  // the last fork on the way here, unless the crew has flown a leg since.
+  fork: Size?,
 }
 
 // A route's last step, and the position in `Search.routes` of the route that leads to it.
@@ -31,7 +35,8 @@ type Search {
   id: Id<Pairing>,
   pairing: read Pairing,
   departures: read Map<Text, List<Departure>>,
-  width: Int,  // how many repairs to find
+  count: Size,  // how many repairs to find
+  rejected: [Repair],
   routes: List<Route>,
   ending_with: Map<Id<Leg>, List<Size>> = Map(),  // the routes that end with each leg
   leads: Heap<Lead> = Heap(),
@@ -52,15 +57,7 @@ pub fn best_repairs(
   pairing = roster.pairings.at(id)
   first = first_route(pairing, roster.rules)
   departures = outlook.departures(roster, id, first.ready_at(pairing, roster.rules), is_available)
-  var search = Search {
-    roster,
-    id,
-    pairing,
-    departures,
-    width: count + rejected.size,
-    routes: [first],
-  }
-
+  var search = Search { roster, id, pairing, departures, count, rejected, routes: [first] }
   search.go_on_from(0)
 
   var found = List<Repair>()
@@ -75,7 +72,7 @@ pub fn best_repairs(
 fn first_route(pairing: Pairing, rules: Rules) -> Route {
   periods = rules.duty_periods(flights_of(pairing.segments))
   added_duty = periods.sum(period => duty_cost(pairing, period.start, period.end).added_duty)
-  Route { last: none, duty: periods.last(), cost: Cost { added_duty }, has_flown: false }
+  Route { last: none, duty: periods.last(), cost: Cost { added_duty }, has_flown: false, fork: 0 }
 }
 
 // Returns the time from which the crew can take its next flight.
@@ -148,7 +145,21 @@ fn Search.extended(self, previous: Size, departure: Departure) -> Route? {
     duty: Period { start, end: flight.arrives },
     cost,
     has_flown: route.has_flown or not departure.step.is_deadhead,
+    fork: @fork_after(previous, departure.step),
   }
+}
+
+// Returns the `fork` of the route that's to be added next, which is this one with another step.
+fn Search.fork_after(self, previous: Size, step: Step) -> Size? {
+  fork = @routes[previous].fork
+  if fork == previous {
+    steps = @steps_of(previous) + [step]
+    if @rejected.any(repair => repair.steps.first_items(steps.size) == steps) {
+      return @routes.size
+    }
+  }
+
+  if step.is_deadhead { fork } else { none }
 }
 
 // True if the deadheads at the end of a route include one from the airport where it ends.
@@ -163,24 +174,26 @@ fn Search.ends_in_circle(self, route: Route) -> Bool {
   false
 }
 
-// True if `width` other routes that end with this leg are as good. Dropping such a route is what
-// keeps the number of routes from growing exponentially. It never loses the best repair. It can
-// lose a lower one, if the other routes would have to go in a circle to follow it, but then one of
-// them has a shortcut.
+// True if `count` other routes that end with this leg are as good. Dropping such a route is what
+// keeps the number of routes from growing exponentially. It never loses the best repair that's
+// left. It can lose a lower one, if the other routes would have to go in a circle to follow it, but
+// then one of them has a shortcut.
 fn Search.is_outdone(self, route: Route, leg: Id<Leg>) -> Bool {
   others = @ending_with.get(leg) else []
-  others.count(other => @routes[other].is_as_good_as(route)) >= @width
+  others.count(other => @routes[other].is_as_good_as(route)) >= @count
 }
 
+// A shortcut from a fork may be a rejected repair, or no trip at all. So a route that could circle
+// back to a fork only stands in for another that has ridden from the same one.
 fn Route.is_as_good_as(self, other: Route) -> Bool {
   @cost <= other.cost
     and @duty_start() >= other.duty_start()
-    and (@has_flown or not other.has_flown)
+    and (@fork is none or @fork == other.fork)
 }
 
 fn Route.duty_start(self) -> Minutes { @duty?.start else panic("a route with a leg has begun") }
 
-fn Search.repair(self, last: Size) -> Repair {
+fn Search.steps_of(self, last: Size) -> List<Step> {
   var steps = List<Step>(), at = last
   while @routes[at].last is some(link) {
     steps.push(link.step)
@@ -188,6 +201,11 @@ fn Search.repair(self, last: Size) -> Repair {
   }
 
   steps.reverse()
+  steps
+}
+
+fn Search.repair(self, last: Size) -> Repair {
+  steps = @steps_of(last)
   Cost { added_duty, deadheads, .. } = @routes[last].cost
   Repair { pairing: @id, kept: @pairing.segments.size, steps, added_duty, deadheads }
 }
