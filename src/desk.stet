@@ -115,7 +115,7 @@ pub fn accept_best(edit roster: Roster, is_available: readonly fn(Leg, Seat) -> 
   choices = Map.of(waiting, id => (id, search.best_repairs(roster, id, 2, [], is_available).size))
   waiting.sort_by(id => (roster.pairings.at(id).is_at_base(), choices[id]))
 
-  // A repair gives stranded legs a crew. That opens their seats to pairings that had no repair.
+  // The lookup may come to allow a seat that it refused, so the unsaved pairings get another turn.
   loop {
     invariant only_repaired(old roster, roster)
     invariant every id: Id<Pairing> {

@@ -66,7 +66,7 @@ test "cancelling an accepted deadhead breaks the pairing again" {
   expect desk.shown(a) == "*home +60"
 }
 
-test "accept_best comes back for a crew that can ride on a leg that another has taken over" {
+test "accept_best lets a crew ride on a leg that another has taken over" {
   var roster = day("""
     leg a1 MSP DEN 06:00 08:00
     leg a2 DEN MSP 09:00 11:00
@@ -101,6 +101,16 @@ test "accept_best keeps its earlier repairs if a seat is taken back, and can be 
   expect roster.broken_pairings() == [pairing_named(roster, "B")]
 
   accept_best(edit roster, any_seat)
+  expect roster.broken_pairings() == []
+}
+
+test "accept_best comes back for a crew whose seat is freed after its turn" {
+  var roster = day(two_stranded)
+
+  // Both seats are refused twice for the order of turns, and once more for A's search.
+  for _ in 0..6 { Reservations.is_unsold.answer_next(false) }
+  for _ in 0..4 { Reservations.is_unsold.answer_next(true) }
+  accept_best(edit roster, (_, seat) => Reservations.is_unsold(seat.name))
   expect roster.broken_pairings() == []
 }
 
