@@ -1,13 +1,20 @@
 # Notes
 
 ## Open questions about the spec
+- **Is a pairing broken if it's to deadhead on a leg that has lost its crew?** Here it isn't, since the
+  leg isn't cancelled. The roster flags that line, but the crew is offered no repair and the exit code
+  can be 0, though it may never get home. To repair it, cancel that leg too.
+- **How late may a crew get home?** Here there's no limit, and a rest isn't duty. So a flight three days
+  later can rank above one that needs a short wait today, and `--accept-best` takes it.
+- **Should `--accept-best` save as many crews as it can?** Here each takes its own best repair in turn,
+  so one may take the only seat that could save another, though it had a second choice.
 - **What is a duty period, and its limit?** Here it runs from a departure to the last arrival before a
   rest, which is a gap of at least `min_rest` minutes. Deadheads and waits count, and there's no time
   for briefing. One limit, `max_duty`, holds for the whole day.
 - **What is "added duty time"?** Here it's the minutes on duty outside the pairing's planned duty
   periods, so going home early earns no credit. Comparing totals would always favor dropping flights.
-- **Which comes first in the ranking?** Added duty, and then deadheads. Flights left with no crew only
-  break a tie, since the spec doesn't rank by them.
+- **Which comes first in the ranking?** Added duty, and then deadheads. The pairing's own dropped
+  flights only break a tie, since the spec doesn't rank by them.
 - **Must a repair be just one deadhead, or just two whole fragments?** Here it may chain deadheads and
   fly any part of any stranded fragment, since that saves more crews.
 - **What does "retry" do?** Here it searches again, with the roster and the seats as they are now.
@@ -29,16 +36,14 @@
 - A pairing whose crew is at its base is still broken. If it has flown, one repair is to end the trip
   there. If it hasn't, it's saved only by flying some leg.
 - Repairs that tie are ranked by how many of the pairing's own legs they keep, and then by arrival.
-- A rest isn't duty, so a flight after a night's rest can rank above a long wait for an earlier one.
 - Deadheads in a row never return to an airport. Below the first offer, a roundabout route may be left
   out until the scheduler has rejected the shorter one.
 - A leg that's in no pairing is taken to have a crew of its own, so it can be ridden but not flown.
-- No repair deadheads on a leg that has lost its crew. A pairing that already did isn't counted as
-  broken, since the leg isn't cancelled, but the roster flags that line.
+- No repair deadheads on a leg that has no crew.
 - A repair's seats are chosen when it's accepted. If another crew has taken what it needs, it's refused.
 - A rejected repair is never offered again. `without` lasts until that pairing's next retry.
 - `--accept-best` repairs one pairing at a time: crews away from base before the others, and in each
-  group those with only one repair first. It doesn't look for the best roster as a whole.
+  group those with only one repair first.
 - A pairing that's left undecided is listed as not saved.
 - A file with a pairing that's illegal as planned is refused whole.
 - A mistyped decision can be typed again at a terminal. From a file or a pipe, it ends the run with 2.
