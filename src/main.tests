@@ -130,3 +130,40 @@ test "three repairs are offered, or as many as --offers says" with scenarios {
     }
   })
 }
+
+// Runs the command on a day with 30-minute connections, 12-hour duty periods and 10-hour rests.
+fn run_day(lines: Str, options: Str = "", input: Str = "") -> CommandResult {
+  write_file("day.txt", "min_connection 30\nmax_duty 720\nmin_rest 600\n{lines}")
+  run_command("day.txt {options}", input: input)
+}
+
+// P2 is to ride home on F3, which P1 won't be there to fly.
+const lost_ride = """
+  leg F1 ORD DEN 06:00 08:30
+  leg F2 DEN SFO 09:15 11:45
+  leg F3 SFO ORD 12:45 17:00
+  leg F4 ORD SFO 07:00 11:30
+  leg F9 DEN ORD 10:00 12:30
+  seats F3 1A 1B
+  seats F9 9A
+  pairing P1 ORD F1 F2 F3
+  pairing P2 ORD F4 F3/1A
+  cancel F2
+
+  """
+
+test "a crew whose ride home has lost its crew is broken, and can fly that leg" with scenarios {
+  roster = """
+    Roster
+      P1 (ORD): repaired
+        fly      F1 ORD 06:00 -> DEN 08:30
+        deadhead F9 DEN 10:00 -> ORD 12:30, seat 9A
+      P2 (ORD): repaired
+        fly      F4 ORD 07:00 -> SFO 11:30
+        fly      F3 SFO 12:45 -> ORD 17:00
+
+    """
+  with_tool(() => {
+    expect run_day(lost_ride, "--accept-best") == CommandResult { stdout: roster }
+  })
+}
