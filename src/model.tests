@@ -96,6 +96,7 @@ pub fn expect_rules_hold(roster: Roster) {
       expect roster.legs.has(segment.leg)
       if segment.seat is some(seat) {
         expect roster.cabins.owner_of(seat) == segment.leg and not ridden.has(seat)
+        expect roster.legs.at(segment.leg).crew is not :stranded(_)
         ridden.push(seat)
       } else {
         expect not flown.has(segment.leg)

@@ -87,6 +87,12 @@ pub type Roster {
   claim every id: Id<Seat> {
     if @seats.get(id)?.rider is some(place) { @segment_at(place)?.seat == id }
   }
+  // No pairing, broken or not, rides on a leg that has no crew.
+  claim every id: Id<Pairing> {
+    if @pairings.get(id) is some(pairing) {
+      every segment in pairing.segments { not @is_lost_ride(segment) }
+    }
+  }
   // Even a broken pairing starts at its base, makes its connections and keeps its duty limit.
   claim every id: Id<Pairing> {
     if @pairings.get(id) is some(pairing) {
@@ -104,6 +110,10 @@ pub type Roster {
 spec fn Roster.describes(self, segment: Segment) -> Bool {
   @legs.get(segment.leg)?.flight == segment.flight
     and if segment.seat is some(seat) { @cabins.owner_of(seat) == segment.leg }
+}
+
+spec fn Roster.is_lost_ride(self, segment: Segment) -> Bool {
+  segment.seat is not none and @is_stranded(segment.leg)
 }
 
 spec fn Roster.segment_at(self, place: Place) -> Segment? {
