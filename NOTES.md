@@ -1,9 +1,6 @@
 # Notes
 
 ## Open questions about the spec
-- **Is a pairing broken if it's to deadhead on a leg that has lost its crew?** Here it isn't, since the
-  leg isn't cancelled. The roster flags that line, but the crew is offered no repair and the exit code
-  can be 0, though it may never get home. To repair it, cancel that leg too.
 - **How late may a crew get home?** Here there's no limit, and a rest isn't duty. So a flight three days
   later can rank above one that needs a short wait today, and `--accept-best` takes it.
 - **Should `--accept-best` save as many crews as it can?** Here each takes its own best repair in turn,
@@ -28,10 +25,13 @@
 6. Only a repair that the scheduler accepts changes the roster, and it changes no other pairing.
 7. Repairs are offered best first, and a pairing that can be repaired with the seats and legs that are
    free is offered its best repair that hasn't been rejected.
+8. No pairing, broken or not, ever rides on a leg that has no crew.
+9. A cancellation cuts a pairing only at its first flight that's cancelled or is such a ride, and
+   leaves every other pairing as it was.
 
 ## Other rules
-- The spec gives no time of day for the storm. A crew flies its pairing up to the first cancelled leg,
-  and one that hasn't left its base isn't sent out before its planned first departure.
+- The spec gives no time of day for the storm. A crew flies its pairing up to the break, and one that
+  hasn't left its base isn't sent out before its planned first departure.
 - A pairing loses everything after the break at once. Its later legs and seats are open to any repair.
 - A pairing whose crew is at its base is still broken. If it has flown, one repair is to end the trip
   there. If it hasn't, it's saved only by flying some leg.
@@ -39,7 +39,11 @@
 - Deadheads in a row never return to an airport. Below the first offer, a roundabout route may be left
   out until the scheduler has rejected the shorter one.
 - A leg that's in no pairing is taken to have a crew of its own, so it can be ridden but not flown.
-- No repair deadheads on a leg that has no crew.
+- A lost ride can break further pairings in turn, even repaired ones, or cut a broken one further back.
+  The order of the lines and of the cancellations makes no difference to where they're cut.
+- A leg that has lost its crew isn't cancelled. Any repair may fly it, and a retry may then offer a seat
+  on it. A pairing that it broke stays broken until its own repair is accepted.
+- The library refuses a new pairing that would ride on a leg with no crew.
 - A repair's seats are chosen when it's accepted. If another crew has taken what it needs, it's refused.
 - A rejected repair is never offered again. `without` lasts until that pairing's next retry.
 - `--accept-best` repairs one pairing at a time: crews away from base before the others, and in each

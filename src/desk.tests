@@ -146,3 +146,26 @@ test "accept_best leaves the last seat to the crew that can't wait for the next 
   accept_best(edit roster, any_seat)
   expect roster.broken_pairings() == []
 }
+
+test "a repaired pairing breaks again if its ride loses its crew, and stays so until it's repaired" {
+  var roster = day("""
+    {two_stranded}
+    leg c1 ORD DEN 07:00 09:00
+    pairing C ORD c1 home
+    """)
+  [a, b, c] = roster.pairings.by_id.ids() else panic("there are three")
+  accept_best(edit roster, any_seat)
+  expect roster.broken_pairings() == []
+
+  var desk = Desk.new(roster, 1)
+  desk.cancel(leg_named(roster, "c1"))
+  expect desk.roster.broken_pairings() == [a, b, c]
+  expect desk.roster.seats.values.all(seat => seat.rider is none)
+
+  desk.retry(b, any_seat)
+  expect desk.shown(b) == "home +60"
+  desk.accept(b, 0, any_seat)
+  expect desk.roster.broken_pairings() == [a, c]
+  desk.retry(a, any_seat)
+  expect desk.shown(a) == "*home +60"
+}

@@ -75,8 +75,7 @@ fn whereabouts(pairing: Pairing) -> Text {
 fn segment_line(roster: Roster, segment: Segment) -> Text {
   leg = roster.legs.at(segment.leg)
   seat = segment.seat else return "fly      {leg_line(leg)}"
-  warning = if leg.crew is :stranded(_) { ", BUT THIS LEG HAS NO CREW" } else { "" }
-  "deadhead {leg_line(leg)}, seat {roster.seats.at(seat).name}{warning}"
+  "deadhead {leg_line(leg)}, seat {roster.seats.at(seat).name}"
 }
 
 fn leg_line(leg: Leg) -> Text {

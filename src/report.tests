@@ -1,6 +1,6 @@
 import ./samples { day }
 
-test "a crew that was to ride on a leg that has lost its own crew is flagged" {
+test "a crew that was to ride on a leg that has lost its own crew is listed as not saved" {
   roster = day("""
     leg a1 ORD DEN 06:00 08:00
     leg a2 DEN ORD 23:00 01:00+1
@@ -17,12 +17,11 @@ test "a crew that was to ride on a leg that has lost its own crew is flagged" {
     """)
   expect roster_text(roster) == """
     Roster
-      B (ORD): as planned
-        fly      b1 ORD 07:00 -> DEN 09:00
-        deadhead a2 DEN 23:00 -> ORD 01:00+1, seat 1A, BUT THIS LEG HAS NO CREW
 
     Not saved
       A (ORD): crew still at base
+      B (ORD): crew stranded at DEN from 09:00
+        fly      b1 ORD 07:00 -> DEN 09:00
       C (ORD): crew back at base from 09:00
         fly      c1 ORD 06:00 -> MSP 07:00
         fly      c2 MSP 08:00 -> ORD 09:00

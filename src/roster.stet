@@ -126,6 +126,11 @@ spec fn Roster.holder(self, segment: Segment) -> Place? {
   if @legs.get(segment.leg)?.crew is some(:assigned(place)) { place } else { none }
 }
 
+// True if a pairing could be given this segment.
+spec fn Roster.is_free(self, segment: Segment) -> Bool {
+  @describes(segment) and @holder(segment) is none and not @is_lost_ride(segment)
+}
+
 pub fn Roster.new(rules: Rules) -> Roster { Roster { rules } }
 
 pub fn Roster.add_leg(edit self, name: Text, flight: Flight) -> Id<Leg> {
@@ -179,7 +184,8 @@ pub fn Roster.add_pairing(edit self, name: Text, base: Text, bookings: [Booking]
   pairing
 }
 
-// Removes a leg and its seats. Each pairing that flew it or rode on it is cut off there.
+// Removes a leg and its seats. Each pairing that flew it or rode on it is cut off there, and so is
+// each that was to ride on a leg that's left with no crew.
 pub fn Roster.cancel(edit self, leg: Id<Leg>) {
   claim succeeds == (old @legs).has(leg)
   claim if fails { identical(self, old self) } else { @has_cancelled(old self, leg) }
@@ -200,15 +206,15 @@ pub fn Roster.cancel(edit self, leg: Id<Leg>) {
   _ = @legs.remove(leg)
 }
 
-// True if the leg is gone, each pairing that used it is broken and has exactly its segments before
-// it, and every other pairing is as it was.
+// True if the leg is gone, each pairing that can't take one of its flights is broken and has
+// exactly its segments before the first of them, and every other pairing is as it was.
 pub spec fn Roster.has_cancelled(self, before: Roster, leg: Id<Leg>) -> Bool {
   not @legs.has(leg)
     and @rules == before.rules
     and @kept_other_legs(before, leg)
     and every id: Id<Pairing> {
       if before.pairings.get(id) is some(was)
-          and was.segments.find_where(segment => segment.leg == leg) is some(position) {
+          and was.segments.find_where(segment => @is_lost(segment, leg)) is some(position) {
         @pairings.get(id) == was.cut_at(position)
       } else {
         @pairings.get(id) == before.pairings.get(id)
@@ -216,17 +222,22 @@ pub spec fn Roster.has_cancelled(self, before: Roster, leg: Id<Leg>) -> Bool {
     }
 }
 
+spec fn Roster.is_lost(self, segment: Segment, cancelled: Id<Leg>) -> Bool {
+  segment.leg == cancelled or @is_lost_ride(segment)
+}
+
 spec fn Pairing.cut_at(self, position: Size) -> Pairing {
   Pairing { ..self, status: :broken, segments: @segments.first_items(position) }
 }
 
-// True if each pairing is as it was, or else is cut off where it used this leg.
+// True if each pairing is as it was, or else is cut off at this leg or at a lost ride.
 spec fn Roster.cut_only_at(self, before: Roster, leg: Id<Leg>) -> Bool {
   @rules == before.rules and every id: Id<Pairing> {
     @pairings.get(id) == before.pairings.get(id)
       or (before.pairings.get(id) is some(was)
         and @pairings.get(id) is some(now)
-        and was.segments.get(now.segments.size)?.leg == leg
+        and was.segments.get(now.segments.size) is some(segment)
+        and @is_lost(segment, leg)
         and now == was.cut_at(now.segments.size))
   }
 }
@@ -266,7 +277,6 @@ pub fn Roster.complete(edit self, pairing: Id<Pairing>, bookings: [Booking]) {
 
     leg = @legs.at(segment.leg)
     if segment.seat is none and leg.crew is :elsewhere { fail Refusal.leg_taken(leg.name) }
-    if segment.seat is not none and leg.crew is :stranded(_) { fail Refusal.no_crew(leg.name) }
   }
 
   broken = @pairings.at(pairing)
@@ -381,7 +391,7 @@ spec fn Roster.has_same_timetable(self, before: Roster) -> Bool {
 fn Roster.finish(edit self, pairing: Id<Pairing>, added: [Segment], status: Status) {
   spec start = old @pairings.at(pairing)
   proved require @is_broken(pairing)
-  proved require every segment in added { @describes(segment) and @holder(segment) is none }
+  proved require every segment in added { @is_free(segment) }
   proved require is_legal(
     @rules,
     @pairings.at(pairing).base,
@@ -395,9 +405,7 @@ fn Roster.finish(edit self, pairing: Id<Pairing>, added: [Segment], status: Stat
     invariant @pairings.get(pairing) == Pairing { ..start, segments: start.segments + added[..at] }
     invariant @changed_only(old self, pairing)
     invariant @only_booked(old self, added)
-    invariant every later in at..added.size {
-      @describes(added[later]) and @holder(added[later]) is none
-    }
+    invariant every later in at..added.size { @is_free(added[later]) }
 
     proof departs_in_order(@rules, flights_of(start.segments + added))
     proof duty.start_is_flyable(
@@ -435,24 +443,69 @@ proof fn departs_in_order(rules: Rules, flights: [Flight]) {
   if flights.size > 1 { departs_in_order(rules, flights[..flights.size - 1]) }
 }
 
-// Takes this segment and all later ones from a pairing, since its crew can't get to them.
+// Takes this segment and all later ones from a pairing, since its crew can't get to them. Before a
+// leg loses its crew, each of its riders is cut off there in the same way.
 fn Roster.break_at(edit self, place: Place) {
-  spec start = old @pairings.at(place.pairing)
   proved require @segment_at(place) is not none
-  claim @pairings.get(place.pairing) == start.cut_at(place.position)
-  claim @changed_only(old self, place.pairing)
+  spec leg = (old @pairings).at(place.pairing).segments[place.position].leg
+  claim @segment_at(place) is none
+  claim @cut_only_at(old self, leg)
   claim @only_released(old self)
 
-  @pairings.at(place.pairing).status = :broken
-  while @pairings.at(place.pairing).segments.size > place.position {
-    invariant @pairings.get(place.pairing) is some(now)
-      and now.segments.size >= place.position
-      and now == start.cut_at(now.segments.size)
-    invariant @changed_only(old self, place.pairing)
+  // Each cut waits for those after it. A chain of riders may be too long for recursion.
+  var cuts: List<Place> = [place]
+  while cuts.last() is some(cut) {
     invariant @only_released(old self)
+    invariant @segment_at(place) is none or is_due(place, cuts)
+    invariant every each in cuts {
+      (old self).segment_at(each) is some(segment) and @will_be_lost(segment, leg, cuts)
+    }
 
-    @pop_segment(place.pairing)
+    invariant @will_be_cut_only_at(old self, leg, cuts)
+
+    segments = @pairings.at(cut.pairing).segments
+    if segments.size <= cut.position {
+      _ = cuts.pop()
+    } else if @dependent_ride(segments[segments.size - 1]) is some(rider) {
+      cuts.push(rider)
+    } else {
+      @pop_segment(cut.pairing)
+    }
   }
+}
+
+// True if one of the cuts that are still to be made takes the segment at this place.
+spec fn is_due(place: Place, cuts: [Place]) -> Bool {
+  any cut in cuts {
+    cut.pairing == place.pairing and cut.position <= place.position
+  }
+}
+
+spec fn Roster.will_be_lost(self, segment: Segment, cancelled: Id<Leg>, cuts: [Place]) -> Bool {
+  @is_lost(segment, cancelled)
+    or (segment.seat is not none
+      and @legs.get(segment.leg)?.crew is some(:assigned(place))
+      and is_due(place, cuts))
+}
+
+// True if `cut_only_at` will hold once these cuts are made.
+spec fn Roster.will_be_cut_only_at(self, before: Roster, leg: Id<Leg>, cuts: [Place]) -> Bool {
+  @rules == before.rules and every id: Id<Pairing> {
+    @pairings.get(id) == before.pairings.get(id)
+      or (before.pairings.get(id) is some(was)
+        and @pairings.get(id) is some(now)
+        and was.segments.get(now.segments.size) is some(segment)
+        and now == was.cut_at(now.segments.size)
+        and (@will_be_lost(segment, leg, cuts)
+          or is_due(Place { pairing: id, position: now.segments.size }, cuts)))
+  }
+}
+
+// Returns the place of some deadhead that counts on this segment's crew to fly its leg.
+fn Roster.dependent_ride(self, segment: Segment) -> Place? {
+  if segment.seat is not none { return none }
+  seat = try @cabins.members_of(segment.leg).first_where(id => @seats.at(id).rider is not none)
+  @seats.at(seat).rider
 }
 
 // True if the legs and seats are the same ones, and none has a new holder.
@@ -464,7 +517,7 @@ spec fn Roster.only_released(self, before: Roster) -> Bool {
     }
 }
 
-// Returns the segment that a booking would add, or fails if some pairing already has it.
+// Returns the segment that a booking would add, or fails if it's taken or is a ride with no crew.
 fn Roster.free_segment(self, booking: Booking) -> Segment {
   match booking {
     :fly(id) => {
@@ -476,6 +529,7 @@ fn Roster.free_segment(self, booking: Booking) -> Segment {
       leg_id = @cabins.owner_of(id) else fail Refusal.no_such_seat
       leg = @legs.at(leg_id)
       seat = @seats.at(id)
+      if leg.crew is :stranded(_) { fail Refusal.no_crew(leg.name) }
       if seat.rider is not none { fail Refusal.seat_taken(leg.name, seat.name) }
       Segment { leg: leg_id, seat: id, flight: leg.flight }
     }
@@ -483,7 +537,7 @@ fn Roster.free_segment(self, booking: Booking) -> Segment {
 }
 
 fn Roster.push_segment(edit self, pairing: Id<Pairing>, segment: Segment) {
-  proved require @is_broken(pairing) and @describes(segment) and @holder(segment) is none
+  proved require @is_broken(pairing) and @is_free(segment)
   proved require is_flyable(
     @rules,
     @pairings.at(pairing).base,
@@ -501,8 +555,10 @@ fn Roster.push_segment(edit self, pairing: Id<Pairing>, segment: Segment) {
 }
 
 fn Roster.pop_segment(edit self, pairing: Id<Pairing>) {
-  proved require @is_broken(pairing)
+  proved require @pairings.get(pairing)?.segments.last() is some(last)
+    and @dependent_ride(last) is none
 
+  @pairings.at(pairing).status = :broken
   segment = @pairings.at(pairing).segments.pop() else panic("the pairing has a segment")
   if segment.seat is some(seat) {
     @seats.at(seat).rider = none

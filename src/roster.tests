@@ -82,20 +82,23 @@ test "a cancellation cuts off the crew and the riders, and frees what came later
   var roster = sample()
   flying = roster.plan("A", "out west east back/1A")
   riding = roster.plan("B", "out/1A west/1A east/1A back")
-  unaffected = roster.plan("C", "out/1B back/1B")
+  riding_later = roster.plan("C", "out/1B back/1B")
+  _ = roster.add_seat(roster.leg("out"), "1C")
+  _ = roster.add_leg("early", Flight { from: "DEN", to: "ORD", departs: 130, arrives: 200 })
+  unaffected = roster.plan("D", "out/1C early")
   west = roster.leg("west")
   roster.cancel(west)
 
-  for pairing in [flying, riding] {
+  for pairing in [flying, riding, riding_later] {
     expect roster.pairings.at(pairing).status == :broken and roster.leg_names(pairing) == "out"
   }
 
   expect roster.pairings.at(unaffected).status == :as_planned
-  expect roster.leg_names(unaffected) == "out back"
+  expect roster.leg_names(unaffected) == "out early"
   expect roster.legs.at(roster.leg("east")).crew == :stranded(flying)
   expect roster.legs.at(roster.leg("back")).crew == :stranded(riding)
   expect roster.seats.at(roster.seat("back", "1A")).rider is none
-  expect roster.legs.find("west") is none and roster.seats.size() == 8
+  expect roster.legs.find("west") is none and roster.seats.size() == 9
   expect roster.cancel(west) fails Refusal.no_such_leg
 }
 
@@ -146,4 +149,14 @@ test "the id of a cancelled leg, or of one of its seats, can't be used again" {
   expect roster.add_seat(leg, "1C") fails Refusal.no_such_leg
   expect roster.add_pairing("A", "ORD", plans[0]) fails Refusal.no_such_leg
   expect roster.add_pairing("A", "ORD", plans[1]) fails Refusal.no_such_seat
+}
+
+test "a new pairing can't ride on a leg that has no crew, until another flies it" {
+  var roster = sample()
+  flying = roster.plan("A", "out west east back")
+  roster.cancel(roster.leg("west"))
+  expect roster.plan("B", "out/1A back/1A") fails Refusal.no_crew("back")
+
+  roster.complete(flying, roster.bookings("back"))
+  _ = roster.plan("B", "out/1A back/1A")
 }
