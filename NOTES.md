@@ -1,20 +1,7 @@
 # Notes
 
 ## Open questions about the spec
-- **How late may a crew get home?** Here there's no limit, and a rest isn't duty. So a flight three days
-  later can rank above one that needs a short wait today, and `--accept-best` takes it.
-- **Should `--accept-best` save as many crews as it can?** Here each takes its own best repair in turn,
-  so one may take the only seat that could save another, though it had a second choice.
-- **What is a duty period, and its limit?** Here it runs from a departure to the last arrival before a
-  rest, which is a gap of at least `min_rest` minutes. Deadheads and waits count, and there's no time
-  for briefing. One limit, `max_duty`, holds for the whole day.
-- **What is "added duty time"?** Here it's the minutes on duty outside the pairing's planned duty
-  periods, so going home early earns no credit. Comparing totals would always favor dropping flights.
-- **Which comes first in the ranking?** Added duty, and then deadheads. The pairing's own dropped
-  flights only break a tie, since the spec doesn't rank by them.
-- **Must a repair be just one deadhead, or just two whole fragments?** Here it may chain deadheads and
-  fly any part of any stranded fragment, since that saves more crews.
-- **What does "retry" do?** Here it searches again, with the roster and the seats as they are now.
+There are none.
 
 ## Rules that must always hold
 1. Every pairing that isn't reported as broken starts and ends at its crew's base.
@@ -28,16 +15,32 @@
 8. No pairing, broken or not, ever rides on a leg that has no crew.
 9. A cancellation cuts a pairing only at its first flight that's cancelled or is such a ride, and
    leaves every other pairing as it was.
+10. With `max_late` set, no repair gets its crew home later than it allows, and a pairing that can be
+    repaired within it is offered its best such repair.
 
 ## Other rules
+- A duty period runs from a departure to the last arrival before a rest, which is a gap of at least
+  `min_rest` minutes. Deadheads and waits count, and there's no time for briefing. One limit,
+  `max_duty`, holds for the whole day.
+- Added duty time is the minutes on duty outside the pairing's planned duty periods, so going home early
+  earns no credit.
+- A repair may chain deadheads, and fly any part of any stranded fragment.
+- With `max_late`, a repair's last flight arrives at most that many minutes after the pairing's last
+  flight was planned to. That's the pairing's own original plan, also when it flies another's legs or is
+  repaired again. The library refuses a later repair, even one that a caller makes up.
+- Without `max_late` there's no limit, and a rest isn't duty. So a flight three days later can rank above
+  one that needs a short wait today.
 - The spec gives no time of day for the storm. A crew flies its pairing up to the break, and one that
   hasn't left its base isn't sent out before its planned first departure.
 - A pairing loses everything after the break at once. Its later legs and seats are open to any repair.
 - A pairing whose crew is at its base is still broken. If it has flown, one repair is to end the trip
   there. If it hasn't, it's saved only by flying some leg.
-- Repairs that tie are ranked by how many of the pairing's own legs they keep, and then by arrival.
+- Repairs are ranked by added duty, and then by deadheads. Those that tie are ranked by how many of the
+  pairing's own legs they keep, and then by arrival.
 - Deadheads in a row never return to an airport. Below the first offer, a roundabout route may be left
   out until the scheduler has rejected the shorter one.
+- A `Repair` that a caller makes up isn't held to three rules that only the search keeps: it may call a
+  crew in early, send it out just to ride back, or deadhead in a circle.
 - A leg that's in no pairing is taken to have a crew of its own, so it can be ridden but not flown.
 - A lost ride can break further pairings in turn, even repaired ones, or cut a broken one further back.
   The order of the lines and of the cancellations makes no difference to where they're cut.
@@ -45,9 +48,10 @@
   on it. A pairing that it broke stays broken until its own repair is accepted.
 - The library refuses a new pairing that would ride on a leg with no crew.
 - A repair's seats are chosen when it's accepted. If another crew has taken what it needs, it's refused.
+- A retry searches again, with the roster and the seats as they are now.
 - A rejected repair is never offered again. `without` lasts until that pairing's next retry.
-- `--accept-best` repairs one pairing at a time: crews away from base before the others, and in each
-  group those with only one repair first.
+- `--accept-best` gives each crew its own best repair in turn, even if that leaves another with none.
+  Crews away from base go before the others, and in each group those with only one repair go first.
 - A pairing that's left undecided is listed as not saved.
 - A file with a pairing that's illegal as planned is refused whole.
 - A mistyped decision can be typed again at a terminal. From a file or a pipe, it ends the run with 2.
