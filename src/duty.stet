@@ -6,7 +6,8 @@ pub type Minutes = Int where 0 <= it <= 0xffff_ffff
 pub data Rules {
   min_connection: Minutes,
   max_duty: Minutes,
-  min_rest: Minutes,  // A gap this long ends a duty period.
+  min_rest: Minutes,          // A gap this long ends a duty period.
+  max_late: Minutes? = none,  // how much later than planned a repair may bring its crew home
 }
 
 pub data Flight { from: Text, to: Text, departs: Minutes, arrives: Minutes } where departs < arrives
@@ -51,6 +52,13 @@ pub spec fn is_flyable(rules: Rules, base: Text, flights: [Flight]) -> Bool {
     and is_within_duty(rules, flights)
 }
 
+// True if there's no limit on lateness, or the last flight arrives within it.
+pub spec fn is_home_in_time(rules: Rules, planned_arrival: Minutes, flights: [Flight]) -> Bool {
+  if rules.max_late is some(limit) and flights.last() is some(last) {
+    last.arrives <= planned_arrival + limit
+  }
+}
+
 pub proof fn start_is_flyable(rules: Rules, base: Text, flights: [Flight], start: [Flight]) {
   require is_flyable(rules, base, flights) and start.is_prefix_of(flights)
   claim is_flyable(rules, base, start)
@@ -90,6 +98,10 @@ pub fn Rules.can_connect(self, arrives: Minutes, departs: Minutes) -> Bool {
 
 pub fn Rules.is_rest(self, arrives: Minutes, departs: Minutes) -> Bool {
   departs - arrives >= @min_rest
+}
+
+pub fn Rules.is_too_late(self, planned_arrival: Minutes, arrives: Minutes) -> Bool {
+  @max_late is some(limit) and arrives - planned_arrival > limit
 }
 
 // Returns the first thing that's wrong with a trip, or none if it's legal.

@@ -33,6 +33,12 @@ fn duty_minutes(rules: Rules, base: Text, flights: [Flight]) -> List<Int>? {
   minutes
 }
 
+// `planned` is the pairing's minutes of duty, so it was to be home when the last of them ended.
+fn is_in_time(rules: Rules, planned: [Int], home: Flight) -> Bool {
+  limit = rules.max_late else return true
+  home.arrives <= planned[planned.size - 1] + 1 + limit
+}
+
 fn flights(roster: Roster, pairing: Pairing) -> List<Flight> {
   pairing.segments.map(segment => roster.legs.at(segment.leg).flight)
 }
@@ -66,7 +72,9 @@ pub fn all_ways(
   }
 
   var ways = List<Way>()
-  if trip.last() is some(last) and last.to == pairing.base {
+  if trip.last() is some(last)
+      and last.to == pairing.base
+      and is_in_time(roster.rules, planned, last) {
     added = minutes.count(minute => not planned.has(minute))
     own = steps.count(step => roster.legs.at(step.leg).crew == :stranded(id))
     ways.push(Way {
@@ -115,19 +123,22 @@ pub fn expect_rules_hold(roster: Roster) {
 
 const all_airports: List<Text> = ["ORD", "DEN", "SFO", "MSP", "ASE"]
 
+type Lateness = Int where 0 <= it <= 30
+
 // The kind of day to draw. The fewer its airports, the more ways there are between two of them.
 pub data Shape {
   min_connection: Int where 0 <= it <= 3,
   max_duty: Int where 4 <= it <= 40,
   min_rest: Int where 0 <= it <= 40,
+  max_late: Lateness? = none,
   airports: Int where 2 <= it <= 5,
   round_trips: Int where 0 <= it <= 4,  // how many legs land where they took off
 }
 
 // Returns a day of a few pairings, each of which is a random walk that came back to its base.
 pub fn random_day(edit rng: Rng, shape: Shape) -> Roster {
-  Shape { min_connection, max_duty, min_rest, .. } = shape
-  var roster = Roster.new(Rules { min_connection, max_duty, min_rest })
+  Shape { min_connection, max_duty, min_rest, max_late, .. } = shape
+  var roster = Roster.new(Rules { min_connection, max_duty, min_rest, max_late })
   airports = all_airports[..shape.airports]
 
   for number in 0..36 {
@@ -309,6 +320,14 @@ test "the search finds what the model does, and the rules hold through a storm" 
       shape,
       (edit _, roster, id, planned) => checked_repairs(roster, id, planned),
     )
+  }
+}
+
+test "under a limit on lateness, the offers are the best that keep it" (seed: u64, shape: Shape) {
+  set_time_limit(120s)
+  var rng = random.new(seed)
+  for max_late in 0..10 {
+    weather_storm(edit rng, Shape { ..shape, max_late }, repairs_checked_after_rejections)
   }
 }
 

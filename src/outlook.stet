@@ -56,7 +56,7 @@ pub fn departures(
   is_available: readonly fn(Leg, Seat) -> Bool,
 ) -> Map<Text, List<Departure>> {
   pairing = roster.pairings.at(id)
-  var steps = open_steps(roster, earliest, is_available)
+  var steps = open_steps(roster, pairing, earliest, is_available)
   steps.sort_by_int(step => roster.legs.at(step.leg).flight.departs)
 
   var airports = Map<Text, Airport>()
@@ -86,15 +86,17 @@ pub fn departures(
   Map.of_pairs(airports.map((name, airport) => (name, airport.departures)))
 }
 
-// Returns a step on each leg that's stranded or has a seat, unless it's too early or too long.
+// Returns a step on each leg that's stranded or has a seat, unless it's too early, late or long.
 fn open_steps(
   roster: Roster,
+  pairing: Pairing,
   earliest: Int,
   is_available: readonly fn(Leg, Seat) -> Bool,
 ) -> List<Step> {
   roster.legs.by_id.ids().filter_map(leg => {
     Leg { flight, crew, .. } = roster.legs.at(leg)
     if flight.departs < earliest { return none }
+    if roster.rules.is_too_late(pairing.planned_arrival, flight.arrives) { return none }
     if flight.arrives - flight.departs > roster.rules.max_duty { return none }
 
     is_deadhead = crew is not :stranded(_)

@@ -50,7 +50,7 @@ pub fn accept_best(edit roster: Roster, allowed: [(Leg, Seat)]) {
   desk.accept_best(edit roster, (leg, seat) => allowed.has((leg, seat)))
 }
 
-// True if the repair is legal, its legs are free, and each of its deadheads has a seat.
+// True if the repair is legal and in time, its legs are free, and each deadhead has a seat.
 spec fn can_apply(roster: Roster, repair: Repair, allowed: [(Leg, Seat)]) -> Bool {
   repairs.fits(roster, repair) and every step in repair.steps {
     if step.is_deadhead { has_seat(roster, step.leg, allowed) }

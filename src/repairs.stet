@@ -85,7 +85,7 @@ fn booking_for(
 }
 
 // True if the pairing is still broken at the same point, each leg to fly is stranded, each leg to
-// ride on has a crew, and the whole trip would be legal.
+// ride on has a crew, and the whole trip would be legal and end in time.
 pub spec fn fits(roster: Roster, repair: Repair) -> Bool {
   roster.pairings.get(repair.pairing)?.segments.size == repair.kept
     and every step in repair.steps { roster.is_stranded(step.leg) != step.is_deadhead }

@@ -1,6 +1,6 @@
 // The day's legs, deadhead seats and pairings. Every change to a pairing is made here.
 import idmap { Groups, Id, IdMap, NamedIdMap }
-import ./duty { Fault, Flight, Period, Rules, is_flyable, is_legal }
+import ./duty { Fault, Flight, Minutes, Period, Rules, is_flyable, is_home_in_time, is_legal }
 
 pub data Leg { name: Text, flight: Flight, crew: Crew }
 
@@ -25,6 +25,7 @@ pub data Pairing {
   status: Status,
   segments: List<Segment>,  // For a broken pairing, these are the ones before the break.
   planned_duty: List<Period>,
+  planned_arrival: Minutes,  // when the last flight of the original plan was to arrive
 }
 
 // Returns the airport where the pairing's segments leave its crew.
@@ -46,6 +47,7 @@ pub type Refusal =
   | illegal(Fault)
   | not_broken
   | no_crew(leg: Text)  // A deadhead can't count on a leg that nobody is there to fly.
+  | too_late
 
 pub Refusal is Shown {
   fn text(self) -> Text {
@@ -58,6 +60,7 @@ pub Refusal is Shown {
       :illegal(fault) => "{fault}"
       :not_broken => "the pairing isn't broken"
       :no_crew(leg) => "{leg} has no crew to fly it"
+      :too_late => "the crew would get home later than max_late allows"
     }
   }
 }
@@ -103,6 +106,15 @@ pub type Roster {
   claim every id: Id<Pairing> {
     if @pairings.get(id) is some(pairing) and pairing.status != :broken {
       is_legal(@rules, pairing.base, flights_of(pairing.segments))
+        and is_home_in_time(@rules, pairing.planned_arrival, flights_of(pairing.segments))
+    }
+  }
+  // However often a pairing is broken and repaired, it's held to the same time.
+  claim every pub method {
+    @rules == (old self).rules and every id: Id<Pairing> {
+      if (old self).pairings.get(id) is some(was) {
+        @pairings.get(id)?.planned_arrival == was.planned_arrival
+      }
     }
   }
 
@@ -171,15 +183,23 @@ pub fn Roster.add_pairing(edit self, name: Text, base: Text, bookings: [Booking]
       and added.base == base
       and added.status == :as_planned
       and are_booked(added.segments, bookings)
+      and added.segments.last()?.flight.arrives == added.planned_arrival
   }
 
   segments = bookings.map(booking => @free_segment(booking))
   flights = flights_of(segments)
   if @rules.find_fault(base, flights) is some(fault) { fail Refusal.illegal(fault) }
 
-  planned_duty = @rules.duty_periods(flights)
-  pairing = @pairings.add(name, Pairing { name, base, status: :broken, segments: [], planned_duty })
-    else fail Refusal.name_in_use
+  unbooked = Pairing {
+    name,
+    base,
+    status: :broken,
+    segments: [],
+    planned_duty: @rules.duty_periods(flights),
+    planned_arrival: flights[flights.size - 1].arrives,
+  }
+
+  pairing = @pairings.add(name, unbooked) else fail Refusal.name_in_use
   @finish(pairing, segments, :as_planned)
   pairing
 }
@@ -263,7 +283,8 @@ spec fn Roster.is_kept_or_stranded(self, before: Roster, id: Id<Leg>) -> Bool {
   }
 }
 
-// Repairs a broken pairing by adding bookings after the break, which have to make it legal.
+// Repairs a broken pairing by adding bookings after the break, which have to make it legal and
+// bring its crew home in time.
 pub fn Roster.complete(edit self, pairing: Id<Pairing>, bookings: [Booking]) {
   claim succeeds == (old self).can_complete(pairing, bookings)
   claim if fails { identical(self, old self) } else { @has_repaired(old self, pairing) }
@@ -284,22 +305,27 @@ pub fn Roster.complete(edit self, pairing: Id<Pairing>, bookings: [Booking]) {
   prove flights
     == flights_of(broken.segments) + existing(bookings.map(booking => @flight_of(booking)))
   if @rules.find_fault(broken.base, flights) is some(fault) { fail Refusal.illegal(fault) }
+  if @rules.is_too_late(broken.planned_arrival, flights[flights.size - 1].arrives) {
+    fail Refusal.too_late
+  }
 
   @finish(pairing, added, :repaired)
 }
 
-// True if the pairing is broken, each booking is open to a repair, and they make it legal.
+// True if the pairing is broken, each booking is open to a repair, and they save it.
 pub spec fn Roster.can_complete(self, id: Id<Pairing>, bookings: [Booking]) -> Bool {
   every booking in bookings { @is_open(booking) }
     and @is_saved_by(id, bookings.map(booking => @flight_of(booking)))
 }
 
-// True if the pairing is broken, and these flights all exist and would make it legal.
+// True if the pairing is broken, and these flights all exist and would make it legal in time.
 pub spec fn Roster.is_saved_by(self, id: Id<Pairing>, added: [Flight?]) -> Bool {
   pairing = @pairings.get(id) else return false
+  flights = flights_of(pairing.segments) + existing(added)
   pairing.status == :broken
     and every flight in added { flight is not none }
-    and is_legal(@rules, pairing.base, flights_of(pairing.segments) + existing(added))
+    and is_legal(@rules, pairing.base, flights)
+    and is_home_in_time(@rules, pairing.planned_arrival, flights)
 }
 
 spec fn existing(flights: [Flight?]) -> [Flight] {
@@ -395,6 +421,11 @@ fn Roster.finish(edit self, pairing: Id<Pairing>, added: [Segment], status: Stat
   proved require is_legal(
     @rules,
     @pairings.at(pairing).base,
+    flights_of(@pairings.at(pairing).segments + added),
+  )
+  proved require is_home_in_time(
+    @rules,
+    @pairings.at(pairing).planned_arrival,
     flights_of(@pairings.at(pairing).segments + added),
   )
   claim @pairings.get(pairing) == Pairing { ..start, status, segments: start.segments + added }

@@ -27,8 +27,8 @@ const timetable: [(Str, Str, Str, Minutes, Minutes)] = [
 ]
 
 // Returns a roster with no pairings, in which each leg has the seats 1A and 1B.
-fn sample() -> Roster {
-  var roster = Roster.new(Rules { min_connection: 30, max_duty: 600, min_rest: 600 })
+fn sample(max_late: Minutes? = none) -> Roster {
+  var roster = Roster.new(Rules { min_connection: 30, max_duty: 600, min_rest: 600, max_late })
   for (name, from, to, departs, arrives) in timetable {
     leg = roster.add_leg(name, Flight { from, to, departs, arrives })
     for seat in ["1A", "1B"] { _ = roster.add_seat(leg, seat) }
@@ -159,4 +159,21 @@ test "a new pairing can't ride on a leg that has no crew, until another flies it
 
   roster.complete(flying, roster.bookings("back"))
   _ = roster.plan("B", "out/1A back/1A")
+}
+
+test "a completion may be just as late as the limit allows, counted from the original plan" {
+  limit: Minutes = each(0, 50)
+  var roster = sample(limit)
+  pairing = roster.plan("A", "out back")
+  for (name, arrives) in [("due", 400 + limit), ("over", 401 + limit)] {
+    leg = roster.add_leg(name, Flight { from: "DEN", to: "ORD", departs: 340, arrives })
+    _ = roster.add_seat(leg, "1A")
+  }
+
+  roster.cancel(roster.leg("back"))
+  expect roster.complete(pairing, roster.bookings("over/1A")) fails Refusal.too_late
+  roster.complete(pairing, roster.bookings("due/1A"))
+
+  roster.cancel(roster.leg("due"))
+  expect roster.complete(pairing, roster.bookings("over/1A")) fails Refusal.too_late
 }
