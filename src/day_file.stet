@@ -12,6 +12,7 @@ table Kind       | fields: Str {
   min_connection | "MINUTES"
   max_duty       | "MINUTES"
   min_rest       | "MINUTES"
+  max_late       | "MINUTES"
   leg            | "NAME FROM TO DEPARTS ARRIVES"
   seats          | "LEG SEAT..."
   pairing        | "NAME BASE LEG..."
@@ -27,12 +28,13 @@ pub fn load(text: Str) -> Roster {
     min_connection: read_rule(lines, :min_connection),
     max_duty: read_rule(lines, :max_duty),
     min_rest: read_rule(lines, :min_rest),
+    max_late: read_optional_rule(lines, :max_late),
   })
 
   var cancelled = Set<Id<Leg>>()
   for line in lines {
     match line.kind {
-      :min_connection | :max_duty | :min_rest => {}
+      :min_connection | :max_duty | :min_rest | :max_late => {}
       :leg => add_leg(edit roster, line)
       :seats => add_seats(edit roster, line)
       :pairing => add_pairing(edit roster, line)
@@ -76,8 +78,13 @@ fn Line.mistake(self, message: Str) -> Mistake { Mistake { line_number: @number,
 fn Line.wrong_fields(self) -> Mistake { @mistake("expected {@kind.name} {@kind.fields}") }
 
 fn read_rule(lines: [Line], kind: Kind) -> Minutes {
+  read_optional_rule(lines, kind)
+    else fail Mistake { line_number: none, message: "{kind.name} isn't set" }
+}
+
+fn read_optional_rule(lines: [Line], kind: Kind) -> Minutes? {
   given = lines.filter(line => line.kind == kind)
-  line = given.first() else fail Mistake { line_number: none, message: "{kind.name} isn't set" }
+  line = try given.first()
   if given.get(1) is some(again) { fail again.mistake("{kind.name} is set twice") }
 
   [digits] = line.fields else fail line.wrong_fields()

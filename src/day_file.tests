@@ -30,6 +30,15 @@ test "each rule has to be set once" {
   }
 }
 
+test "max_late may be set once, and is read as the other rules are" {
+  expect load(day).rules.max_late is none
+  expect load("{day}\nmax_late 0").rules.max_late == 0
+  expect mistake_with("max_late 60\nmax_late 60") == "8: max_late is set twice"
+  expect mistake_with(each("max_late", "max_late -5", "max_late 1:30", "max_late 1 2"))
+    == "7: expected max_late MINUTES"
+  expect mistake_with("max_late 5000000000") == "7: 5000000000 minutes is too long"
+}
+
 test "a malformed line is reported with its number" {
   expect mistake_with("\nflight x") == "8: unknown kind of line: flight"
   expect mistake_with("leg x ORD DEN 06:00") == "7: expected leg NAME FROM TO DEPARTS ARRIVES"

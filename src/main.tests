@@ -239,3 +239,75 @@ test "once a repair flies a leg that had no crew, a retry offers a seat on it" w
     expect result.exit_code == 1 and result.stdout == roster
   })
 }
+
+// P1 was to be home at 12:00. It can wait on duty for F8, or rest until F9.
+const late_ways_home = """
+  leg F1 ORD DEN 06:00 08:30
+  leg F2 DEN ORD 09:30 12:00
+  leg F8 DEN ORD 13:30 16:00
+  leg F9 DEN ORD 09:00+3 11:30+3
+  seats F8 8A
+  seats F9 9A
+  pairing P1 ORD F1 F2
+  cancel F2
+
+  """
+
+test "a crew gets the best repair that max_late allows, or isn't saved" with scenarios {
+  outbound = "    fly      F1 ORD 06:00 -> DEN 08:30\n"
+  repaired = "Roster\n  P1 (ORD): repaired\n{outbound}    deadhead"
+  with_tool(() => {
+    expect run_day(late_ways_home, "--accept-best")
+      == CommandResult { stdout: "{repaired} F9 DEN 09:00+3 -> ORD 11:30+3, seat 9A\n" }
+    expect run_day(late_ways_home + "max_late 240", "--accept-best")
+      == CommandResult { stdout: "{repaired} F8 DEN 13:30 -> ORD 16:00, seat 8A\n" }
+    expect run_day(late_ways_home + "max_late 239", "--accept-best") == CommandResult {
+      exit_code: 1,
+      stdout: "Roster\n\nNot saved\n  P1 (ORD): crew stranded at DEN from 08:30\n{outbound}",
+    }
+  })
+}
+
+test "a second max_late exits with 2" with scenarios {
+  with_tool(() => {
+    expect run_day("max_late 240\nmax_late 300\n{late_ways_home}")
+      == CommandResult { exit_code: 2, stderr: "repair: line 5: max_late is set twice\n" }
+  })
+}
+
+test "a crew is held to its own plan, and not to that of a leg that it could fly" with scenarios {
+  day = """
+    max_late 60
+    leg F1 ORD DEN 06:00 08:00
+    leg F2 DEN SFO 08:30 10:30
+    leg F3 SFO ORD 11:00 15:00
+    leg F4 ORD MSP 06:00 07:30
+    leg F5 MSP DEN 08:00 10:00
+    leg F6 DEN ORD 06:00+1 06:50+1
+    leg F7 MSP DEN 11:00 13:00
+    leg F9 DEN ORD 13:30 16:00
+    seats F7 7A
+    seats F9 9A
+    pairing P1 ORD F1 F2 F3
+    pairing P2 ORD F4 F5 F6
+    cancel F2 F5
+    """
+  roster = """
+    Roster
+      P1 (ORD): repaired
+        fly      F1 ORD 06:00 -> DEN 08:00
+        deadhead F9 DEN 13:30 -> ORD 16:00, seat 9A
+      P2 (ORD): repaired
+        fly      F4 ORD 06:00 -> MSP 07:30
+        deadhead F7 MSP 11:00 -> DEN 13:00, seat 7A
+        fly      F6 DEN 06:00+1 -> ORD 06:50+1
+
+    Legs with no crew
+      F3 SFO 11:00 -> ORD 15:00
+
+    """
+  with_tool(() => {
+    result = run_day(day, input: "accept P1\naccept P2\n")
+    expect result.exit_code == 0 and result.stdout == roster
+  })
+}

@@ -39,3 +39,9 @@ test "a made-up repair can't break the rules" {
   repair = Repair { ..ride_home(roster, "A"), steps: [] }
   expect apply(edit roster, repair, any_seat) fails Refusal.illegal(:ends_away)
 }
+
+test "a made-up repair can't be later than max_late allows, whatever cost it gives" {
+  var roster = day("{two_stranded}\nmax_late 59")
+  repair = Repair { ..ride_home(roster, "A"), added_duty: 0 }
+  expect apply(edit roster, repair, any_seat) fails Refusal.too_late
+}
