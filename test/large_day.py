@@ -46,9 +46,11 @@ def count_broken(pairings, cancelled):
     return sum(not cancelled.isdisjoint(names) for _, names in pairings.values())
 
 
-def write_day(legs, pairings, cancelled):
+def write_day(legs, pairings, cancelled, max_late=None):
     with open("day", "w") as day:
         print(f"min_connection {MIN_CONNECTION}\nmax_duty {MAX_DUTY}\nmin_rest {MIN_REST}", file=day)
+        if max_late is not None:
+            print("max_late", max_late, file=day)
         for name, (origin, destination, departs, arrives) in legs.items():
             print("leg", name, origin, destination, clock(departs), clock(arrives), file=day)
             print("seats", name, "1A 1B", file=day)
@@ -58,7 +60,7 @@ def write_day(legs, pairings, cancelled):
             print("cancel", *sorted(cancelled), file=day)
 
 
-def check_roster(text, legs, pairings, cancelled):
+def check_roster(text, legs, pairings, cancelled, max_late=None):
     """Checks the rules against the input, and returns how many pairings were repaired."""
     trips, used = [], set()
     for line in text.split("\nLegs with no crew\n")[0].splitlines():
@@ -82,6 +84,8 @@ def check_roster(text, legs, pairings, cancelled):
             assert arrives - duty_start <= MAX_DUTY, name
             airport, landed = destination, arrives
         assert state == "crew" or (flights and airport == base), name
+        if state == "repaired" and max_late is not None:
+            assert landed <= legs[pairings[name][1][-1]][3] + max_late, name
     return sum(state == "repaired" for _, state, _ in trips)
 
 

@@ -45,16 +45,16 @@ def run(*options):
     return result.stdout, after.ru_utime + after.ru_stime - before.ru_utime - before.ru_stime
 
 
-def check_storm(title, legs, pairings, cancelled):
+def check_storm(title, legs, pairings, cancelled, max_late=None):
     write_day(legs, pairings, set())
     calm = sum(run()[1] for _ in range(5)) / 5
 
-    write_day(legs, pairings, cancelled)
+    write_day(legs, pairings, cancelled, max_late)
     broken = count_broken(pairings, cancelled)
     seconds, limit = run()[1], calm * (30 + broken / 2)
     print(f"{title}: {broken} broken pairings took {seconds:.1f} s, of {limit:.1f} s allowed")
     assert seconds < limit
-    check_roster(run("--accept-best")[0], legs, pairings, cancelled)
+    check_roster(run("--accept-best")[0], legs, pairings, cancelled, max_late)
 
 
 def closing(legs, airports, start, end):
@@ -74,6 +74,7 @@ for hours in [6, 48]:
     hub, start = random.choice(HUBS), random.randrange(300, 1440)
     closed = closing(legs, {hub, *random.sample(SPOKES, 5)}, start, start + hours * 60)
     check_storm(f"{hub} and five spokes close for {hours} hours", legs, pairings, closed)
+check_storm("the same, with max_late 120", legs, pairings, closed, max_late=120)
 
 whole_trips = {leg for _, names in random.sample(list(pairings.values()), 100) for leg in names}
 check_storm("whole trips are cancelled, so there's nothing to fly", legs, pairings, whole_trips)

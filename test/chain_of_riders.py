@@ -1,0 +1,21 @@
+#!/usr/bin/env python3
+"""Checks that one cancellation breaks a long chain of crews, each riding on the last one's leg.
+
+The optional argument is the number of pairings.
+"""
+import sys
+
+sys.dont_write_bytecode = True
+from large_day import run, write_day
+
+count = int(sys.argv[1]) if len(sys.argv) > 1 else 5000
+airports = ["ORD", "DEN"]
+legs = {
+    f"F{n}": (airports[n % 2], airports[1 - n % 2], n * 90, n * 90 + 60) for n in range(count + 1)
+}
+pairings = {f"P{n}": (airports[n % 2], [f"F{n}/1A", f"F{n + 1}"]) for n in range(count)}
+write_day(legs, pairings, {"F0"})
+
+roster = run("--offers", "1").stdout
+assert roster.count("crew still at base") == count
+assert roster.split("\nLegs with no crew\n")[1].count("\n") == count
