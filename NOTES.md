@@ -27,7 +27,7 @@ There are none.
 - A repair may chain deadheads, and fly any part of any stranded fragment.
 - With `max_late`, a repair's last flight arrives at most that many minutes after the pairing's last
   flight was planned to. That's the pairing's own original plan, also when it flies another's legs or is
-  repaired again. The library refuses a later repair, even one that a caller makes up.
+  repaired again. The library refuses a repair over the limit, even one that a caller makes up.
 - Without `max_late` there's no limit, and a rest isn't duty. So a flight three days later can rank above
   one that needs a short wait today.
 - The spec gives no time of day for the storm. A crew flies its pairing up to the break, and one that
@@ -42,8 +42,9 @@ There are none.
 - A `Repair` that a caller makes up isn't held to three rules that only the search keeps: it may call a
   crew in early, send it out just to ride back, or deadhead in a circle.
 - A leg that's in no pairing is taken to have a crew of its own, so it can be ridden but not flown.
-- A lost ride can break further pairings in turn, even repaired ones, or cut a broken one further back.
-  The order of the lines and of the cancellations makes no difference to where they're cut.
+- A pairing that's broken by a ride with no crew strands its own later legs. That can break further
+  pairings in turn, even repaired ones, or cut a broken one further back. The order of the lines and of
+  the cancellations makes no difference to where they're cut.
 - A leg that has lost its crew isn't cancelled. Any repair may fly it, and a retry may then offer a seat
   on it. A pairing that it broke stays broken until its own repair is accepted.
 - The library refuses a new pairing that would ride on a leg with no crew.
