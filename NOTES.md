@@ -1,7 +1,8 @@
 # Notes
 
 ## Open questions about the spec
-There are none.
+- Should `call R1 without F3` also stop R1 from flying F3? For now it doesn't. As in a retry, it only
+  rules out a deadhead on that leg.
 
 ## Rules that must always hold
 1. Every pairing that isn't reported as broken starts and ends at its crew's base.
@@ -9,14 +10,19 @@ There are none.
 3. No duty period exceeds its limit.
 4. No leg is flown by two pairings, and no deadhead seat is held by two.
 5. No pairing refers to a cancelled leg, whether to fly it or to ride on it.
-6. Only a repair that the scheduler accepts changes the roster, and it changes no other pairing.
+6. Only a repair or a reserve's trip that the scheduler accepts changes the roster, and it changes no
+   other crew.
 7. Repairs are offered best first, and a pairing that can be repaired with the seats and legs that are
    free is offered its best repair that hasn't been rejected.
 8. No pairing, broken or not, ever rides on a leg that has no crew.
 9. A cancellation cuts a pairing only at its first flight that's cancelled or is such a ride, and
    leaves every other pairing as it was.
 10. With `max_late` set, no repair gets its crew home later than it allows, and a pairing that can be
-    repaired within it is offered its best such repair.
+    repaired within it is offered its best such repair. A reserve's limit is its UNTIL instead.
+11. A reserve never leaves before FROM or gets home after UNTIL, even when it's repaired. Once it's
+    called out, the rules above hold for it as they do for a pairing.
+12. With `--accept-best`, the pairings come out exactly as they would with no reserves.
+13. A reserve that has a trip is offered its best one that fits the call and hasn't been rejected.
 
 ## Other rules
 - A duty period runs from a departure to the last arrival before a rest, which is a gap of at least
@@ -56,3 +62,21 @@ There are none.
 - A pairing that's left undecided is listed as not saved.
 - A file with a pairing that's illegal as planned is refused whole.
 - A mistyped decision can be typed again at a terminal. From a file or a pipe, it ends the run with 2.
+
+### Reserves
+- A reserve is called out for one trip from its base and back, which flies at least one leg that has no
+  crew. It may deadhead, rest and pass through its base, and its deadheads never go in a circle.
+- Trips are ranked by most legs flown, then fewest deadheads, then fewest minutes on duty, and then
+  earliest arrival. No roundabout trip is left out of the list.
+- A trip that a caller makes up is refused if it's outside the window or flies nothing. Like a made-up
+  repair, it may deadhead in a circle.
+- A reserve may be given a leg that a broken pairing wanted. Others may then ride on it, but
+  `--accept-best` doesn't go back to a pairing that such a ride would save.
+- `call R1 for F7` finds no trip if F7 has a crew. `for` and `without` last until R1's next call.
+- A rejected trip is never offered to that reserve again, even if it's called out and comes back on
+  call. To ride on a leg that the rejected trip flew is another trip, and a repair isn't a trip.
+- A cancellation cuts a called-out reserve as it would a pairing. With no flight left, it's on call
+  again. Otherwise it's a broken pairing whose plan is the trip that it last accepted, and its repair
+  needn't fly anything.
+- A day with reserves has a dialogue even if no pairing is broken. `open` works in any dialogue.
+- If a reserve and a pairing have one name, it's the reserve's line that's refused.
