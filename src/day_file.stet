@@ -1,7 +1,7 @@
-// Reads a day's rules, legs, seats, pairings and cancellations. README.md describes the format.
+// Reads a day's rules, legs, seats, crews and cancellations. README.md describes the format.
 import idmap { Id }
 import ./clock
-import ./duty { Fault, Flight, Minutes, Rules }
+import ./duty { Fault, Flight, Minutes, Rules, Window }
 import ./roster { Booking, Leg, Refusal, Roster }
 
 pub data Mistake { line_number: Int?, message: Text }
@@ -16,6 +16,7 @@ table Kind       | fields: Str {
   leg            | "NAME FROM TO DEPARTS ARRIVES"
   seats          | "LEG SEAT..."
   pairing        | "NAME BASE LEG..."
+  reserve        | "NAME BASE FROM UNTIL"
   cancel         | "LEG..."
 }
 
@@ -38,6 +39,7 @@ pub fn load(text: Str) -> Roster {
       :leg => add_leg(edit roster, line)
       :seats => add_seats(edit roster, line)
       :pairing => add_pairing(edit roster, line)
+      :reserve => add_reserve(edit roster, line)
       :cancel => {
         if line.fields.is_empty() { fail line.wrong_fields() }
         for name in line.fields { cancelled.add(find_leg(roster, line, name)) }
@@ -131,6 +133,19 @@ fn add_pairing(edit roster: Roster, line: Line) {
     }
 
     fail line.mistake("pairing {name}: {refusal}{place}")
+  }
+}
+
+fn add_reserve(edit roster: Roster, line: Line) {
+  [name, base, start, end] = line.fields else fail line.wrong_fields()
+  from = read_time(line, start)
+  until = read_time(line, end)
+  if until <= from {
+    fail line.mistake("reserve {name}: UNTIL has to be after FROM")
+  }
+
+  _ = roster.add_reserve(name, base, Window { from, until }) catch refusal {
+    fail line.mistake("reserve {name}: {refusal}")
   }
 }
 

@@ -66,8 +66,25 @@ test "a pairing that breaks a rule as it was planned is refused" {
     == "7: pairing A: the connection is too short at soon"
 }
 
+test "a reserve needs a window, and a name that no other crew has" {
+  [reserve] = load("reserve R ORD 13:00 22:00+1\n{day}").pairings.by_id.values
+    else panic("there's one reserve")
+  expect reserve.status == :on_call and reserve.window == Window { from: 780, until: 2760 }
+
+  expect mistake_with(each("reserve R ORD 13:00", "reserve R ORD 13:00 14:00 15:00"))
+    == "7: expected reserve NAME BASE FROM UNTIL"
+  expect mistake_with("reserve R ORD 13:00 24:00")
+    == "7: 24:00 isn't a time, such as 09:30 or 01:15+1"
+  expect mistake_with("reserve R ORD 13:00 {each("13:00", "06:00")}")
+    == "7: reserve R: UNTIL has to be after FROM"
+  expect mistake_with("reserve R ORD 13:00 14:00\nreserve R DEN 15:00 16:00")
+    == "8: reserve R: that name is already in use"
+  expect mistake_with("reserve A ORD 13:00 14:00\npairing A ORD out back")
+    == "7: reserve A: that name is already in use"
+}
+
 test "a damaged file is loaded or refused, and never panics" (position: u16, new_byte: u8?) {
-  var input = copy "{day}\npairing A ORD out back/1A\ncancel out".bytes
+  var input = copy "{day}\npairing A ORD out back/1A\nreserve R ORD 05:00 12:00\ncancel out".bytes
   index = Int(position) % input.size
   if new_byte is some(byte) { input[index] = byte } else { input.truncate(index) }
   _ = load(input.utf8_lossy()) catch Mistake(_) { return }

@@ -12,6 +12,9 @@ pub data Rules {
 
 pub data Flight { from: Text, to: Text, departs: Minutes, arrives: Minutes } where departs < arrives
 
+// The time for which a reserve is on call.
+pub data Window { from: Minutes, until: Minutes } where from < until
+
 // Why a trip isn't legal. A number is the position of the flight at fault.
 pub type Fault =
   | no_flights

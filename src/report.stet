@@ -4,11 +4,17 @@ import ./clock
 import ./repairs { Repair, Step }
 import ./roster { Leg, Pairing, Roster, Segment }
 
-// Lists the pairings that can be flown, then those that weren't saved, then the legs with no crew.
+// Lists the pairings that can be flown, those that weren't saved, the legs with no crew, and then
+// the reserves that weren't called.
 pub fn roster_text(roster: Roster) -> Text {
-  var flyable = "", unsaved = ""
+  var flyable = "", unsaved = "", uncalled = ""
   for pairing in roster.pairings.by_id.values {
-    edit section = if pairing.status == :broken { unsaved } else { flyable }
+    edit section = match pairing.status {
+      :as_planned | :repaired => flyable
+      :broken => unsaved
+      :on_call => uncalled
+    }
+
     section.add("  {heading(pairing)}\n")
     for segment in pairing.segments { section.add("    {segment_line(roster, segment)}\n") }
   }
@@ -22,6 +28,7 @@ pub fn roster_text(roster: Roster) -> Text {
   var text = "Roster\n{flyable}"
   if not unsaved.is_empty() { text.add("\nNot saved\n{unsaved}") }
   if not uncovered.is_empty() { text.add("\nLegs with no crew\n{uncovered}") }
+  if not uncalled.is_empty() { text.add("\nReserves not called\n{uncalled}") }
   text
 }
 
@@ -57,6 +64,7 @@ fn heading(pairing: Pairing) -> Text {
     :as_planned => "as planned"
     :repaired => "repaired"
     :broken => whereabouts(pairing)
+    :on_call => hours_on_call(pairing)
   }
 
   "{pairing.name} ({pairing.base}): {state}"
@@ -70,6 +78,11 @@ fn whereabouts(pairing: Pairing) -> Text {
   } else {
     "crew stranded at {pairing.location()} from {since}"
   }
+}
+
+fn hours_on_call(reserve: Pairing) -> Text {
+  window = reserve.window else panic("only a reserve is on call")
+  "on call from {clock.format(window.from)} to {clock.format(window.until)}"
 }
 
 fn segment_line(roster: Roster, segment: Segment) -> Text {

@@ -32,3 +32,28 @@ test "a crew that was to ride on a leg that has lost its own crew is listed as n
 
     """
 }
+
+test "the reserves that weren't called come last, in the order of their lines" {
+  roster = day("""
+    reserve R2 DEN 13:00 22:00+1
+    leg a1 ORD DEN 06:00 08:00
+    leg a2 DEN ORD 09:00 11:00
+    pairing A ORD a1 a2
+    reserve R1 ORD 00:00 00:01
+    cancel a1
+    """)
+  expect roster_text(roster) == """
+    Roster
+
+    Not saved
+      A (ORD): crew still at base
+
+    Legs with no crew
+      a2 DEN 09:00 -> ORD 11:00
+
+    Reserves not called
+      R2 (DEN): on call from 13:00 to 22:00+1
+      R1 (ORD): on call from 00:00 to 00:01
+
+    """
+}

@@ -1,6 +1,8 @@
-// The day's legs, deadhead seats and pairings. Every change to a pairing is made here.
+// The day's legs, deadhead seats, pairings and reserves. Every change to a crew is made here.
 import idmap { Groups, Id, IdMap, NamedIdMap }
-import ./duty { Fault, Flight, Minutes, Period, Rules, is_flyable, is_home_in_time, is_legal }
+import ./duty {
+  Fault, Flight, Minutes, Period, Rules, Window, is_flyable, is_home_in_time, is_legal,
+}
 
 pub data Leg { name: Text, flight: Flight, crew: Crew }
 
@@ -17,8 +19,9 @@ pub data Place { pairing: Id<Pairing>, position: Size }
 // One flight of a pairing. The crew deadheads if it has a seat, and otherwise flies the leg.
 pub data Segment { leg: Id<Leg>, seat: Id<Seat>?, flight: Flight }
 
-pub type Status = as_planned | broken | repaired
+pub type Status = as_planned | broken | repaired | on_call
 
+// A reserve is a pairing with a window. It has no flights while it's on call.
 pub data Pairing {
   name: Text,
   base: Text,
@@ -26,6 +29,7 @@ pub data Pairing {
   segments: List<Segment>,  // For a broken pairing, these are the ones before the break.
   planned_duty: List<Period>,
   planned_arrival: Minutes,  // when the last flight of the original plan was to arrive
+  window: Window? = none,
 }
 
 // Returns the airport where the pairing's segments leave its crew.
@@ -102,11 +106,17 @@ pub type Roster {
       is_flyable(@rules, pairing.base, flights_of(pairing.segments))
     }
   }
-  // A pairing that isn't broken keeps all the rules.
+  // A pairing that isn't broken or on call keeps all the rules.
   claim every id: Id<Pairing> {
-    if @pairings.get(id) is some(pairing) and pairing.status != :broken {
+    if @pairings.get(id) is some(pairing) and pairing.status is not (:broken | :on_call) {
       is_legal(@rules, pairing.base, flights_of(pairing.segments))
         and is_home_in_time(@rules, pairing.planned_arrival, flights_of(pairing.segments))
+    }
+  }
+  // Just the reserves that have no flights are on call.
+  claim every id: Id<Pairing> {
+    if @pairings.get(id) is some(pairing) {
+      (pairing.status == :on_call) == (pairing.window is not none and pairing.segments.is_empty())
     }
   }
   // However often a pairing is broken and repaired, it's held to the same time.
@@ -168,6 +178,42 @@ pub fn Roster.is_broken(self, pairing: Id<Pairing>) -> Bool {
 
 pub fn Roster.broken_pairings(self) -> List<Id<Pairing>> {
   @pairings.by_id.ids().filter(pairing => @is_broken(pairing))
+}
+
+pub fn Roster.is_on_call(self, reserve: Id<Pairing>) -> Bool {
+  @pairings.get(reserve)?.status == :on_call
+}
+
+// Returns the reserves that are on call, in the order they were added.
+pub fn Roster.reserves_on_call(self) -> List<Id<Pairing>> {
+  @pairings.by_id.ids().filter(reserve => @is_on_call(reserve))
+}
+
+pub fn Roster.add_reserve(edit self, name: Text, base: Text, window: Window) -> Id<Pairing> {
+  claim if fails {
+    identical(self, old self)
+  } else {
+    not (old @pairings).has(result) and @changed_only(old self, result)
+  }
+
+  claim if succeeds {
+    @pairings.get(result) is some(added)
+      and added.base == base
+      and added.status == :on_call
+      and added.window == window
+  }
+
+  reserve = Pairing {
+    name,
+    base,
+    status: :on_call,
+    segments: [],
+    planned_duty: [],
+    planned_arrival: window.until,
+    window,
+  }
+
+  @pairings.add(name, reserve) else fail Refusal.name_in_use
 }
 
 // Adds a pairing as it was planned, which has to be legal.
