@@ -62,6 +62,12 @@ pub spec fn is_home_in_time(rules: Rules, planned_arrival: Minutes, flights: [Fl
   }
 }
 
+pub spec fn is_within_window(window: Window, flights: [Flight]) -> Bool {
+  every flight in flights {
+    window.from <= flight.departs and flight.arrives <= window.until
+  }
+}
+
 pub proof fn start_is_flyable(rules: Rules, base: Text, flights: [Flight], start: [Flight]) {
   require is_flyable(rules, base, flights) and start.is_prefix_of(flights)
   claim is_flyable(rules, base, start)
@@ -105,6 +111,10 @@ pub fn Rules.is_rest(self, arrives: Minutes, departs: Minutes) -> Bool {
 
 pub fn Rules.is_too_late(self, planned_arrival: Minutes, arrives: Minutes) -> Bool {
   @max_late is some(limit) and arrives - planned_arrival > limit
+}
+
+pub fn Window.covers(self, flight: Flight) -> Bool {
+  @from <= flight.departs and flight.arrives <= @until
 }
 
 // Returns the first thing that's wrong with a trip, or none if it's legal.

@@ -96,13 +96,18 @@ fn open_steps(
   roster.legs.by_id.ids().filter_map(leg => {
     Leg { flight, crew, .. } = roster.legs.at(leg)
     if flight.departs < earliest { return none }
-    if roster.rules.is_too_late(pairing.planned_arrival, flight.arrives) { return none }
+    if not is_in_time(pairing, roster.rules, flight) { return none }
     if flight.arrives - flight.departs > roster.rules.max_duty { return none }
 
     is_deadhead = crew is not :stranded(_)
     if is_deadhead and open_seat(roster, leg, is_available) is none { return none }
     Step { leg, is_deadhead }
   })
+}
+
+fn is_in_time(pairing: Pairing, rules: Rules, flight: Flight) -> Bool {
+  if pairing.window is some(window) { return window.covers(flight) }
+  not rules.is_too_late(pairing.planned_arrival, flight.arrives)
 }
 
 // What's known of an airport from the legs so far, which are the later ones.

@@ -1,4 +1,4 @@
-// A repair of one broken pairing, and how it's applied to the roster.
+// A repair of one broken pairing or a trip for one reserve, and how it's applied to the roster.
 import idmap { Id }
 import ./roster { Booking, Leg, Pairing, Roster, Seat }
 
@@ -6,7 +6,8 @@ import ./roster { Booking, Leg, Pairing, Roster, Seat }
 pub data Step { leg: Id<Leg>, is_deadhead: Bool }
 
 // A repair names no seats. They're chosen when it's applied, so that two crews can be offered the
-// same flight, and both get on if there's room.
+// same flight, and both get on if there's room. A reserve's trip has the same form. It keeps no
+// segments, and all of its duty is added.
 pub data Repair {
   pairing: Id<Pairing>,
   kept: Size,  // how many segments the pairing had before the break
@@ -84,11 +85,12 @@ fn booking_for(
   :ride(open_seat(roster, step.leg, is_available) else fail Stale.no_seat(leg.name))
 }
 
-// True if the pairing is still broken at the same point, each leg to fly is stranded, each leg to
-// ride on has a crew, and the whole trip would be legal and end in time.
+// True if the pairing is still waiting at the same point, each leg to fly is stranded, each leg to
+// ride on has a crew, and the whole trip would be legal and in time. A reserve has to fly a leg.
 pub spec fn fits(roster: Roster, repair: Repair) -> Bool {
   roster.pairings.get(repair.pairing)?.segments.size == repair.kept
     and every step in repair.steps { roster.is_stranded(step.leg) != step.is_deadhead }
+    and (not roster.is_on_call(repair.pairing) or any step in repair.steps { not step.is_deadhead })
     and roster.is_saved_by(
       repair.pairing,
       repair.steps.map(step => roster.legs.get(step.leg)?.flight),
@@ -105,7 +107,7 @@ pub spec fn lacked_a_seat(repair: Repair) -> Bool {
 // True if the repair's pairing has gained exactly its steps, and nothing else has changed.
 pub spec fn is_made(before: Roster, after: Roster, repair: Repair) -> Bool {
   added = after.gained(before, repair.pairing)
-  after.has_repaired(before, repair.pairing)
+  after.has_completed(before, repair.pairing)
     and added.size == repair.steps.size
     and every at, step in repair.steps {
       added[at].leg == step.leg

@@ -4,13 +4,13 @@ import ./clock
 import ./repairs { Repair, Step }
 import ./roster { Leg, Pairing, Roster, Segment }
 
-// Lists the pairings that can be flown, those that weren't saved, the legs with no crew, and then
-// the reserves that weren't called.
+// Lists the pairings and then the reserves that can be flown, those that weren't saved, the legs
+// with no crew, and the reserves that weren't called.
 pub fn roster_text(roster: Roster) -> Text {
   var flyable = "", unsaved = "", uncalled = ""
-  for pairing in roster.pairings.by_id.values {
+  for pairing in roster.pairings.by_id.values.sorted_by(each => each.window is not none) {
     edit section = match pairing.status {
-      :as_planned | :repaired => flyable
+      :as_planned | :repaired | :called_out => flyable
       :broken => unsaved
       :on_call => uncalled
     }
@@ -65,6 +65,7 @@ fn heading(pairing: Pairing) -> Text {
     :repaired => "repaired"
     :broken => whereabouts(pairing)
     :on_call => hours_on_call(pairing)
+    :called_out => "reserve called out"
   }
 
   "{pairing.name} ({pairing.base}): {state}"

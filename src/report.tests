@@ -1,4 +1,5 @@
-import ./samples { day }
+import ./duty { Window }
+import ./samples { day, leg_named }
 
 test "a crew that was to ride on a leg that has lost its own crew is listed as not saved" {
   roster = day("""
@@ -54,6 +55,35 @@ test "the reserves that weren't called come last, in the order of their lines" {
     Reserves not called
       R2 (DEN): on call from 13:00 to 22:00+1
       R1 (ORD): on call from 00:00 to 00:01
+
+    """
+}
+
+test "a called-out reserve follows the pairings, even one that was added after it" {
+  var roster = day("""
+    leg a1 ORD DEN 06:00 08:00
+    leg a2 DEN ORD 09:00 11:00
+    leg b1 ORD DEN 06:00 08:00
+    leg b2 DEN ORD 09:00 11:00
+    leg b3 ORD DEN 12:00 13:00
+    leg b4 DEN ORD 14:00 15:00
+    pairing B ORD b1 b2 b3 b4
+    cancel b1 b2
+    """)
+  reserve = roster.add_reserve("R", "ORD", Window { from: 0, until: 900 })
+  roster.complete(reserve, [:fly(leg_named(roster, "b3")), :fly(leg_named(roster, "b4"))])
+  _ = roster.add_pairing("A", "ORD", [:fly(leg_named(roster, "a1")), :fly(leg_named(roster, "a2"))])
+  expect roster_text(roster) == """
+    Roster
+      A (ORD): as planned
+        fly      a1 ORD 06:00 -> DEN 08:00
+        fly      a2 DEN 09:00 -> ORD 11:00
+      R (ORD): reserve called out
+        fly      b3 ORD 12:00 -> DEN 13:00
+        fly      b4 DEN 14:00 -> ORD 15:00
+
+    Not saved
+      B (ORD): crew still at base
 
     """
 }

@@ -2,6 +2,7 @@
 import idmap { Groups, Id, IdMap, NamedIdMap }
 import ./duty {
   Fault, Flight, Minutes, Period, Rules, Window, is_flyable, is_home_in_time, is_legal,
+  is_within_window,
 }
 
 pub data Leg { name: Text, flight: Flight, crew: Crew }
@@ -19,9 +20,10 @@ pub data Place { pairing: Id<Pairing>, position: Size }
 // One flight of a pairing. The crew deadheads if it has a seat, and otherwise flies the leg.
 pub data Segment { leg: Id<Leg>, seat: Id<Seat>?, flight: Flight }
 
-pub type Status = as_planned | broken | repaired | on_call
+pub type Status = as_planned | broken | repaired | on_call | called_out
 
-// A reserve is a pairing with a window. It has no flights while it's on call.
+// A reserve is a pairing with a window. It has no flights while it's on call, and its plan is the
+// trip that it was last called out for.
 pub data Pairing {
   name: Text,
   base: Text,
@@ -39,6 +41,15 @@ pub fn Pairing.location(self) -> Str {
 
 pub fn Pairing.is_at_base(self) -> Bool { @location() == @base }
 
+// True if a reserve's flights are within its window, or another pairing's end within any max_late.
+pub spec fn Pairing.is_in_time(self, rules: Rules, flights: [Flight]) -> Bool {
+  if @window is some(window) {
+    is_within_window(window, flights)
+  } else {
+    is_home_in_time(rules, @planned_arrival, flights)
+  }
+}
+
 pub type Booking = fly(Id<Leg>) | ride(Id<Seat>)
 
 // A change that's refused leaves the roster as it was.
@@ -52,6 +63,8 @@ pub type Refusal =
   | not_broken
   | no_crew(leg: Text)  // A deadhead can't count on a leg that nobody is there to fly.
   | too_late
+  | outside_window
+  | flies_nothing
 
 pub Refusal is Shown {
   fn text(self) -> Text {
@@ -65,6 +78,8 @@ pub Refusal is Shown {
       :not_broken => "the pairing isn't broken"
       :no_crew(leg) => "{leg} has no crew to fly it"
       :too_late => "the crew would get home later than max_late allows"
+      :outside_window => "the reserve would be away when it isn't on call"
+      :flies_nothing => "the reserve wouldn't fly any leg"
     }
   }
 }
@@ -110,7 +125,13 @@ pub type Roster {
   claim every id: Id<Pairing> {
     if @pairings.get(id) is some(pairing) and pairing.status is not (:broken | :on_call) {
       is_legal(@rules, pairing.base, flights_of(pairing.segments))
-        and is_home_in_time(@rules, pairing.planned_arrival, flights_of(pairing.segments))
+        and pairing.is_in_time(@rules, flights_of(pairing.segments))
+    }
+  }
+  // Even a broken reserve has no flight outside its window.
+  claim every id: Id<Pairing> {
+    if @pairings.get(id) is some(pairing) and pairing.window is some(window) {
+      is_within_window(window, flights_of(pairing.segments))
     }
   }
   // Just the reserves that have no flights are on call.
@@ -123,7 +144,9 @@ pub type Roster {
   claim every pub method {
     @rules == (old self).rules and every id: Id<Pairing> {
       if (old self).pairings.get(id) is some(was) {
-        @pairings.get(id)?.planned_arrival == was.planned_arrival
+        @pairings.get(id) is some(now)
+          and now.window == was.window
+          and (was.status == :on_call or now.planned_arrival == was.planned_arrival)
       }
     }
   }
@@ -183,6 +206,9 @@ pub fn Roster.broken_pairings(self) -> List<Id<Pairing>> {
 pub fn Roster.is_on_call(self, reserve: Id<Pairing>) -> Bool {
   @pairings.get(reserve)?.status == :on_call
 }
+
+// True if the crew is waiting for a repair or a trip.
+pub fn Roster.is_waiting(self, id: Id<Pairing>) -> Bool { @is_broken(id) or @is_on_call(id) }
 
 // Returns the reserves that are on call, in the order they were added.
 pub fn Roster.reserves_on_call(self) -> List<Id<Pairing>> {
@@ -272,7 +298,7 @@ pub fn Roster.cancel(edit self, leg: Id<Leg>) {
   _ = @legs.remove(leg)
 }
 
-// True if the leg is gone, each pairing that can't take one of its flights is broken and has
+// True if the leg is gone, each pairing that can't take one of its flights is cut off and has
 // exactly its segments before the first of them, and every other pairing is as it was.
 pub spec fn Roster.has_cancelled(self, before: Roster, leg: Id<Leg>) -> Bool {
   not @legs.has(leg)
@@ -293,7 +319,8 @@ spec fn Roster.is_lost(self, segment: Segment, cancelled: Id<Leg>) -> Bool {
 }
 
 spec fn Pairing.cut_at(self, position: Size) -> Pairing {
-  Pairing { ..self, status: :broken, segments: @segments.first_items(position) }
+  status: Status = if @window is not none and position == 0 { :on_call } else { :broken }
+  Pairing { ..self, status, segments: @segments.first_items(position) }
 }
 
 // True if each pairing is as it was, or else is cut off at this leg or at a lost ride.
@@ -330,13 +357,13 @@ spec fn Roster.is_kept_or_stranded(self, before: Roster, id: Id<Leg>) -> Bool {
 }
 
 // Repairs a broken pairing by adding bookings after the break, which have to make it legal and
-// bring its crew home in time.
+// bring its crew home in time. A reserve that's on call is called out for them, if it flies one.
 pub fn Roster.complete(edit self, pairing: Id<Pairing>, bookings: [Booking]) {
   claim succeeds == (old self).can_complete(pairing, bookings)
-  claim if fails { identical(self, old self) } else { @has_repaired(old self, pairing) }
+  claim if fails { identical(self, old self) } else { @has_completed(old self, pairing) }
   claim if succeeds { are_booked(@gained(old self, pairing), bookings) }
 
-  if not @is_broken(pairing) { fail Refusal.not_broken }
+  if not @is_waiting(pairing) { fail Refusal.not_broken }
 
   added = bookings.map(booking => @free_segment(booking))
   for at, segment in added {
@@ -346,32 +373,42 @@ pub fn Roster.complete(edit self, pairing: Id<Pairing>, bookings: [Booking]) {
     if segment.seat is none and leg.crew is :elsewhere { fail Refusal.leg_taken(leg.name) }
   }
 
-  broken = @pairings.at(pairing)
-  flights = flights_of(broken.segments + added)
+  waiting = @pairings.at(pairing)
+  flights = flights_of(waiting.segments + added)
   prove flights
-    == flights_of(broken.segments) + existing(bookings.map(booking => @flight_of(booking)))
-  if @rules.find_fault(broken.base, flights) is some(fault) { fail Refusal.illegal(fault) }
-  if @rules.is_too_late(broken.planned_arrival, flights[flights.size - 1].arrives) {
+    == flights_of(waiting.segments) + existing(bookings.map(booking => @flight_of(booking)))
+  if @rules.find_fault(waiting.base, flights) is some(fault) { fail Refusal.illegal(fault) }
+
+  home_at = flights[flights.size - 1].arrives
+  if waiting.window is some(window) {
+    if not flights.all(flight => window.covers(flight)) { fail Refusal.outside_window }
+  } else if @rules.is_too_late(waiting.planned_arrival, home_at) {
     fail Refusal.too_late
   }
 
-  @finish(pairing, added, :repaired)
+  if waiting.status == :broken { return @finish(pairing, added, :repaired) }
+
+  if not bookings.any(booking => booking is :fly(_)) { fail Refusal.flies_nothing }
+  @pairings.at(pairing).planned_duty = @rules.duty_periods(flights)
+  @pairings.at(pairing).planned_arrival = home_at
+  @finish(pairing, added, :called_out)
 }
 
-// True if the pairing is broken, each booking is open to a repair, and they save it.
+// True if each booking is open, and they save a broken pairing or are a trip for a reserve.
 pub spec fn Roster.can_complete(self, id: Id<Pairing>, bookings: [Booking]) -> Bool {
   every booking in bookings { @is_open(booking) }
+    and (not @is_on_call(id) or any booking in bookings { booking is :fly(_) })
     and @is_saved_by(id, bookings.map(booking => @flight_of(booking)))
 }
 
-// True if the pairing is broken, and these flights all exist and would make it legal in time.
+// True if the pairing is waiting, and these flights all exist and would make it legal in time.
 pub spec fn Roster.is_saved_by(self, id: Id<Pairing>, added: [Flight?]) -> Bool {
   pairing = @pairings.get(id) else return false
   flights = flights_of(pairing.segments) + existing(added)
-  pairing.status == :broken
+  pairing.status is (:broken | :on_call)
     and every flight in added { flight is not none }
     and is_legal(@rules, pairing.base, flights)
-    and is_home_in_time(@rules, pairing.planned_arrival, flights)
+    and pairing.is_in_time(@rules, flights)
 }
 
 spec fn existing(flights: [Flight?]) -> [Flight] {
@@ -419,27 +456,44 @@ pub spec fn Roster.gained(self, before: Roster, id: Id<Pairing>) -> [Segment] {
   now.segments[min(was.segments.size, now.segments.size)..]
 }
 
-// True if this pairing has been repaired, and nothing else has changed.
-pub spec fn Roster.has_repaired(self, before: Roster, id: Id<Pairing>) -> Bool {
-  @is_repaired_since(before, id) and @changed_only(before, id) and @only_crewed(before)
+// True if this pairing has been repaired or called out, and nothing else has changed.
+pub spec fn Roster.has_completed(self, before: Roster, id: Id<Pairing>) -> Bool {
+  (@is_repaired_since(before, id) or @is_called_out_since(before, id))
+    and @changed_only(before, id)
+    and @only_crewed(before)
 }
 
-// True if this pairing was broken and is now repaired, with its base and its earlier segments. Each
-// new leg that it flies had lost its crew, and each that it rides on has one.
+// True if this pairing was broken and is now repaired, with its base and its earlier segments.
 pub spec fn Roster.is_repaired_since(self, before: Roster, id: Id<Pairing>) -> Bool {
   broken = before.pairings.get(id) else return false
-  added = @gained(before, id)
   broken.status == :broken
     and @pairings.get(id) is some(repaired)
     and repaired == Pairing { ..broken, status: :repaired, segments: repaired.segments }
     and broken.segments.is_prefix_of(repaired.segments)
-    and every segment in added {
-      if segment.seat is none {
-        before.is_stranded(segment.leg)
-      } else {
-        not @is_stranded(segment.leg)
-      }
+    and @took_open_legs(before, @gained(before, id))
+}
+
+// True if this reserve was on call, and now has a trip that flies a leg.
+pub spec fn Roster.is_called_out_since(self, before: Roster, id: Id<Pairing>) -> Bool {
+  was = before.pairings.get(id) else return false
+  now = @pairings.get(id) else return false
+  was.status == :on_call
+    and now.status == :called_out
+    and (now.name, now.base, now.window) == (was.name, was.base, was.window)
+    and now.segments.last()?.flight.arrives == now.planned_arrival
+    and any segment in now.segments { segment.seat is none }
+    and @took_open_legs(before, now.segments)
+}
+
+// True if each leg that's flown had lost its crew, and each that's ridden has one.
+spec fn Roster.took_open_legs(self, before: Roster, added: [Segment]) -> Bool {
+  every segment in added {
+    if segment.seat is none {
+      before.is_stranded(segment.leg)
+    } else {
+      not @is_stranded(segment.leg)
     }
+  }
 }
 
 // True if the legs and seats are the same ones, and only a stranded leg has a new crew.
@@ -459,27 +513,29 @@ spec fn Roster.has_same_timetable(self, before: Roster) -> Bool {
     }
 }
 
-// Adds the segments that make a broken pairing legal.
+// Adds the segments that make a waiting pairing legal.
 fn Roster.finish(edit self, pairing: Id<Pairing>, added: [Segment], status: Status) {
   spec start = old @pairings.at(pairing)
-  proved require @is_broken(pairing)
+  proved require @is_waiting(pairing) and status != :on_call
   proved require every segment in added { @is_free(segment) }
   proved require is_legal(
     @rules,
     @pairings.at(pairing).base,
     flights_of(@pairings.at(pairing).segments + added),
   )
-  proved require is_home_in_time(
-    @rules,
-    @pairings.at(pairing).planned_arrival,
-    flights_of(@pairings.at(pairing).segments + added),
-  )
+  proved require @pairings.at(pairing)
+    .is_in_time(@rules, flights_of(@pairings.at(pairing).segments + added))
   claim @pairings.get(pairing) == Pairing { ..start, status, segments: start.segments + added }
   claim @changed_only(old self, pairing)
   claim @only_booked(old self, added)
 
   for at, segment in added {
-    invariant @pairings.get(pairing) == Pairing { ..start, segments: start.segments + added[..at] }
+    invariant @pairings.get(pairing) == Pairing {
+      ..start,
+      status: if at == 0 { start.status } else { :broken },
+      segments: start.segments + added[..at],
+    }
+
     invariant @changed_only(old self, pairing)
     invariant @only_booked(old self, added)
     invariant every later in at..added.size { @is_free(added[later]) }
@@ -614,7 +670,8 @@ fn Roster.free_segment(self, booking: Booking) -> Segment {
 }
 
 fn Roster.push_segment(edit self, pairing: Id<Pairing>, segment: Segment) {
-  proved require @is_broken(pairing) and @is_free(segment)
+  proved require @is_waiting(pairing) and @is_free(segment)
+  proved require if @pairings.at(pairing).window is some(window) { window.covers(segment.flight) }
   proved require is_flyable(
     @rules,
     @pairings.at(pairing).base,
@@ -628,6 +685,7 @@ fn Roster.push_segment(edit self, pairing: Id<Pairing>, segment: Segment) {
     @legs.at(segment.leg).crew = :assigned(place)
   }
 
+  @pairings.at(pairing).status = :broken  // It isn't whole until `finish` says so.
   @pairings.at(pairing).segments.push(segment)
 }
 
@@ -635,8 +693,9 @@ fn Roster.pop_segment(edit self, pairing: Id<Pairing>) {
   proved require @pairings.get(pairing)?.segments.last() is some(last)
     and @dependent_ride(last) is none
 
-  @pairings.at(pairing).status = :broken
-  segment = @pairings.at(pairing).segments.pop() else panic("the pairing has a segment")
+  edit cut = @pairings.at(pairing)
+  segment = cut.segments.pop() else panic("the pairing has a segment")
+  cut.status = if cut.window is not none and cut.segments.is_empty() { :on_call } else { :broken }
   if segment.seat is some(seat) {
     @seats.at(seat).rider = none
   } else {

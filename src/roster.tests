@@ -177,3 +177,73 @@ test "a completion may be just as late as the limit allows, counted from the ori
   roster.cancel(roster.leg("due"))
   expect roster.complete(pairing, roster.bookings("over/1A")) fails Refusal.too_late
 }
+
+// Returns a roster in which `east` and `back` have no crew, and a reserve that can get to them.
+fn with_reserve(from: Minutes = 0, until: Minutes = 400) -> (Roster, Id<Pairing>) {
+  var roster = sample(max_late: 0)
+  _ = roster.plan("A", "out west east back")
+  roster.cancel(roster.leg("west"))
+  leg = roster.add_leg("direct", Flight { from: "ORD", to: "SFO", departs: 10, arrives: 200 })
+  _ = roster.add_seat(leg, "1A")
+  reserve = roster.add_reserve("R", "ORD", Window { from, until })
+  (roster, reserve)
+}
+
+test "a reserve is called out for one trip, which is then its plan" {
+  var (roster, reserve) = with_reserve(10, 400)
+  expect roster.reserves_on_call() == [reserve] and not roster.is_broken(reserve)
+  roster.complete(reserve, roster.bookings("direct/1A east back"))
+
+  called = roster.pairings.at(reserve)
+  expect called.status == :called_out and roster.leg_names(reserve) == "direct east back"
+  expect called.planned_duty == [Period { start: 10, end: 400 }] and called.planned_arrival == 400
+  expect roster.complete(reserve, []) fails Refusal.not_broken
+  _ = roster.plan("B", "out/1A back/1A")
+}
+
+test "a made-up trip is refused if it's outside the window" {
+  var (roster, reserve) = each(with_reserve(11, 400), with_reserve(10, 399))
+  expect roster.complete(
+    reserve,
+    roster.bookings("direct/1A east back"),
+  ) fails Refusal.outside_window
+  expect roster.is_on_call(reserve)
+}
+
+test "a made-up trip is refused if it flies nothing, or breaks a pairing's rules" {
+  var (roster, reserve) = with_reserve()
+  leg = roster.add_leg("home", Flight { from: "DEN", to: "ORD", departs: 130, arrives: 200 })
+  _ = roster.add_seat(leg, "1A")
+  expect roster.complete(reserve, roster.bookings("out/1A home/1A")) fails Refusal.flies_nothing
+  expect roster.complete(reserve, []) fails Refusal.illegal(:no_flights)
+  expect roster.complete(reserve, roster.bookings("east back")) fails Refusal.illegal(:starts_away)
+  expect roster.complete(reserve, roster.bookings("out/1A home")) fails Refusal.leg_taken("home")
+}
+
+test "a reserve that loses its first flight is on call again" {
+  var (roster, reserve) = with_reserve()
+  roster.complete(reserve, roster.bookings("direct/1A east back"))
+  roster.cancel(roster.leg("direct"))
+  expect roster.is_on_call(reserve) and roster.legs.at(roster.leg("back")).crew is :stranded(_)
+
+  roster.complete(reserve, roster.bookings("out/1A back"))
+  expect roster.pairings.at(reserve).planned_duty == [Period { start: 0, end: 400 }]
+}
+
+test "a reserve that loses a later flight is broken, and is held to UNTIL and not to max_late" {
+  var (roster, reserve) = with_reserve(0, 500)
+  roster.complete(reserve, roster.bookings("out/1A back"))
+  for (name, arrives) in [("due", 500), ("over", 501)] {
+    leg = roster.add_leg(name, Flight { from: "DEN", to: "ORD", departs: 340, arrives })
+    _ = roster.add_seat(leg, "1A")
+  }
+
+  roster.cancel(roster.leg("back"))
+  expect roster.is_broken(reserve) and roster.leg_names(reserve) == "out"
+  expect roster.complete(reserve, roster.bookings("over/1A")) fails Refusal.outside_window
+  roster.complete(reserve, roster.bookings("due/1A"))
+  expect roster.pairings.at(reserve).status == :repaired
+
+  roster.cancel(roster.leg("out"))
+  expect roster.is_on_call(reserve)
+}

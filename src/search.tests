@@ -1,4 +1,4 @@
-import ./samples { any_seat, day, pairing_named, summary, two_stranded }
+import ./samples { any_seat, day, leg_named, pairing_named, summary, two_stranded }
 
 // Returns the best repairs of the pairing A, as `summary` describes them.
 fn offers(lines: Str, count: Size = 9) -> List<Text> {
@@ -120,4 +120,20 @@ test "any count gives that many of the repairs that are left" (count: Size, reje
   rejected = all.first_items(Int(rejections) % 3)
   expect best_repairs(roster, id, count, rejected, any_seat)
     == all[rejected.size..].first_items(count)
+}
+
+test "a broken reserve's repairs end by UNTIL, and the duty of its trip is free" {
+  var roster = day(
+    stranded
+      + "max_late 0\nreserve R ORD 07:00 16:00\n"
+      + seated("west", "ORD SFO 07:00 11:00")
+      + seated("due", "SFO ORD 13:00 16:00")
+      + seated("over", "SFO ORD 13:00 16:01")
+  )
+  reserve = pairing_named(roster, "R")
+  seat = roster.find_seat(leg_named(roster, "west"), "1A") else panic("it has a seat")
+  roster.complete(reserve, [:ride(seat), :fly(leg_named(roster, "back"))])
+  roster.cancel(leg_named(roster, "back"))
+  expect best_repairs(roster, reserve, 9, [], any_seat).map(repair => summary(roster, repair))
+    == ["*due +60"]
 }
