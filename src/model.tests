@@ -10,7 +10,7 @@ import ./samples { day, pairing_named, summary }
 import ./search
 
 // Returns each minute that a crew is on duty, or none if it can't fly these flights in turn.
-fn duty_minutes(rules: Rules, base: Text, flights: [Flight]) -> List<Int>? {
+pub fn duty_minutes(rules: Rules, base: Text, flights: [Flight]) -> List<Int>? {
   var minutes = List<Int>(), since_rest = 0
   for at, flight in flights {
     var start: Int = flight.departs
@@ -114,7 +114,11 @@ pub fn expect_rules_hold(roster: Roster) {
 
     trip = flights(roster, pairing)
     expect duty_minutes(roster.rules, pairing.base, trip) is not none
-    if pairing.status != :broken { expect trip.last()?.to == pairing.base }
+    if pairing.status is not (:broken | :on_call) { expect trip.last()?.to == pairing.base }
+    expect (pairing.status == :on_call) == (pairing.window is not none and trip.is_empty())
+    if pairing.window is some(window) {
+      expect trip.all(flight => window.from <= flight.departs and flight.arrives <= window.until)
+    }
   }
 
   expect roster.legs.by_id.values.count(leg => leg.crew is :assigned(_)) == flown.size

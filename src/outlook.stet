@@ -56,8 +56,7 @@ pub fn departures(
   is_available: readonly fn(Leg, Seat) -> Bool,
 ) -> Map<Text, List<Departure>> {
   pairing = roster.pairings.at(id)
-  var steps = open_steps(roster, pairing, earliest, is_available)
-  steps.sort_by_int(step => roster.legs.at(step.leg).flight.departs)
+  steps = open_steps(roster, pairing, earliest, is_available)
 
   var airports = Map<Text, Airport>()
   no_departures = Airport {}
@@ -87,13 +86,14 @@ pub fn departures(
 }
 
 // Returns a step on each leg that's stranded or has a seat, unless it's too early, late or long.
-fn open_steps(
+// They're in order of departure.
+pub fn open_steps(
   roster: Roster,
   pairing: Pairing,
   earliest: Int,
   is_available: readonly fn(Leg, Seat) -> Bool,
 ) -> List<Step> {
-  roster.legs.by_id.ids().filter_map(leg => {
+  var steps = roster.legs.by_id.ids().filter_map(leg => {
     Leg { flight, crew, .. } = roster.legs.at(leg)
     if flight.departs < earliest { return none }
     if not is_in_time(pairing, roster.rules, flight) { return none }
@@ -103,6 +103,9 @@ fn open_steps(
     if is_deadhead and open_seat(roster, leg, is_available) is none { return none }
     Step { leg, is_deadhead }
   })
+
+  steps.sort_by_int(step => roster.legs.at(step.leg).flight.departs)
+  steps
 }
 
 fn is_in_time(pairing: Pairing, rules: Rules, flight: Flight) -> Bool {

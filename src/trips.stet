@@ -1,0 +1,181 @@
+// Finds the best trip for a reserve that's on call.
+//
+// A repair's search is guided by an outlook that leaves the duty limit aside. That's no guide to a
+// trip, which flies all that the limit allows. So this goes through the legs once, earliest first,
+// and keeps at each airport just the routes that no other is as good as.
+import idmap { Id }
+import ./duty { Minutes, Period, Rules }
+import ./outlook
+import ./repairs { Repair, Step }
+import ./roster { Leg, Pairing, Roster, Seat }
+
+// What a route is ranked by. Lower is better, field by field.
+data Cost {
+  wanted_credit: Int = 0,  // -1 once it has flown the leg that the call is for
+  legs_credit: Int = 0,    // -1 for each leg that it flies
+  deadheads: Size = 0,
+  duty: Int = 0,
+}
+
+Cost is Ordered
+
+data Trip { cost: Cost, home_at: Minutes, steps: List<Step> }
+
+// What a trip is sought for, and the steps that it can take, in order of departure.
+type Call { roster: read Roster, base: Str, wanted: Id<Leg>?, open: [Step] }
+
+// Returns the reserve's best trip. If a leg is `wanted`, the trip flies it.
+pub fn best_trip(
+  roster: Roster,
+  id: Id<Pairing>,
+  wanted: Id<Leg>?,
+  is_available: readonly fn(Leg, Seat) -> Bool,
+) -> Repair? {
+  require roster.is_on_call(id)
+
+  reserve = roster.pairings.at(id)
+  open = outlook.open_steps(roster, reserve, 0, is_available)
+  call = Call { roster, base: reserve.base, wanted, open }
+  Trip { cost, steps, .. } = try call.best()
+  Repair { pairing: id, kept: 0, steps, added_duty: cost.duty, deadheads: cost.deadheads }
+}
+
+// A way from the base to some airport. The first route has no steps, and so no duty period.
+data Route { last: Link? = none, duty: Period? = none, cost: Cost = Cost {} }
+
+// A route's last step, and the position in `Sweep.routes` of the route that leads to it.
+data Link { step: Step, previous: Size }
+
+// The time from which a route's crew can leave again, either still on duty or after a rest.
+data Wait { until: Int, route: Size, is_rest: Bool }
+
+fn ends_first(a: Wait, b: Wait) -> Bool { a.until < b.until }
+
+// The routes that are ready to leave an airport. Of those that have rested, one is the best.
+data Airport { rested: Size? = none, on_duty: List<Size> = [] }
+
+type Sweep {
+  call: read Call,
+  routes: List<Route> = [Route {}],
+  waits: Heap<Wait> = Heap(),
+  airports: Map<Text, Airport> = Map(),
+  best: Size? = none,  // the best route so far that's a whole trip
+}
+
+// Nothing here looks for a circle of deadheads. A crew can always wait instead of riding round one,
+// which ranks higher, so the best trip has none.
+fn Call.best(self) -> Trip? {
+  var sweep = Sweep { call: self }
+  sweep.airports[@base] = Airport { rested: 0 }
+  for step in @open {
+    flight = @roster.legs.at(step.leg).flight
+    for from in sweep.ready_routes(flight.from, flight.departs) {
+      if sweep.extended(from, step) is some(route) { sweep.add(route) }
+    }
+  }
+
+  sweep.trip(try sweep.best)
+}
+
+// Returns the routes that are worth going on with from this airport, at this time.
+fn Sweep.ready_routes(edit self, name: Text, now: Minutes) -> List<Size> {
+  while @waits.peek() is some(next) and next.until <= now {
+    @end_wait(@waits.pop(ends_first) else panic("there's a wait"))
+  }
+
+  edit airport = @airports.get(name) else return []
+  airport.on_duty.retain(at => @routes[at].is_on_duty(@call.roster.rules, now))
+  var ready = copy airport.on_duty
+  if airport.rested is some(at) { ready.push(at) }
+  ready
+}
+
+fn Sweep.end_wait(edit self, wait: Wait) {
+  route = @routes[wait.route]
+  edit airport = @airports.get_or_insert(@call.airport_after(route), Airport {})
+  if wait.is_rest {
+    if airport.rested is some(other) and @routes[other].cost <= route.cost { return }
+    airport.rested = wait.route
+  } else if not airport.on_duty.any(other => @routes[other].is_as_good_as(route)) {
+    airport.on_duty.retain(other => not route.is_as_good_as(@routes[other]))
+    airport.on_duty.push(wait.route)
+  }
+}
+
+// Returns a route with one more step, or none if that would exceed the duty limit.
+fn Sweep.extended(self, previous: Size, step: Step) -> Route? {
+  Route { duty, cost, .. } = @routes[previous]
+  rules = @call.roster.rules
+  flight = @call.roster.legs.at(step.leg).flight
+
+  // Unless the crew has rested, the wait for this leg is duty too.
+  so_far = if duty is some(period) and not rules.is_rest(period.end, flight.departs) {
+    period
+  } else {
+    Period { start: flight.departs, end: flight.departs }
+  }
+
+  if flight.arrives - so_far.start > rules.max_duty { return none }
+  Route {
+    last: Link { step, previous },
+    duty: Period { start: so_far.start, end: flight.arrives },
+    cost: Cost {
+      wanted_credit: cost.wanted_credit - Int(not step.is_deadhead and step.leg == @call.wanted),
+      legs_credit: cost.legs_credit - Int(not step.is_deadhead),
+      deadheads: cost.deadheads + Int(step.is_deadhead),
+      duty: cost.duty + flight.arrives - so_far.end,
+    },
+  }
+}
+
+fn Sweep.add(edit self, route: Route) {
+  at = @routes.size
+  @routes.push(route)
+  is_beaten = @best is some(best) and @routes[best].rank() <= route.rank()
+  if not is_beaten and @call.is_met_by(route) { @best = at }
+
+  Rules { min_connection, min_rest, .. } = @call.roster.rules
+  landed = route.period().end
+  @waits.push(Wait { until: landed + min_connection, route: at, is_rest: false }, ends_first)
+  rested_at = landed + max(min_rest, min_connection)
+  @waits.push(Wait { until: rested_at, route: at, is_rest: true }, ends_first)
+}
+
+fn Sweep.trip(self, last: Size) -> Trip {
+  var steps = List<Step>(), at = last
+  while @routes[at].last is some(link) {
+    steps.push(link.step)
+    at = link.previous
+  }
+
+  steps.reverse()
+  (cost, home_at) = @routes[last].rank()
+  Trip { cost, home_at, steps }
+}
+
+fn Call.airport_after(self, route: Route) -> Str {
+  if route.last is some(link) { @roster.legs.at(link.step.leg).flight.to } else { @base }
+}
+
+fn Call.is_met_by(self, route: Route) -> Bool {
+  route.cost.legs_credit < 0
+    and (@wanted is none or route.cost.wanted_credit < 0)
+    and @airport_after(route) == @base
+}
+
+fn Route.period(self) -> Period { @duty else panic("a route with a leg has begun") }
+
+fn Route.rank(self) -> (Cost, Minutes) { (@cost, @period().end) }
+
+// True if the crew hasn't rested by now, and has some of its duty period left.
+fn Route.is_on_duty(self, rules: Rules, now: Minutes) -> Bool {
+  not rules.is_rest(@period().end, now) and now - @period().start < rules.max_duty
+}
+
+// Compares two crews that wait at one airport on duty. The one that landed first waits longer.
+fn Route.is_as_good_as(self, other: Route) -> Bool {
+  ours = @period()
+  theirs = other.period()
+  ours.start >= theirs.start
+    and Cost { ..@cost, duty: @cost.duty + theirs.end - ours.end } <= other.cost
+}

@@ -1,0 +1,64 @@
+import ./clock
+import ./samples { any_seat, day, leg_named, pairing_named, summary }
+
+// Declares a leg that has one deadhead seat.
+fn seated(name: Str, flight: Str) -> Text { "leg {name} {flight}\nseats {name} 1A\n" }
+
+// Declares a leg that has no crew, since the other legs of its pairing are cancelled.
+fn uncrewed(name: Str, flight: Str) -> Text {
+  [from, to, departs, arrives] = flight.words().list() else panic("a flight has four fields")
+  hour_before = clock.format((clock.parse(departs) else panic("not a time")) - 60)
+  half_hour_before = clock.format((clock.parse(departs) else panic("not a time")) - 30)
+  """
+    leg {name}-out ZZZ {from} {hour_before} {half_hour_before}
+    leg {name} {from} {to} {departs} {arrives}
+    leg {name}-back {to} ZZZ 00:00+9 01:00+9
+    pairing {name}-crew ZZZ {name}-out {name} {name}-back
+    cancel {name}-out {name}-back
+
+    """
+}
+
+// Returns the best trip of a reserve at ORD, as `summary` describes it.
+fn best(lines: Str, window: Str = "06:00 23:00+1", wanted: Text? = none) -> Text? {
+  roster = day("{lines}reserve R ORD {window}")
+  leg = wanted.map(name => leg_named(roster, name))
+  summary(roster, try best_trip(roster, pairing_named(roster, "R"), leg, any_seat))
+}
+
+test "a trip may fill its window to the minute, whatever max_late is" {
+  lines =
+    "max_late 0\n" + seated("out", "ORD DEN 08:00 10:00") + uncrewed("back", "DEN ORD 11:00 13:00")
+  expect best(lines, "08:00 13:00") == "*out back +300"
+  expect best(lines, each("08:01 13:00", "08:00 12:59")) is none
+}
+
+test "a reserve isn't sent out just to ride back" {
+  expect best(seated("out", "ORD DEN 08:00 10:00") + seated("back", "DEN ORD 11:00 13:00")) is none
+}
+
+test "a trip may rest and pass through its base, and a rest isn't duty" {
+  lines = uncrewed("a", "ORD DEN 06:00 08:00")
+    + uncrewed("b", "DEN ORD 09:00 11:00")
+    + uncrewed("c", "ORD SFO 12:00 16:00")
+  expect best(lines + seated("home", "SFO ORD 02:00+1 06:00+1")) == "a b c *home +840"
+  expect best(lines + seated("home", "SFO ORD 01:59+1 06:00+1")) == "a b +300"
+}
+
+test "a route that has flown less is kept if only it has the duty time to go on" {
+  lines = uncrewed("a", "ORD DEN 06:00 08:00")
+    + seated("west", "ORD DEN 10:00 12:00")
+    + uncrewed("b", "DEN SFO 13:00 15:00")
+    + uncrewed("c", "SFO ORD 16:00 20:00")
+  expect best(lines) == "*west b c +600"
+}
+
+test "a call for a leg finds only a trip that flies it" {
+  lines = uncrewed("a", "ORD DEN 06:00 08:00")
+    + uncrewed("b", "DEN ORD 09:00 11:00")
+    + uncrewed("c", "ORD SFO 07:00 11:00")
+    + seated("home", "SFO ORD 12:00 16:00")
+  expect best(lines) == "a b +300"
+  expect best(lines, wanted: "c") == "c *home +540"
+  expect best(lines, wanted: "home") is none
+}

@@ -1,0 +1,97 @@
+// Compares the reserves' trips with a model that tries every sequence of legs, on random days.
+import idmap { Id }
+import random { Rng }
+import ./duty { Window }
+import ./model { Shape, Way, duty_minutes, expect_rules_hold, is_on_sale, random_day }
+import ./repairs { Repair, Step }
+import ./roster { Leg, Pairing, Roster }
+import ./trips
+
+// Returns every trip that begins with these steps. Its rank is the legs that it flies (negated),
+// its deadheads, its minutes on duty and the time it's home.
+fn all_trips(roster: Roster, id: Id<Pairing>, steps: List<Step> = []) -> List<Way> {
+  reserve = roster.pairings.at(id)
+  window = reserve.window else panic("it's a reserve")
+  flights = steps.map(step => roster.legs.at(step.leg).flight)
+  minutes = duty_minutes(roster.rules, reserve.base, flights) else return []
+  if minutes.any(minute => minute < window.from or minute >= window.until) { return [] }
+
+  // Deadheads in a row mustn't come back to an airport.
+  for at in reverse 0..steps.size {
+    if not steps[at].is_deadhead { break }
+    if flights[at].from == flights[flights.size - 1].to { return [] }
+  }
+
+  var ways = List<Way>()
+  flown = steps.count(step => not step.is_deadhead)
+  if flights.last() is some(last) and last.to == reserve.base and flown > 0 {
+    ways.push(Way { steps, rank: (-flown, steps.size - flown, minutes.size, last.arrives) })
+  }
+
+  for leg in roster.legs.by_id.ids() {
+    is_deadhead = roster.legs.at(leg).crew is not :stranded(_)
+    seats = roster.cabins.members_of(leg).map(seat => roster.seats.at(seat))
+    if is_deadhead and not seats.any(seat => seat.rider is none and seat.name != "sold") {
+      continue
+    }
+
+    ways.append(all_trips(roster, id, steps + [Step { leg, is_deadhead }]))
+  }
+
+  ways
+}
+
+fn trip_by(id: Id<Pairing>, way: Way) -> Repair {
+  Repair { pairing: id, kept: 0, steps: way.steps, added_duty: way.rank.2, deadheads: way.rank.1 }
+}
+
+fn flies(way: Way, wanted: Id<Leg>?) -> Bool {
+  leg = wanted else return true
+  way.steps.has(Step { leg, is_deadhead: false })
+}
+
+// Returns a day with three reserves, on which many pairings have lost their first leg.
+fn stormy_day(edit rng: Rng, shape: Shape) -> Roster {
+  var roster = random_day(edit rng, shape)
+  for id in roster.pairings.by_id.ids() {
+    if rng.chance(0.6) and roster.pairings.at(id).segments.first() is some(first) {
+      roster.cancel(first.leg)
+    }
+  }
+
+  for number in 0..3 {
+    from = rng.below(8)
+    window = Window { from, until: from + rng.between(12, 32) }
+    _ = roster.add_reserve("R{number}", if rng.chance(0.5) { "ORD" } else { "DEN" }, window)
+  }
+
+  roster
+}
+
+// Returns no leg, one that has no crew, and one that may have.
+fn legs_to_call_for(edit rng: Rng, roster: Roster) -> List<Id<Leg>?> {
+  legs = roster.legs.by_id.ids()
+  [none, rng.choice(legs.filter(leg => roster.legs.at(leg).crew is :stranded(_))), rng.choice(legs)]
+}
+
+test "the search finds the model's best trip" (seed: u64, shape: Shape) {
+  set_time_limit(120s)
+  var rng = random.new(seed)
+  for _ in 0..10 {
+    var roster = stormy_day(edit rng, shape)
+    for id in roster.reserves_on_call() {
+      every_way = all_trips(roster, id)
+      for wanted in legs_to_call_for(edit rng, roster) {
+        ways = every_way.filter(way => flies(way, wanted))
+        found = trips.best_trip(roster, id, wanted, is_on_sale)
+        expect ways.first_where(way => trip_by(id, way) == found)?.rank
+          == ways.map(way => way.rank).min()
+        expect (found is none) == ways.is_empty()
+      }
+
+      way = rng.choice(every_way) else continue
+      repairs.apply(edit roster, trip_by(id, way), is_on_sale)
+      expect_rules_hold(roster)
+    }
+  }
+}
