@@ -1,8 +1,9 @@
-// Finds the best trip for a reserve that's on call.
+// Finds the best trips for a reserve that's on call.
 //
 // A repair's search is guided by an outlook that leaves the duty limit aside. That's no guide to a
-// trip, which flies all that the limit allows. So this goes through the legs once, earliest first,
-// and keeps at each airport just the routes that no other is as good as.
+// trip, which flies all that the limit allows. So a sweep goes through the legs once, earliest
+// first, and keeps at each airport just the routes that no other is as good as. That gives the best
+// trip. For the next, the other trips are divided into branches, and each of those is swept.
 import idmap { Id }
 import ./duty { Minutes, Period, Rules }
 import ./outlook
@@ -24,20 +25,58 @@ data Trip { cost: Cost, home_at: Minutes, steps: List<Step> }
 // What a trip is sought for, and the steps that it can take, in order of departure.
 type Call { roster: read Roster, base: Str, wanted: Id<Leg>?, open: [Step] }
 
-// Returns the reserve's best trip. If a leg is `wanted`, the trip flies it.
-pub fn best_trip(
+// The trips that begin with `start`, and don't go on in a way that's barred. None is to stop there.
+data Branch { start: List<Step> = [], barred: List<Step?> = [] }
+
+// A branch, and its best trip.
+data Lead { branch: Branch, trip: Trip }
+
+fn comes_first(a: Lead, b: Lead) -> Bool {
+  (a.trip.cost, a.trip.home_at) < (b.trip.cost, b.trip.home_at)
+}
+
+// Returns up to `count` trips that aren't among the rejected ones, best first. If a leg is
+// `wanted`, they all fly it.
+pub fn best_trips(
   roster: Roster,
   id: Id<Pairing>,
   wanted: Id<Leg>?,
+  count: Size,
+  rejected: [Repair],
   is_available: readonly fn(Leg, Seat) -> Bool,
-) -> Repair? {
+) -> List<Repair> {
   require roster.is_on_call(id)
+  claim result.size <= count
+  claim every trip in result { trip.pairing == id and not rejected.has(trip) }
 
   reserve = roster.pairings.at(id)
   open = outlook.open_steps(roster, reserve, 0, is_available)
   call = Call { roster, base: reserve.base, wanted, open }
-  Trip { cost, steps, .. } = try call.best()
-  Repair { pairing: id, kept: 0, steps, added_duty: cost.duty, deadheads: cost.deadheads }
+
+  var found = List<Repair>(), leads = Heap<Lead>(), unsearched: List<Branch> = [Branch {}]
+  while found.size < count {
+    for branch in unsearched {
+      if call.best_in(branch) is some(trip) { leads.push(Lead { branch, trip }, comes_first) }
+    }
+
+    lead = leads.pop(comes_first) else break
+    Trip { cost, steps, .. } = lead.trip
+    offer = Repair { pairing: id, kept: 0, steps, added_duty: cost.duty, deadheads: cost.deadheads }
+    if not rejected.has(offer) { found.push(offer) }
+    unsearched = lead.branch.split_around(lead.trip.steps)
+  }
+
+  found
+}
+
+// Divides the branch's other trips by where they first differ from this one.
+fn Branch.split_around(self, steps: [Step]) -> List<Branch> {
+  var branches = [Branch { start: @start, barred: @barred + [steps.get(@start.size)] }].list()
+  for at in @start.size + 1..=steps.size {
+    branches.push(Branch { start: steps[..at], barred: [steps.get(at)] })
+  }
+
+  branches
 }
 
 // A way from the base to some airport. The first route has no steps, and so no duty period.
@@ -62,19 +101,45 @@ type Sweep {
   best: Size? = none,  // the best route so far that's a whole trip
 }
 
-// Nothing here looks for a circle of deadheads. A crew can always wait instead of riding round one,
-// which ranks higher, so the best trip has none.
-fn Call.best(self) -> Trip? {
+fn Call.best_in(self, branch: Branch) -> Trip? {
   var sweep = Sweep { call: self }
-  sweep.airports[@base] = Airport { rested: 0 }
+  for at, step in branch.start {
+    sweep.routes.push(sweep.extended(at, step) else panic("a branch starts as a legal trip does"))
+  }
+
+  root = branch.start.size
+  flown = sweep.routes[root].cost.legs_credit
+  if root == 0 { sweep.airports[@base] = Airport { rested: root } } else { sweep.wait(root) }
+  if not branch.barred.has(none) { sweep.offer(root) }
+
+  // A crew can wait instead of riding round a circle, and that ranks higher. So the best trip has
+  // no circle unless waiting would take it out of this branch, and only those need to be stopped.
+  visited = @airports_since_flying(branch.start)
   for step in @open {
     flight = @roster.legs.at(step.leg).flight
     for from in sweep.ready_routes(flight.from, flight.departs) {
-      if sweep.extended(from, step) is some(route) { sweep.add(route) }
+      if from == root and branch.barred.has(step) { continue }
+      route = sweep.extended(from, step) else continue
+      if route.cost.legs_credit == flown and visited.has(flight.to) { continue }
+
+      sweep.routes.push(route)
+      sweep.offer(sweep.routes.size - 1)
+      sweep.wait(sweep.routes.size - 1)
     }
   }
 
   sweep.trip(try sweep.best)
+}
+
+// Returns where the crew has been since it landed the last leg that it flew, or since it set out.
+fn Call.airports_since_flying(self, steps: [Step]) -> List<Text> {
+  var airports: List<Text> = [@base]
+  for step in steps {
+    if not step.is_deadhead { airports.clear() }
+    airports.push(@roster.legs.at(step.leg).flight.to)
+  }
+
+  airports
 }
 
 // Returns the routes that are worth going on with from this airport, at this time.
@@ -128,14 +193,17 @@ fn Sweep.extended(self, previous: Size, step: Step) -> Route? {
   }
 }
 
-fn Sweep.add(edit self, route: Route) {
-  at = @routes.size
-  @routes.push(route)
+// Keeps a route as the answer, if it's a whole trip and the best so far.
+fn Sweep.offer(edit self, at: Size) {
+  route = @routes[at]
   is_beaten = @best is some(best) and @routes[best].rank() <= route.rank()
   if not is_beaten and @call.is_met_by(route) { @best = at }
+}
 
+// Has a route's crew wait where it has landed.
+fn Sweep.wait(edit self, at: Size) {
   Rules { min_connection, min_rest, .. } = @call.roster.rules
-  landed = route.period().end
+  landed = @routes[at].period().end
   @waits.push(Wait { until: landed + min_connection, route: at, is_rest: false }, ends_first)
   rested_at = landed + max(min_rest, min_connection)
   @waits.push(Wait { until: rested_at, route: at, is_rest: true }, ends_first)

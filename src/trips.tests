@@ -23,7 +23,7 @@ fn uncrewed(name: Str, flight: Str) -> Text {
 fn best(lines: Str, window: Str = "06:00 23:00+1", wanted: Text? = none) -> Text? {
   roster = day("{lines}reserve R ORD {window}")
   leg = wanted.map(name => leg_named(roster, name))
-  summary(roster, try best_trip(roster, pairing_named(roster, "R"), leg, any_seat))
+  summary(roster, try best_trips(roster, pairing_named(roster, "R"), leg, 1, [], any_seat).first())
 }
 
 test "a trip may fill its window to the minute, whatever max_late is" {
@@ -61,4 +61,45 @@ test "a call for a leg finds only a trip that flies it" {
   expect best(lines) == "a b +300"
   expect best(lines, wanted: "c") == "c *home +540"
   expect best(lines, wanted: "home") is none
+}
+
+// Returns the trips of a reserve at ORD, but for the best `rejections` of them.
+fn offers(lines: Str, count: Size = 9, rejections: Size = 0) -> List<Text> {
+  roster = day("{lines}reserve R ORD 06:00 23:00")
+  id = pairing_named(roster, "R")
+  rejected = best_trips(roster, id, none, rejections, [], any_seat)
+  best_trips(roster, id, none, count, rejected, any_seat).map(trip => summary(roster, trip))
+}
+
+test "trips rank by legs flown, deadheads, duty, and then time of arrival" {
+  lines = uncrewed("a", "ORD DEN 08:00 10:00")
+    + uncrewed("b", "DEN MSP 14:00 15:00")
+    + uncrewed("c", "ORD ORD 17:00 23:00")
+    + seated("east", "MSP ORD 16:00 18:00")
+    + seated("slow", "DEN ORD 11:00 14:00")
+    + uncrewed("d", "ORD SFO 09:00 12:00")
+    + seated("home", "SFO ORD 13:00 15:00")
+    + uncrewed("e", "ORD ASE 15:00 16:00")
+    + seated("quick", "ASE ORD 18:00 19:00")
+  ranked: List<Text> = [
+    "a b *east +600",
+    "c +360",
+    "e *quick +240",
+    "a *slow +360",
+    "d *home +360",
+  ]
+  (count, rejections) = (each(0..=6), each(0..=5))
+  expect offers(lines, count, rejections) == ranked[rejections..].first_items(count)
+}
+
+test "deadheads don't go in a circle, before a leg or after it, even if nothing else is left" {
+  lines = seated("away", "ORD MSP 06:00 06:30")
+    + seated("again", "MSP ORD 07:00 07:30")
+    + uncrewed("a", "ORD DEN 08:00 09:00")
+    + seated("tour", "DEN DEN 09:30 10:00")
+    + seated("home", "DEN ORD 11:00 12:00")
+    + seated("off", "ORD MSP 12:30 13:00")
+    + seated("back", "MSP ORD 13:30 14:00")
+  expect offers(lines) == ["a *home +240"]
+  expect offers(lines, rejections: 1) == []
 }

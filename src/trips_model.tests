@@ -74,19 +74,34 @@ fn legs_to_call_for(edit rng: Rng, roster: Roster) -> List<Id<Leg>?> {
   [none, rng.choice(legs.filter(leg => roster.legs.at(leg).crew is :stranded(_))), rng.choice(legs)]
 }
 
-test "the search finds the model's best trip" (seed: u64, shape: Shape) {
+// Expects the offers to be exactly the best of the model's ways that aren't rejected.
+fn expect_best_trips(
+  id: Id<Pairing>,
+  offers: [Repair],
+  count: Size,
+  rejected: [Repair],
+  ways: [Way],
+) {
+  left = ways.filter(way => not rejected.has(trip_by(id, way))).sorted_by(way => way.rank)
+  rank_of = Map.of(left, way => (trip_by(id, way), way.rank))
+  expect offers.all(offer => rank_of.has(offer)) and Set.of(offers).size == offers.size
+  expect offers.map(offer => rank_of[offer]) == left.first_items(count).map(way => way.rank)
+}
+
+test "the search finds the model's best trips, after any rejections" (seed: u64, shape: Shape) {
   set_time_limit(120s)
   var rng = random.new(seed)
   for _ in 0..10 {
     var roster = stormy_day(edit rng, shape)
     for id in roster.reserves_on_call() {
-      every_way = all_trips(roster, id)
+      every_way = all_trips(roster, id).sorted_by(way => way.rank)
       for wanted in legs_to_call_for(edit rng, roster) {
         ways = every_way.filter(way => flies(way, wanted))
-        found = trips.best_trip(roster, id, wanted, is_on_sale)
-        expect ways.first_where(way => trip_by(id, way) == found)?.rank
-          == ways.map(way => way.rank).min()
-        expect (found is none) == ways.is_empty()
+        rejected = ways.first_items(8).filter(_ => rng.chance(0.5)).map(way => trip_by(id, way))
+        for (count, left_out) in [(1, []), (3, copy rejected), (30, [])] {
+          offers = trips.best_trips(roster, id, wanted, count, left_out, is_on_sale)
+          expect_best_trips(id, offers, count, left_out, ways)
+        }
       }
 
       way = rng.choice(every_way) else continue
