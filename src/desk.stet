@@ -3,6 +3,7 @@ import idmap { Id }
 import ./repairs { Repair }
 import ./roster { Leg, Pairing, Refusal, Roster, Seat }
 import ./search
+import ./trips
 
 pub data NotOnOffer {}
 
@@ -143,6 +144,28 @@ pub fn accept_best(edit roster: Roster, is_available: readonly fn(Leg, Seat) -> 
 
     if unsaved.size == waiting.size { return }
     waiting = unsaved
+  }
+}
+
+// Gives each reserve that's on call its best trip, if it has one, in the order they were added. It
+// can fail as `accept_best` can.
+pub fn call_out_best(edit roster: Roster, is_available: readonly fn(Leg, Seat) -> Bool) {
+  claim only_called_out(old roster, roster)
+
+  reserves = roster.reserves_on_call()
+  for id in reserves {
+    invariant only_called_out(old roster, roster)
+
+    if trips.best_trips(roster, id, none, 1, [], is_available).first() is some(trip) {
+      repairs.apply(edit roster, trip, is_available)
+    }
+  }
+}
+
+// True if each crew is as it was, or else was a reserve on call and has been called out.
+pub spec fn only_called_out(before: Roster, after: Roster) -> Bool {
+  after.rules == before.rules and after.only_crewed(before) and every id: Id<Pairing> {
+    after.pairings.get(id) == before.pairings.get(id) or after.is_called_out_since(before, id)
   }
 }
 

@@ -14,7 +14,7 @@ fn added_segments(before: Roster, after: Roster, id: Id<Pairing>) -> List<Segmen
   copy after.pairings.at(id).segments[before.pairings.at(id).segments.size..]
 }
 
-fn steps_of(segments: [Segment]) -> List<Step> {
+pub fn steps_of(segments: [Segment]) -> List<Step> {
   segments.map(segment => Step { leg: segment.leg, is_deadhead: segment.seat is not none })
 }
 

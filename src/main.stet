@@ -12,7 +12,7 @@ import ./roster { Roster }
 // standard input, and prints the roster.
 data Options {
   day: cli.File,
-  accept_best: Bool,       // accept each pairing's best repair without asking
+  accept_best: Bool,       // accept each pairing's best repair, then each reserve's best trip
   offers: OfferCount = 3,  // how many repairs to offer for a pairing at a time
 }
 
@@ -37,6 +37,10 @@ fn repair(options: Options) -> Roster {
 
   desk.accept_best(edit roster, (_, _) => true) catch _ {
     panic("the seats don't change, so a repair that was just found applies")
+  }
+
+  desk.call_out_best(edit roster, (_, _) => true) catch _ {
+    panic("the seats don't change, so a trip that was just found applies")
   }
 
   roster

@@ -1,6 +1,8 @@
 // Compares the reserves' trips with a model that tries every sequence of legs, on random days.
 import idmap { Id }
 import random { Rng }
+import ./desk
+import ./desk_model { steps_of }
 import ./duty { Window }
 import ./model { Shape, Way, duty_minutes, expect_rules_hold, is_on_sale, random_day }
 import ./repairs { Repair, Step }
@@ -108,5 +110,29 @@ test "the search finds the model's best trips, after any rejections" (seed: u64,
       repairs.apply(edit roster, trip_by(id, way), is_on_sale)
       expect_rules_hold(roster)
     }
+  }
+}
+
+test "call_out_best gives each reserve its best trip in turn, and changes no pairing" (
+  seed: u64,
+  shape: Shape,
+) {
+  set_time_limit(120s)
+  var rng = random.new(seed)
+  for _ in 0..10 {
+    var roster = stormy_day(edit rng, shape)
+    var after = copy roster
+    desk.call_out_best(edit after, is_on_sale)
+    for id in roster.reserves_on_call() {
+      ways = all_trips(roster, id)
+      best = ways.min_by(way => way.rank) else continue
+      steps = steps_of(after.pairings.at(id).segments)
+      way = ways.first_where(way => way.steps == steps) else panic("the trip isn't the model's")
+      expect way.rank == best.rank
+      repairs.apply(edit roster, trip_by(id, way), is_on_sale)
+    }
+
+    expect after.pairings.by_id.values == roster.pairings.by_id.values
+    expect_rules_hold(after)
   }
 }

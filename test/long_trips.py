@@ -16,11 +16,11 @@ from large_day import HUBS, MIN_REST, SPOKES, check_roster, count_broken, write_
 DAYS, LEGS = 4, 12_000
 
 
-def plan_trips():
-    """Returns the legs, and pairings of one to four days with four legs a day."""
+def plan_trips(days=DAYS, count=LEGS):
+    """Returns the legs, and pairings of one day or more with four legs a day."""
     legs, pairings = {}, {}
-    while len(legs) < LEGS:
-        first, last = sorted([random.randrange(DAYS), random.randrange(DAYS)])
+    while len(legs) < count:
+        first, last = sorted([random.randrange(days), random.randrange(days)])
         base = airport = random.choice(HUBS)
         names, minute = [], 0
         for day in range(first, last + 1):
@@ -65,23 +65,28 @@ def closing(legs, airports, start, end):
     }
 
 
-random.seed(1)
-legs, pairings = plan_trips()
-check_storm("H0 closes for good", legs, pairings, closing(legs, {"H0"}, 720, float("inf")))
+def main():
+    random.seed(1)
+    legs, pairings = plan_trips()
+    check_storm("H0 closes for good", legs, pairings, closing(legs, {"H0"}, 720, float("inf")))
 
-# Any storm: the ways home may be late, few or none, while there are plenty of ways to nowhere.
-for hours in [6, 48]:
-    hub, start = random.choice(HUBS), random.randrange(300, 1440)
-    closed = closing(legs, {hub, *random.sample(SPOKES, 5)}, start, start + hours * 60)
-    check_storm(f"{hub} and five spokes close for {hours} hours", legs, pairings, closed)
-check_storm("the same, with max_late 120", legs, pairings, closed, max_late=120)
+    # Any storm: the ways home may be late, few or none, while there are plenty of ways to nowhere.
+    for hours in [6, 48]:
+        hub, start = random.choice(HUBS), random.randrange(300, 1440)
+        closed = closing(legs, {hub, *random.sample(SPOKES, 5)}, start, start + hours * 60)
+        check_storm(f"{hub} and five spokes close for {hours} hours", legs, pairings, closed)
+    check_storm("the same, with max_late 120", legs, pairings, closed, max_late=120)
 
-whole_trips = {leg for _, names in random.sample(list(pairings.values()), 100) for leg in names}
-check_storm("whole trips are cancelled, so there's nothing to fly", legs, pairings, whole_trips)
+    whole_trips = {leg for _, names in random.sample(list(pairings.values()), 100) for leg in names}
+    check_storm("whole trips are cancelled, so there's nothing to fly", legs, pairings, whole_trips)
 
-hub = random.choice(HUBS)
-legs["last"] = (hub, "ASE", DAYS * 1440 - 120, DAYS * 1440 - 60)
-for number in range(50):
-    legs[f"out{number}"], legs[f"back{number}"] = ("ASE", hub, 360, 420), (hub, "ASE", 480, 540)
-    pairings[f"Q{number}"] = ("ASE", [f"out{number}", f"back{number}"])
-check_storm("a small base has one flight left", legs, pairings, {f"back{n}" for n in range(50)})
+    hub = random.choice(HUBS)
+    legs["last"] = (hub, "ASE", DAYS * 1440 - 120, DAYS * 1440 - 60)
+    for number in range(50):
+        legs[f"out{number}"], legs[f"back{number}"] = ("ASE", hub, 360, 420), (hub, "ASE", 480, 540)
+        pairings[f"Q{number}"] = ("ASE", [f"out{number}", f"back{number}"])
+    check_storm("a small base has one flight left", legs, pairings, {f"back{n}" for n in range(50)})
+
+
+if __name__ == "__main__":
+    main()
