@@ -7,7 +7,7 @@ import ./roster { Leg, Pairing, Roster, Segment }
 
 // Returns the pairings as the cancellations should leave them. It goes through all of their flights
 // in order of departure, and a crew takes each one until one is cancelled or has nobody to fly it.
-fn pairings_after(roster: Roster, cancelled: [Id<Leg>]) -> List<Pairing> {
+pub fn pairings_after(roster: Roster, cancelled: [Id<Leg>]) -> List<Pairing> {
   planned = roster.pairings.by_id.values
   var pairings = planned.map(pairing => Pairing { ..pairing, segments: [] })
   var flights = List<(Size, Size, Segment)>()
@@ -23,7 +23,8 @@ fn pairings_after(roster: Roster, cancelled: [Id<Leg>]) -> List<Pairing> {
     if pairing.segments.size == position and not grounded.has(segment.leg) {
       pairing.segments.push(segment)
     } else {
-      pairing.status = :broken
+      is_unused_reserve = pairing.window is not none and pairing.segments.is_empty()
+      pairing.status = if is_unused_reserve { :on_call } else { :broken }
       if segment.seat is none { grounded.add(segment.leg) }
     }
   }

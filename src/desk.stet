@@ -1,4 +1,5 @@
-// A scheduler's review of a roster: the repairs on offer, and what was decided about them.
+// A scheduler's review of a roster: the repairs and trips on offer, and what was decided about
+// them.
 import idmap { Id }
 import ./repairs { Repair }
 import ./roster { Leg, Pairing, Refusal, Roster, Seat }
@@ -12,11 +13,13 @@ pub type Desk {
   count: Size,  // how many repairs to offer for a pairing at a time
   offers: Map<Id<Pairing>, List<Repair>> = Map(),
   rejected: Map<Id<Pairing>, List<Repair>> = Map(),
+  wanted: Map<Id<Pairing>, Id<Leg>?> = Map(),  // the leg that each reserve's last call was for
 }
-  // Only a broken pairing has offers. They're its own, and none has ever been rejected.
+  // Only a broken pairing or a reserve on call has offers. They're its own, and none has ever been
+  // rejected.
   claim every pairing, offers in @offers {
     every offer in offers {
-      offer.pairing == pairing and @roster.is_broken(pairing) and not @has_rejected(offer)
+      offer.pairing == pairing and @roster.is_waiting(pairing) and not @has_rejected(offer)
     }
   }
   claim every method {
@@ -29,7 +32,7 @@ pub spec fn Desk.has_rejected(self, repair: Repair) -> Bool {
   @rejected.get(repair.pairing) is some(rejected) and rejected.has(repair)
 }
 
-// Returns a desk with nothing on offer. Call `retry` for each broken pairing to get its offers.
+// Returns a desk with nothing on offer. `retry` gets a broken pairing's, and `call` a reserve's.
 pub fn Desk.new(take roster: Roster, count: Size) -> Desk { Desk { roster, count } }
 
 // Returns what the last search found, best first. Another pairing's repair may have spoiled some.
@@ -41,11 +44,41 @@ pub fn Desk.retry(edit self, pairing: Id<Pairing>, is_available: readonly fn(Leg
   claim identical(@roster, old @roster)
 
   if not @roster.is_broken(pairing) { fail Refusal.not_broken }
-  rejected = @rejected.get(pairing) else []
-  @offers[pairing] = search.best_repairs(@roster, pairing, @count, rejected, is_available)
+  @refill(pairing, is_available)
 }
 
-// Makes the repair at this position in the pairing's offers, or else fails and changes nothing.
+// Replaces a reserve's offers with its best trips as things are now. If a leg is `wanted`, they all
+// fly it.
+pub fn Desk.call(
+  edit self,
+  reserve: Id<Pairing>,
+  wanted: Id<Leg>?,
+  is_available: readonly fn(Leg, Seat) -> Bool,
+) {
+  claim succeeds
+    == ((old @roster).is_on_call(reserve)
+      and if wanted is some(leg) { (old @roster).legs.has(leg) })
+  claim identical(@roster, old @roster)
+
+  if not @roster.is_on_call(reserve) { fail Refusal.not_on_call }
+  if wanted is some(leg) and not @roster.legs.has(leg) { fail Refusal.no_such_leg }
+  @wanted[reserve] = wanted
+  @refill(reserve, is_available)
+}
+
+fn Desk.refill(edit self, id: Id<Pairing>, is_available: readonly fn(Leg, Seat) -> Bool) {
+  proved require @roster.is_waiting(id)
+  claim identical(@roster, old @roster)
+
+  rejected = @rejected.get(id) else []
+  @offers[id] = if @roster.is_broken(id) {
+    search.best_repairs(@roster, id, @count, rejected, is_available)
+  } else {
+    trips.best_trips(@roster, id, @wanted.get(id) else none, @count, rejected, is_available)
+  }
+}
+
+// Makes the repair or the trip at this position in the offers, or else fails and changes nothing.
 pub fn Desk.accept(
   edit self,
   pairing: Id<Pairing>,
@@ -70,7 +103,8 @@ pub fn Desk.accept(
   _ = @offers.swap_remove(pairing)
 }
 
-// Rules out the repair at this position for good, and searches again to fill its place.
+// Rules out the offer at this position for good, and searches again to fill its place. A reserve's
+// trips are still for the leg that its last call named.
 pub fn Desk.reject(
   edit self,
   pairing: Id<Pairing>,
@@ -82,9 +116,9 @@ pub fn Desk.reject(
   claim identical(@roster, old @roster)
 
   repair = @offers_for(pairing).get(position) else fail NotOnOffer {}
-  _ = @offers.swap_remove(pairing)  // A rejected repair mustn't be on offer, even until the retry.
+  _ = @offers.swap_remove(pairing)  // A rejected repair mustn't be on offer, even for a moment.
   @rejected.get_or_insert(pairing, []).push(repair)
-  @retry(pairing, is_available)
+  @refill(pairing, is_available)
 }
 
 // Cancels another leg. That withdraws all offers, since any of them may have counted on it.

@@ -1,5 +1,5 @@
 import ./repairs { Stale }
-import ./samples { any_seat, day, leg_named, pairing_named, summary, two_stranded }
+import ./samples { any_seat, day, leg_named, pairing_named, summary, two_reserves, two_stranded }
 
 // A and B are stranded together, with one seat on the early flight and two on each later one.
 fn open_desk(count: Size) -> (Desk, Id<Pairing>, Id<Pairing>) {
@@ -168,4 +168,42 @@ test "a repaired pairing breaks again if its ride loses its crew, and stays so u
   expect desk.roster.broken_pairings() == [a, c]
   desk.retry(a, any_seat)
   expect desk.shown(a) == "*home +60"
+}
+
+fn desk_with_reserves(count: Size) -> (Desk, Id<Pairing>, Id<Pairing>) {
+  roster = day(two_reserves)
+  (Desk.new(roster, count), pairing_named(roster, "R"), pairing_named(roster, "S"))
+}
+
+test "a rejection refills a reserve's list for the leg that it was called for" {
+  var (desk, r, _) = desk_with_reserves(1)
+  desk.call(r, leg_named(desk.roster, "a4"), any_seat)
+  expect desk.shown(r) == "a3 a4 a5 +300"
+  desk.reject(r, 0, any_seat)
+  expect desk.shown(r) == ""
+  desk.call(r, none, any_seat)
+  expect desk.shown(r) == "*west a5 +360"
+}
+
+test "only a reserve on call can be called, and only for a leg that exists" {
+  var (desk, r, s) = desk_with_reserves(1)
+  expect desk.call(pairing_named(desk.roster, "A"), none, any_seat) fails Refusal.not_on_call
+  expect desk.retry(r, any_seat) fails Refusal.not_broken
+  desk.call(r, none, any_seat)
+  desk.accept(r, 0, any_seat)
+  expect desk.call(r, none, any_seat) fails Refusal.not_on_call
+
+  west = leg_named(desk.roster, "west")
+  desk.cancel(west)
+  expect desk.call(s, west, any_seat) fails Refusal.no_such_leg
+}
+
+test "a trip stays rejected when its reserve comes back on call" {
+  var (desk, r, _) = desk_with_reserves(2)
+  desk.call(r, none, any_seat)
+  desk.reject(r, 0, any_seat)
+  desk.accept(r, 0, any_seat)
+  desk.cancel(leg_named(desk.roster, "west"))
+  desk.call(r, none, any_seat)
+  expect desk.shown(r) == ""
 }

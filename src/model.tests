@@ -34,7 +34,8 @@ pub fn duty_minutes(rules: Rules, base: Text, flights: [Flight]) -> List<Int>? {
 }
 
 // `planned` is the pairing's minutes of duty, so it was to be home when the last of them ended.
-fn is_in_time(rules: Rules, planned: [Int], home: Flight) -> Bool {
+fn is_in_time(rules: Rules, pairing: Pairing, planned: [Int], home: Flight) -> Bool {
+  if pairing.window is some(window) { return home.arrives <= window.until }
   limit = rules.max_late else return true
   home.arrives <= planned[planned.size - 1] + 1 + limit
 }
@@ -74,7 +75,7 @@ pub fn all_ways(
   var ways = List<Way>()
   if trip.last() is some(last)
       and last.to == pairing.base
-      and is_in_time(roster.rules, planned, last) {
+      and is_in_time(roster.rules, pairing, planned, last) {
     added = minutes.count(minute => not planned.has(minute))
     own = steps.count(step => roster.legs.at(step.leg).crew == :stranded(id))
     ways.push(Way {

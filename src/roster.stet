@@ -65,6 +65,7 @@ pub type Refusal =
   | too_late
   | outside_window
   | flies_nothing
+  | not_on_call
 
 pub Refusal is Shown {
   fn text(self) -> Text {
@@ -80,6 +81,7 @@ pub Refusal is Shown {
       :too_late => "the crew would get home later than max_late allows"
       :outside_window => "the reserve would be away when it isn't on call"
       :flies_nothing => "the reserve wouldn't fly any leg"
+      :not_on_call => "the crew isn't a reserve on call"
     }
   }
 }

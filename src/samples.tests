@@ -42,3 +42,18 @@ pub const two_stranded = """
   pairing B ORD b1 b2
   cancel a2 b2
   """
+
+// A is stranded at DEN, which leaves three legs to the reserves R and S. `west` has one seat.
+pub const two_reserves = """
+  leg a1 ORD DEN 06:00 07:00
+  leg a2 DEN ORD 07:30 08:30
+  leg a3 ORD MSP 09:00 10:00
+  leg a4 MSP SFO 10:30 11:30
+  leg a5 SFO ORD 12:00 14:00
+  leg west ORD SFO 08:00 11:00
+  seats west 1A
+  pairing A ORD a1 a2 a3 a4 a5
+  reserve R ORD 08:00 14:00
+  reserve S ORD 07:00 02:00+1
+  cancel a2
+  """
