@@ -8,12 +8,12 @@ import ./report
 import ./review { Review }
 import ./roster { Roster }
 
-// Offers repairs for the pairings that a day's cancellations have broken, reads your decisions from
-// standard input, and prints the roster.
+// Offers repairs for the pairings that a day's cancellations have broken and trips for its
+// reserves, reads your decisions from standard input, and prints the roster.
 data Options {
   day: cli.File,
   accept_best: Bool,       // accept each pairing's best repair, then each reserve's best trip
-  offers: OfferCount = 3,  // how many repairs to offer for a pairing at a time
+  offers: OfferCount = 3,  // how many repairs or trips to offer for a crew at a time
 }
 
 type OfferCount = Int where 1 <= it <= 0xffff_ffff
@@ -48,10 +48,10 @@ fn repair(options: Options) -> Roster {
 
 // The dialogue goes to standard error, so that standard output has only the roster.
 fn ask_scheduler(take roster: Roster, count: OfferCount) -> Roster {
-  if roster.broken_pairings().is_empty() { return roster }
+  if roster.broken_pairings().is_empty() and roster.reserves_on_call().is_empty() { return roster }
 
   var session = Review.new(roster, count)
-  say("{session.all_offers()}Type {review.usage}.\n")
+  say("{session.all_offers()}Type {session.usage()}.\n")
 
   var input = io.stdin(), line_number = 0
   while not session.is_done {

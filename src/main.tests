@@ -496,3 +496,89 @@ test "a reserve keeps the duty limit, and may rest away from its base" with scen
     expect run_day(day, "--accept-best") == CommandResult { exit_code: 1, stdout: roster }
   })
 }
+
+test "a scheduler calls reserves that compete for legs" with scenarios {
+  roster = """
+    Roster
+      R1 (ORD): reserve called out
+        fly      F3 ORD 11:00 -> MSP 12:30
+        fly      F12 MSP 13:30 -> STL 14:30
+        fly      F13 STL 15:00 -> ORD 16:00
+      R2 (ORD): reserve called out
+        fly      F5 ORD 15:00 -> ATL 16:00
+        fly      F6 ATL 16:30 -> ORD 17:00
+
+    Not saved
+      P1 (ORD): crew stranded at DEN from 07:30
+        fly      F1 ORD 05:00 -> DEN 07:30
+      P2 (ORD): crew stranded at DFW from 08:00
+        fly      F10 ORD 06:00 -> DFW 08:00
+
+    Legs with no crew
+      F4 MSP 13:00 -> ORD 14:30
+
+    """
+  with_tool(() => {
+    result = run_day(
+      six_open_legs + "reserve R1 ORD 10:00 20:00\nreserve R2 ORD 10:00 20:00\n",
+      input: "open\ncall R1 for F12\ncall R2\naccept R1\naccept R2\ncall R2\nreject R2\naccept R2\ndone\n",
+    )
+    expect result.exit_code == 1 and result.stdout == roster and result.stderr.contains("covers")
+  })
+}
+
+// P1 and R1 can both get to F3.
+const contested_leg = """
+  leg F1 ORD DEN 06:00 08:30
+  leg F2 DEN SFO 09:15 11:45
+  leg F3 SFO ORD 12:45 17:00
+  pairing P1 ORD F1 F2 F3
+  leg F90 DEN SFO 09:30 12:00
+  leg F91 ORD SFO 08:00 12:15
+  leg F92 ORD SFO 07:00 11:15
+  seats F3 1A
+  seats F90 12A
+  seats F91 3C
+  seats F92 7D
+  reserve R1 ORD 06:00 18:00
+  cancel F2
+  """
+
+test "a reserve may be given the leg that a pairing wanted, which then rides on it" with scenarios {
+  roster = """
+    Roster
+      P1 (ORD): repaired
+        fly      F1 ORD 06:00 -> DEN 08:30
+        deadhead F90 DEN 09:30 -> SFO 12:00, seat 12A
+        deadhead F3 SFO 12:45 -> ORD 17:00, seat 1A
+      R1 (ORD): reserve called out
+        deadhead F92 ORD 07:00 -> SFO 11:15, seat 7D
+        fly      F3 SFO 12:45 -> ORD 17:00
+
+    """
+  with_tool(() => {
+    result = run_day(
+      contested_leg,
+      input: "call R1 for F3 without F91\naccept R1\naccept P1\nretry P1\naccept P1\n",
+    )
+    expect result.exit_code == 0 and result.stdout == roster
+  })
+}
+
+test "calling a reserve that's been called out stops a script" with scenarios {
+  with_tool(() => {
+    result = run_day(contested_leg, input: "call R1\naccept R1\ncall R1\n")
+    expect result.exit_code == 2 and result.stdout == ""
+    expect result.stderr.ends_with("repair: decision 3: R1 has been called out\n")
+  })
+}
+
+test "a day with a reserve has a dialogue even if nothing is broken" with scenarios {
+  heading = "R1 (ORD): on call from 13:00 to 22:00+1\n"
+  with_tool(() => {
+    result = run_day("reserve R1 ORD 13:00 22:00+1", input: "call R1\n")
+    expect result.exit_code == 0 and result.stdout == "Roster\n\nReserves not called\n  {heading}"
+    expect result.stderr.starts_with("{heading}Type ") and result.stderr.contains("call RESERVE")
+    expect result.stderr.ends_with("{heading}  no trip found\n")
+  })
+}

@@ -19,21 +19,27 @@ pub fn roster_text(roster: Roster) -> Text {
     for segment in pairing.segments { section.add("    {segment_line(roster, segment)}\n") }
   }
 
-  uncovered = roster.legs.by_id.values
-    .filter(leg => leg.crew is :stranded(_))
-    .sorted_by(leg => (leg.flight.departs, leg.name[..]))
-    .map(leg => "  {leg_line(leg)}\n")
-    .join("")
-
   var text = "Roster\n{flyable}"
   if not unsaved.is_empty() { text.add("\nNot saved\n{unsaved}") }
-  if not uncovered.is_empty() { text.add("\nLegs with no crew\n{uncovered}") }
+  if open_legs_text(roster) is some(open_legs) { text.add("\n{open_legs}") }
   if not uncalled.is_empty() { text.add("\nReserves not called\n{uncalled}") }
   text
 }
 
-// Lists a broken pairing's repairs, numbered from 1.
+// Lists the legs with no crew, if there are any.
+pub fn open_legs_text(roster: Roster) -> Text? {
+  lines = roster.legs.by_id.values
+    .filter(leg => leg.crew is :stranded(_))
+    .sorted_by(leg => (leg.flight.departs, leg.name[..]))
+    .map(leg => "  {leg_line(leg)}\n")
+  if lines.is_empty() { return none }
+  "Legs with no crew\n{lines.join("")}"
+}
+
+// Lists a broken pairing's repairs or a reserve's trips, numbered from 1.
 pub fn offers_text(roster: Roster, id: Id<Pairing>, offers: [Repair]) -> Text {
+  if roster.is_on_call(id) { return trips_text(roster, id, offers) }
+
   var text = "{heading(roster.pairings.at(id))}\n"
   if offers.is_empty() { text.add("  no repair found\n") }
   for position, repair in offers {
@@ -49,6 +55,19 @@ pub fn offers_text(roster: Roster, id: Id<Pairing>, offers: [Repair]) -> Text {
   text
 }
 
+fn trips_text(roster: Roster, id: Id<Pairing>, offers: [Repair]) -> Text {
+  var text = "{heading(roster.pairings.at(id))}\n"
+  if offers.is_empty() { text.add("  no trip found\n") }
+  for position, trip in offers {
+    legs = trip.steps.count(step => not step.is_deadhead).with_noun("leg", "legs")
+    deadheads = trip.deadheads.with_noun("deadhead", "deadheads")
+    text.add("  {position + 1}. covers {legs}, {trip.added_duty} min duty, {deadheads}\n")
+    for step in trip.steps { text.add("     {step_line(roster, id, step)}\n") }
+  }
+
+  text
+}
+
 fn step_line(roster: Roster, pairing: Id<Pairing>, step: Step) -> Text {
   leg = roster.legs.at(step.leg)
   if step.is_deadhead { return "deadhead {leg_line(leg)}" }
@@ -59,7 +78,7 @@ fn step_line(roster: Roster, pairing: Id<Pairing>, step: Step) -> Text {
   }
 }
 
-fn heading(pairing: Pairing) -> Text {
+pub fn heading(pairing: Pairing) -> Text {
   state = match pairing.status {
     :as_planned => "as planned"
     :repaired => "repaired"

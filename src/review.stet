@@ -3,9 +3,13 @@ import idmap { Id }
 import ./desk { Desk, NotOnOffer }
 import ./repairs { Stale }
 import ./report
-import ./roster { Pairing, Refusal, Roster }
+import ./roster { Leg, Pairing, Refusal, Roster }
 
 pub const usage = "accept PAIRING [N], reject PAIRING [N], retry PAIRING [without LEG...] or done"
+
+const usage_with_reserves =
+  "accept NAME [N], reject NAME [N], retry PAIRING [without LEG...], open, "
+    + "call RESERVE [for LEG] [without LEG...] or done"
 
 // A line that makes no sense, and so changes nothing.
 pub data Mistake { message: Text }
@@ -13,7 +17,7 @@ pub data Mistake { message: Text }
 pub type Review {
   pub readonly desk: Desk,
   pub readonly is_done: Bool = false,
-  avoided: Map<Id<Pairing>, List<Text>> = Map(),  // the legs that each one's last retry named
+  avoided: Map<Id<Pairing>, List<Text>> = Map(),  // the legs after each one's last `without`
 }
 
 // Finds up to `count` repairs for each broken pairing.
@@ -27,8 +31,16 @@ pub fn Review.new(take roster: Roster, count: Size) -> Review {
   Review { desk }
 }
 
+// Returns the broken pairings' offers, and then the reserves' headings.
 pub fn Review.all_offers(self) -> Text {
-  @desk.roster.broken_pairings().map(pairing => @offers(pairing)).join("")
+  roster = @desk.roster
+  roster.broken_pairings().map(pairing => @offers(pairing)).join("")
+    + roster.reserves_on_call().map(id => "{report.heading(roster.pairings.at(id))}\n").join("")
+}
+
+pub fn Review.usage(self) -> Str {
+  has_reserves = @desk.roster.pairings.by_id.values.any(crew => crew.window is not none)
+  if has_reserves { usage_with_reserves } else { usage }
 }
 
 fn Review.offers(self, pairing: Id<Pairing>) -> Text {
@@ -55,7 +67,12 @@ pub fn Review.decide(edit self, line: Str) -> Text {
     ["reject", name, number] => @reject(name, number)
     ["retry", name] => @retry(name, [])
     ["retry", name, "without", _, ..] => @retry(name, words[3..])
-    else => fail Mistake { message: "expected {usage}" }
+    ["open"] => report.open_legs_text(@desk.roster) else "Every leg has a crew.\n"
+    ["call", name] => @call(name, none, [])
+    ["call", name, "without", _, ..] => @call(name, none, words[3..])
+    ["call", name, "for", leg] => @call(name, leg, [])
+    ["call", name, "for", leg, "without", _, ..] => @call(name, leg, words[5..])
+    else => fail Mistake { message: "expected {@usage()}" }
   }
 }
 
@@ -70,8 +87,9 @@ fn Review.accept(edit self, name: Str, number: Str) -> Text {
       and offer.pairing == pairing
       and repairs.is_made(old @desk.roster, @desk.roster, offer))
 
-  pairing = @broken_pairing(name)
+  pairing = @waiting_crew(name)
   position = @offer_position(pairing, number)
+  is_trip = @desk.roster.is_on_call(pairing)
   @desk.accept(pairing, position, (_, _) => true) catch e {
     reason = match e {
       Stale(stale) => "{stale}"
@@ -79,14 +97,18 @@ fn Review.accept(edit self, name: Str, number: Str) -> Text {
       NotOnOffer(_) => panic("the position was checked")
     }
 
+    if is_trip {
+      return "{name} is still on call, as {reason}. Accept another trip, or call {name}.\n"
+    }
+
     return "{name} is still broken, as {reason}. Accept another repair, or retry {name}.\n"
   }
 
-  "{name} is repaired.\n"
+  if is_trip { "{name} is called out.\n" } else { "{name} is repaired.\n" }
 }
 
 fn Review.reject(edit self, name: Str, number: Str) -> Text {
-  pairing = @broken_pairing(name)
+  pairing = @waiting_crew(name)
   position = @offer_position(pairing, number)
   avoided = @avoided.get(pairing) else []
   @desk.reject(pairing, position, (leg, _) => not avoided.has(leg.name)) catch _ {
@@ -97,12 +119,12 @@ fn Review.reject(edit self, name: Str, number: Str) -> Text {
 }
 
 fn Review.retry(edit self, name: Str, leg_names: [Str]) -> Text {
-  pairing = @broken_pairing(name)
-  avoided: List<Text> = leg_names.map(leg => copy leg)
-  for leg in avoided {
-    if @desk.roster.legs.find(leg) is none { fail Mistake { message: "there's no leg {leg}" } }
+  pairing = @waiting_crew(name)
+  if @desk.roster.is_on_call(pairing) {
+    fail Mistake { message: "{name} is a reserve, so call it" }
   }
 
+  avoided = @checked_leg_names(leg_names)
   @desk.retry(pairing, (leg, _) => not avoided.has(leg.name)) catch _ {
     panic("the pairing was checked")
   }
@@ -111,14 +133,48 @@ fn Review.retry(edit self, name: Str, leg_names: [Str]) -> Text {
   @offers(pairing)
 }
 
-fn Review.broken_pairing(self, name: Text) -> Id<Pairing> {
-  pairing = @desk.roster.pairings.find(name)
-    else fail Mistake { message: "there's no pairing {name}" }
-  if not @desk.roster.is_broken(pairing) { fail Mistake { message: "{name} isn't broken" } }
-  pairing
+fn Review.call(edit self, name: Str, wanted_name: Str?, leg_names: [Str]) -> Text {
+  reserve = @reserve_on_call(name)
+  wanted = wanted_name.map(leg => @leg(leg))
+  avoided = @checked_leg_names(leg_names)
+  @desk.call(reserve, wanted, (leg, _) => not avoided.has(leg.name)) catch _ {
+    panic("the reserve and the leg were checked")
+  }
+
+  @avoided[reserve] = avoided
+  @offers(reserve)
+}
+
+fn Review.waiting_crew(self, name: Text) -> Id<Pairing> {
+  id = @desk.roster.pairings.find(name) else fail Mistake { message: "there's no pairing {name}" }
+  match @desk.roster.pairings.at(id).status {
+    :broken | :on_call => id
+    :as_planned | :repaired => fail Mistake { message: "{name} isn't broken" }
+    :called_out => fail Mistake { message: "{name} has been called out" }
+  }
+}
+
+fn Review.reserve_on_call(self, name: Text) -> Id<Pairing> {
+  id = @desk.roster.pairings.find(name) else fail Mistake { message: "there's no reserve {name}" }
+  if @desk.roster.pairings.at(id).window is none {
+    fail Mistake { message: "{name} isn't a reserve" }
+  }
+
+  if not @desk.roster.is_on_call(id) { fail Mistake { message: "{name} has been called out" } }
+  id
+}
+
+fn Review.leg(self, name: Text) -> Id<Leg> {
+  @desk.roster.legs.find(name) else fail Mistake { message: "there's no leg {name}" }
+}
+
+fn Review.checked_leg_names(self, names: [Str]) -> List<Text> {
+  for name in names { _ = @leg(name) }
+  names.map(name => copy name)
 }
 
 fn Review.offer_position(self, pairing: Id<Pairing>, number: Str) -> Size {
   if number.to_int() is some(n) and 1 <= n <= @desk.offers_for(pairing).size { return n - 1 }
-  fail Mistake { message: "{@desk.roster.pairings.at(pairing).name} has no repair {number}" }
+  kind = if @desk.roster.is_on_call(pairing) { "trip" } else { "repair" }
+  fail Mistake { message: "{@desk.roster.pairings.at(pairing).name} has no {kind} {number}" }
 }

@@ -1,4 +1,4 @@
-import ./samples { day, pairing_named, summary, two_stranded }
+import ./samples { day, pairing_named, summary, two_reserves, two_stranded }
 
 // A can merge with the rest of B, or ride on `home` or `late`. The crew of B is still at its base.
 fn start(count: Size = 1) -> Review {
@@ -151,4 +151,77 @@ test "a crew whose merge is rejected is offered the long way home" {
   expect review.shown()[0] == "b2 *home +0"
   _ = review.decide("reject A")
   expect review.shown() == ["*north *west *east *home +0"]
+}
+
+test "the reserves' headings follow the offers, and a call shows the trips" {
+  var review = Review.new(day(two_reserves), 3)
+  expect review.all_offers() == """
+    A (ORD): crew stranded at DEN from 07:00
+      no repair found
+    R (ORD): on call from 08:00 to 14:00
+    S (ORD): on call from 07:00 to 02:00+1
+
+    """
+  expect review.decide("call R") == """
+    R (ORD): on call from 08:00 to 14:00
+      1. covers 3 legs, 300 min duty, 0 deadheads
+         fly      a3 ORD 09:00 -> MSP 10:00, merged from A
+         fly      a4 MSP 10:30 -> SFO 11:30, merged from A
+         fly      a5 SFO 12:00 -> ORD 14:00, merged from A
+      2. covers 1 leg, 360 min duty, 1 deadhead
+         deadhead west ORD 08:00 -> SFO 11:00
+         fly      a5 SFO 12:00 -> ORD 14:00, merged from A
+
+    """
+}
+
+test "open lists the legs that have no crew now" {
+  var review = Review.new(day(two_reserves), 3)
+  _ = review.decide("call R")
+  var other = copy review
+  expect review.decide("accept R 2") == "R is called out.\n"
+  expect review.decide("open") == """
+    Legs with no crew
+      a3 ORD 09:00 -> MSP 10:00
+      a4 MSP 10:30 -> SFO 11:30
+
+    """
+  _ = other.decide("accept R")
+  expect other.decide("open") == "Every leg has a crew.\n"
+}
+
+test "a rejection keeps the last call's terms, and the next call forgets them" {
+  var review = Review.new(day(two_reserves), 1)
+  terms = each("for a4", "without west", "for a5 without a3 west")
+  expect review.decide("call R {terms}").contains("covers 3 legs")
+  expect review.decide("reject R") == "R (ORD): on call from 08:00 to 14:00\n  no trip found\n"
+  expect review.decide("call R").contains("1. covers 1 leg,")
+  expect review.decide("call S").contains("1. covers 3 legs")
+}
+
+test "a trip that another crew has spoiled is refused with the reason" {
+  var review = Review.new(day(two_reserves), 3)
+  for line in ["call R", "call S", "accept R 2"] { _ = review.decide(line) }
+  advice = "Accept another trip, or call S.\n"
+  expect review.decide("accept S") == "S is still on call, as a5 already has a crew. {advice}"
+  expect review.decide("accept S 2") == "S is still on call, as west has no seat left. {advice}"
+}
+
+test "a line about a reserve that makes no sense is a mistake" {
+  var review = Review.new(day(two_reserves), 3)
+  for line in ["call S", "accept S"] { _ = review.decide(line) }
+  (line, message) = each(
+    ("call A", "A isn't a reserve"),
+    ("call X", "there's no reserve X"),
+    ("retry R", "R is a reserve, so call it"),
+    ("call R for a2", "there's no leg a2"),
+    ("call R without west x", "there's no leg x"),
+    ("accept R", "R has no trip 1"),
+    ("{each("call", "accept", "reject", "retry")} S", "S has been called out"),
+    (
+      each("call", "call R for", "call R for a3 a4", "call R without"),
+      "expected {usage_with_reserves}",
+    ),
+  )
+  expect review.decide(line) fails Mistake { message }
 }
