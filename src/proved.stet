@@ -20,11 +20,14 @@ pub fn use_changing_lookup(
   edit roster: Roster,
   pairing: Id<Pairing>,
   position: Size,
+  wanted: Id<Leg>?,
 ) {
   session.retry(pairing, Reservations.is_available)
+  session.call(pairing, wanted, Reservations.is_available)
   session.reject(pairing, position, Reservations.is_available)
   session.accept(pairing, position, Reservations.is_available)
   desk.accept_best(edit roster, Reservations.is_available)
+  desk.call_out_best(edit roster, Reservations.is_available)
 }
 
 pub fn apply(edit roster: Roster, repair: Repair, allowed: [(Leg, Seat)]) {
@@ -48,6 +51,12 @@ pub fn accept_best(edit roster: Roster, allowed: [(Leg, Seat)]) {
   claim before Roster.complete(now, _, bookings) { are_allowed(now, bookings, allowed) }
 
   desk.accept_best(edit roster, (leg, seat) => allowed.has((leg, seat)))
+}
+
+pub fn call_out_best(edit roster: Roster, allowed: [(Leg, Seat)]) {
+  claim before Roster.complete(now, _, bookings) { are_allowed(now, bookings, allowed) }
+
+  desk.call_out_best(edit roster, (leg, seat) => allowed.has((leg, seat)))
 }
 
 // True if the repair is legal and in time, its legs are free, and each deadhead has a seat.
