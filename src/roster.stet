@@ -256,6 +256,7 @@ pub fn Roster.add_pairing(edit self, name: Text, base: Text, bookings: [Booking]
     @pairings.get(result) is some(added)
       and added.base == base
       and added.status == :as_planned
+      and added.window is none
       and are_booked(added.segments, bookings)
       and added.segments.last()?.flight.arrives == added.planned_arrival
   }

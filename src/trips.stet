@@ -25,7 +25,8 @@ data Trip { cost: Cost, home_at: Minutes, steps: List<Step> }
 // What a trip is sought for, and the steps that it can take, in order of departure.
 type Call { roster: read Roster, base: Str, wanted: Id<Leg>?, open: [Step] }
 
-// The trips that begin with `start`, and don't go on in a way that's barred. None is to stop there.
+// The trips that begin with `start`, and whose next step isn't barred. If `none` is barred, `start`
+// by itself isn't one of them.
 data Branch { start: List<Step> = [], barred: List<Step?> = [] }
 
 // A branch, and its best trip.
@@ -101,6 +102,7 @@ type Sweep {
   best: Size? = none,  // the best route so far that's a whole trip
 }
 
+// Returns the branch's best trip, if it has any.
 fn Call.best_in(self, branch: Branch) -> Trip? {
   var sweep = Sweep { call: self }
   for at, step in branch.start {
@@ -240,7 +242,8 @@ fn Route.is_on_duty(self, rules: Rules, now: Minutes) -> Bool {
   not rules.is_rest(@period().end, now) and now - @period().start < rules.max_duty
 }
 
-// Compares two crews that wait at one airport on duty. The one that landed first waits longer.
+// Compares two crews that wait at one airport on duty. The one that landed first is charged for
+// the wait until the other did.
 fn Route.is_as_good_as(self, other: Route) -> Bool {
   ours = @period()
   theirs = other.period()

@@ -103,3 +103,20 @@ test "deadheads don't go in a circle, before a leg or after it, even if nothing 
   expect offers(lines) == ["a *home +240"]
   expect offers(lines, rejections: 1) == []
 }
+
+test "of two trips with the same duty, the one that's home first wins, whenever it leaves" {
+  lines = uncrewed("a", "ORD DEN 06:00 08:00")
+    + seated("slow", "DEN ORD 12:00 15:00")
+    + uncrewed("b", "ORD MSP 05:00 09:00")
+    + seated("quick", "MSP ORD 13:00 14:00")
+  expect best(lines, "05:00 23:00") == "b *quick +540"
+}
+
+test "a route that has had more duty is kept if it has less time to wait" {
+  lines = uncrewed("a", "ORD MSP 06:00 09:00")
+    + seated("short", "MSP DEN 08:00+1 09:00+1")
+    + uncrewed("b", "ORD SFO 06:00 07:00")
+    + seated("long", "SFO DEN 08:00+1 12:00+1")
+    + uncrewed("c", "DEN ORD 13:00+1 14:00+1")
+  expect best(lines) == "b *long c +420"
+}

@@ -93,26 +93,46 @@ fn expect_best_trips(
   expect offers.map(offer => rank_of[offer]) == left.first_items(count).map(way => way.rank)
 }
 
+// Checks each reserve's offers in turn, and then calls it out for any trip.
+fn check_calls(edit rng: Rng, shape: Shape) {
+  var roster = stormy_day(edit rng, shape)
+  for id in roster.reserves_on_call() {
+    every_way = all_trips(roster, id).sorted_by(way => way.rank)
+    for wanted in legs_to_call_for(edit rng, roster) {
+      ways = every_way.filter(way => flies(way, wanted))
+      rejected = ways.first_items(8).filter(_ => rng.chance(0.5)).map(way => trip_by(id, way))
+      for (count, left_out) in [(1, []), (3, copy rejected), (30, [])] {
+        offers = trips.best_trips(roster, id, wanted, count, left_out, is_on_sale)
+        expect_best_trips(id, offers, count, left_out, ways)
+      }
+    }
+
+    way = rng.choice(every_way) else continue
+    repairs.apply(edit roster, trip_by(id, way), is_on_sale)
+    expect_rules_hold(roster)
+  }
+}
+
 test "the search finds the model's best trips, after any rejections" (seed: u64, shape: Shape) {
   set_time_limit(120s)
   var rng = random.new(seed)
-  for _ in 0..10 {
-    var roster = stormy_day(edit rng, shape)
-    for id in roster.reserves_on_call() {
-      every_way = all_trips(roster, id).sorted_by(way => way.rank)
-      for wanted in legs_to_call_for(edit rng, roster) {
-        ways = every_way.filter(way => flies(way, wanted))
-        rejected = ways.first_items(8).filter(_ => rng.chance(0.5)).map(way => trip_by(id, way))
-        for (count, left_out) in [(1, []), (3, copy rejected), (30, [])] {
-          offers = trips.best_trips(roster, id, wanted, count, left_out, is_on_sale)
-          expect_best_trips(id, offers, count, left_out, ways)
-        }
-      }
+  for _ in 0..10 { check_calls(edit rng, shape) }
+}
 
-      way = rng.choice(every_way) else continue
-      repairs.apply(edit roster, trip_by(id, way), is_on_sale)
-      expect_rules_hold(roster)
+// Few generated shapes give trips that rest, and only those can tell some routes apart.
+test "the search finds the model's best trips when duty periods are short" {
+  set_time_limit(120s)
+  for seed in 0..1000 {
+    var rng = random.new(u64(seed))
+    shape = Shape {
+      min_connection: rng.between(0, 1),
+      max_duty: rng.between(5, 12),
+      min_rest: rng.between(2, 8),
+      airports: rng.between(2, 4),
+      round_trips: 0,
     }
+
+    check_calls(edit rng, shape)
   }
 }
 

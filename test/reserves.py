@@ -3,7 +3,10 @@
 
 The time limit is a multiple of what the same file takes with no cancellations, as in long_trips.py.
 """
+import os
 import random
+import re
+import subprocess
 import sys
 
 sys.dont_write_bytecode = True
@@ -55,10 +58,20 @@ def check_storm(title, legs, pairings, reserves, cancelled):
     assert called and seconds < limit
 
 
+def check_call(name):
+    """Rejects a reserve's best trip three times, and expects the list to move up each time."""
+    decisions = f"call {name}\n" + f"reject {name}\n" * 3
+    result = subprocess.run([os.environ["PROGRAM"], "day"], input=decisions, capture_output=True, text=True)
+    lists = [re.split(r"  \d\. ", reply)[1:] for reply in result.stderr.split(f"{name} (")[2:]]
+    assert [len(trips) for trips in lists] == [3] * 4, result.stderr[-1000:]
+    assert all(before[1:] == after[:2] for before, after in zip(lists, lists[1:]))
+
+
 random.seed(1)
 legs, pairings = plan_trips(days=3, count=8000)
 reserves = {f"R{n}": (random.choice(HUBS), 300 + 5 * n, 3 * 1440 + 5 * n) for n in range(60)}
 check_storm("H0 closes for five hours", legs, pairings, reserves, closing(legs, {"H0"}, 600, 900))
+check_call("R1")
 
 first_legs = {names[0] for _, names in random.sample(list(pairings.values()), 300)}
 check_storm("many crews can't set out", legs, pairings, reserves, first_legs)
