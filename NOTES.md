@@ -78,5 +78,6 @@
 - A cancellation cuts a called-out reserve as it would a pairing. With no flight left, it's on call
   again. Otherwise it's a broken pairing whose plan is the trip that it last accepted, and its repair
   needn't fly anything.
+- A broken reserve's own legs, for `drops` and for ties, include any that it lost on an earlier trip.
 - A day with reserves has a dialogue even if no pairing is broken. `open` works in any dialogue.
 - If a reserve and a pairing have one name, it's the reserve's line that's refused.
