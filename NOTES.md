@@ -1,8 +1,7 @@
 # Notes
 
 ## Open questions about the spec
-- Should `call R1 without F3` also stop R1 from flying F3? For now it doesn't. As in a retry, it only
-  rules out a deadhead on that leg.
+None.
 
 ## Rules that must always hold
 1. Every pairing that isn't reported as broken starts and ends at its crew's base.
@@ -10,8 +9,8 @@
 3. No duty period exceeds its limit.
 4. No leg is flown by two pairings, and no deadhead seat is held by two.
 5. No pairing refers to a cancelled leg, whether to fly it or to ride on it.
-6. Only a repair or a reserve's trip that the scheduler accepts changes the roster, and it changes no
-   other crew.
+6. Of the scheduler's decisions, only accepting a repair or a reserve's trip, or undoing that, changes
+   the roster. Neither changes any other crew.
 7. Repairs are offered best first, and a pairing that can be repaired with the seats and legs that are
    free is offered its best repair that hasn't been rejected.
 8. No pairing, broken or not, ever rides on a leg that has no crew.
@@ -23,6 +22,7 @@
     called out, the rules above hold for it as they do for a pairing.
 12. With `--accept-best`, the pairings come out exactly as they would with no reserves.
 13. A reserve that has a trip is offered its best one that fits the call and hasn't been rejected.
+14. An accept that's undone at once leaves the roster exactly as it was before the accept.
 
 ## Other rules
 - A duty period runs from a departure to the last arrival before a rest, which is a gap of at least
@@ -56,7 +56,7 @@
 - The library refuses a new pairing that would ride on a leg with no crew.
 - A repair's seats are chosen when it's accepted. If another crew has taken what it needs, it's refused.
 - A retry searches again, with the roster and the seats as they are now.
-- A rejected repair is never offered again. `without` lasts until that pairing's next retry.
+- A rejected repair is never offered again. `without` lasts until that pairing's next retry or undo.
 - `--accept-best` gives each crew its own best repair in turn, even if that leaves another with none.
   Crews away from base go before the others, and in each group those with only one repair go first.
 - A pairing that's left undecided is listed as not saved.
@@ -81,3 +81,20 @@
 - A broken reserve's own legs, for `drops` and for ties, include any that it lost on an earlier trip.
 - A day with reserves has a dialogue even if no pairing is broken. `open` works in any dialogue.
 - If a reserve and a pairing have one name, it's the reserve's line that's refused.
+
+### Undo
+- An undo takes back one crew's accepted repair or trip, whatever has been decided since. The crew is
+  broken or on call again, with just the flights and the plan that it had before.
+- The seats that it took are free. The legs that it took have no crew, and belong to the same pairings
+  as before for `merged from`, `drops` and ties.
+- An undo is refused while another crew rides on a leg that it would leave with no crew, by rules 6 and
+  8. The answer names one such crew, and the dialogue goes on. A ride on a leg from before the break
+  doesn't stop it.
+- It's a mistake to undo an unknown name, or a crew with no accept to take back.
+- After an undo, a pairing has the offers of a plain retry, and a reserve has none until its next call.
+  What was rejected stays rejected, and what was undone may be offered again.
+- Other crews' offers stay as they were last shown, even one that rides on a leg that now has no crew.
+  That one is refused if it's accepted.
+- In the library, any repair or trip can be undone, also one from `accept_best` or `call_out_best`, or
+  one that a caller made up. A cancellation makes all earlier ones final, even for crews that it
+  doesn't touch. A cancellation that's refused doesn't.
