@@ -50,6 +50,12 @@ pub spec fn Pairing.is_in_time(self, rules: Rules, flights: [Flight]) -> Bool {
   }
 }
 
+// What an accepted repair or trip replaced, which `undo` puts back.
+pub data Accept {
+  crew: Pairing,                      // as it was while it waited
+  owners: Map<Id<Leg>, Id<Pairing>>,  // the pairing that each leg it took was stranded from
+}
+
 pub type Booking = fly(Id<Leg>) | ride(Id<Seat>)
 
 // A change that's refused leaves the roster as it was.
@@ -66,6 +72,8 @@ pub type Refusal =
   | outside_window
   | flies_nothing
   | not_on_call
+  | nothing_to_undo
+  | has_rider(leg: Text, rider: Text)  // An undo can't take the crew from a leg that's ridden.
 
 pub Refusal is Shown {
   fn text(self) -> Text {
@@ -82,6 +90,8 @@ pub Refusal is Shown {
       :outside_window => "the reserve would be away when it isn't on call"
       :flies_nothing => "the reserve wouldn't fly any leg"
       :not_on_call => "the crew isn't a reserve on call"
+      :nothing_to_undo => "the crew has no accept to take back"
+      :has_rider(leg, rider) => "{rider} rides on {leg}, which would have no crew"
     }
   }
 }
@@ -92,6 +102,7 @@ pub type Roster {
   pub readonly seats: IdMap<Seat> = IdMap.new(),
   pub readonly cabins: Groups<Leg, Seat> = Groups.new(),
   pub readonly pairings: NamedIdMap<Text, Pairing> = NamedIdMap.new(),
+  pub readonly accepts: Map<Id<Pairing>, Accept> = Map(),  // those since the last cancellation
 }
   claim @cabins.joins(@legs.by_id, @seats)
   // Each segment is on a leg that exists, and is the one holder of that leg or of its seat.
@@ -142,13 +153,16 @@ pub type Roster {
       (pairing.status == :on_call) == (pairing.window is not none and pairing.segments.is_empty())
     }
   }
-  // However often a pairing is broken and repaired, it's held to the same time.
+  // However often a pairing is broken and repaired, it's held to the same time. Only a reserve's
+  // plan changes, as it's called out or that's undone.
   claim every pub method {
     @rules == (old self).rules and every id: Id<Pairing> {
       if (old self).pairings.get(id) is some(was) {
         @pairings.get(id) is some(now)
           and now.window == was.window
-          and (was.status == :on_call or now.planned_arrival == was.planned_arrival)
+          and (now.planned_arrival == was.planned_arrival
+            or was.status == :on_call
+            or (was.status == :called_out and now.status == :on_call))
       }
     }
   }
@@ -280,13 +294,14 @@ pub fn Roster.add_pairing(edit self, name: Text, base: Text, bookings: [Booking]
 }
 
 // Removes a leg and its seats. Each pairing that flew it or rode on it is cut off there, and so is
-// each that was to ride on a leg that's left with no crew.
+// each that was to ride on a leg that's left with no crew. Every accept so far becomes final.
 pub fn Roster.cancel(edit self, leg: Id<Leg>) {
   claim succeeds == (old @legs).has(leg)
   claim if fails { identical(self, old self) } else { @has_cancelled(old self, leg) }
 
   if not @legs.has(leg) { fail Refusal.no_such_leg }
 
+  @accepts.clear()
   if @legs.at(leg).crew is :assigned(place) { @break_at(place) }
   while @cabins.members_of(leg).last() is some(seat) {
     invariant @legs.has(leg) and @legs.at(leg).crew is not :assigned(_)
@@ -389,12 +404,27 @@ pub fn Roster.complete(edit self, pairing: Id<Pairing>, bookings: [Booking]) {
     fail Refusal.too_late
   }
 
-  if waiting.status == :broken { return @finish(pairing, added, :repaired) }
+  accept = Accept { crew: waiting, owners: @owners_of(added) }
+  if waiting.status == :broken {
+    @finish(pairing, added, :repaired)
+  } else {
+    if not bookings.any(booking => booking is :fly(_)) { fail Refusal.flies_nothing }
+    @pairings.at(pairing).planned_duty = @rules.duty_periods(flights)
+    @pairings.at(pairing).planned_arrival = home_at
+    @finish(pairing, added, :called_out)
+  }
 
-  if not bookings.any(booking => booking is :fly(_)) { fail Refusal.flies_nothing }
-  @pairings.at(pairing).planned_duty = @rules.duty_periods(flights)
-  @pairings.at(pairing).planned_arrival = home_at
-  @finish(pairing, added, :called_out)
+  @accepts[pairing] = accept
+}
+
+// Returns the pairing that each of these segments' stranded legs belongs to.
+fn Roster.owners_of(self, segments: [Segment]) -> Map<Id<Leg>, Id<Pairing>> {
+  var owners = Map<Id<Leg>, Id<Pairing>>()
+  for segment in segments {
+    if @legs.at(segment.leg).crew is :stranded(owner) { owners[segment.leg] = owner }
+  }
+
+  owners
 }
 
 // True if each booking is open, and they save a broken pairing or are a trip for a reserve.
@@ -514,6 +544,22 @@ spec fn Roster.has_same_timetable(self, before: Roster) -> Bool {
       @legs.get(id)?.name == before.legs.get(id)?.name
         and @legs.get(id)?.flight == before.legs.get(id)?.flight
     }
+}
+
+// Takes back a crew's repair or trip, unless another crew rides on a leg that it took.
+pub fn Roster.undo(edit self, pairing: Id<Pairing>) {
+  accept = @accepts.get(pairing) else fail Refusal.nothing_to_undo
+  kept = accept.crew.segments.size
+  for segment in @pairings.at(pairing).segments[kept..] {
+    if @dependent_ride(segment) is some(ride) {
+      fail Refusal.has_rider(@legs.at(segment.leg).name, @pairings.at(ride.pairing).name)
+    }
+  }
+
+  _ = @accepts.swap_remove(pairing)
+  while @pairings.at(pairing).segments.size > kept { @pop_segment(pairing) }
+  for leg, owner in accept.owners { @legs.at(leg).crew = :stranded(owner) }
+  @pairings.at(pairing) = accept.crew
 }
 
 // Adds the segments that make a waiting pairing legal.

@@ -1,4 +1,5 @@
 import ./duty { Minutes }
+import ./samples { expect_same_roster }
 
 fn Roster.leg(self, name: Text) -> Id<Leg> { @legs.find(name) else panic("no leg {name}") }
 
@@ -246,4 +247,87 @@ test "a reserve that loses a later flight is broken, and is held to UNTIL and no
 
   roster.cancel(roster.leg("out"))
   expect roster.is_on_call(reserve)
+}
+
+// Returns a roster in which A and B are stranded at DEN. `east` and `back` were B's to fly.
+fn with_two_stranded() -> (Roster, Id<Pairing>, Id<Pairing>) {
+  var roster = sample()
+  leg = roster.add_leg("home", Flight { from: "DEN", to: "ORD", departs: 340, arrives: 410 })
+  _ = roster.add_seat(leg, "1A")
+  a = roster.plan("A", "out west/1A east/1A back/1A")
+  b = roster.plan("B", "out/1A west east back")
+  roster.cancel(roster.leg("west"))
+  (roster, a, b)
+}
+
+test "an undo frees a repair's seat, and gives a merged leg back to its own pairing" {
+  var (roster, a, _) = with_two_stranded()
+  before = copy roster
+  roster.complete(a, roster.bookings(each("home/1A", "back")))
+  roster.undo(a)
+  expect_same_roster(roster, before)
+  expect roster.undo(a) fails Refusal.nothing_to_undo
+}
+
+test "an undo puts a reserve on call again, with the plan that it had" {
+  var (roster, reserve) = with_reserve(0, 500)
+  if each(false, true) {
+    roster.complete(reserve, roster.bookings("direct/1A east back"))
+    roster.cancel(roster.leg("direct"))
+  }
+
+  before = copy roster
+  roster.complete(reserve, roster.bookings("out/1A back"))
+  roster.undo(reserve)
+  expect_same_roster(roster, before)
+}
+
+test "a crew that ended its trip at its base is broken again by an undo, even a reserve" {
+  var (roster, reserve) = with_reserve(0, 600)
+  leg = roster.add_leg("tour", Flight { from: "ORD", to: "ORD", departs: 430, arrives: 500 })
+  _ = roster.add_seat(leg, "1A")
+  roster.complete(reserve, roster.bookings("out/1A back tour/1A"))
+  roster.cancel(leg)
+
+  before = copy roster
+  roster.complete(reserve, [])
+  roster.undo(reserve)
+  expect roster.is_broken(reserve)
+  expect_same_roster(roster, before)
+}
+
+test "an undo is refused while another crew rides on a leg that the repair took" {
+  var (roster, a, b) = with_two_stranded()
+  start = copy roster
+  roster.complete(a, roster.bookings("back"))
+  roster.complete(b, roster.bookings("back/1B"))
+  before = copy roster
+  expect roster.undo(a) fails Refusal.has_rider("back", "B")
+  expect_same_roster(roster, before)
+
+  // B still rides on `out`, but A keeps that leg.
+  roster.undo(b)
+  roster.undo(a)
+  expect_same_roster(roster, start)
+}
+
+test "a pairing as planned has nothing to undo, and its ride stops an undo too" {
+  var (roster, a, _) = with_two_stranded()
+  roster.complete(a, roster.bookings("back"))
+  rider = roster.plan("C", "out/1B back/1A")
+  expect roster.undo(rider) fails Refusal.nothing_to_undo
+  expect roster.undo(a) fails Refusal.has_rider("back", "C")
+}
+
+test "any cancellation makes the earlier accepts final, unless it's refused" {
+  var (roster, a, b) = with_two_stranded()
+  roster.complete(a, roster.bookings("home/1A"))
+  unused = roster.leg("late")
+  roster.cancel(unused)
+  roster.complete(b, roster.bookings("back"))
+  expect roster.cancel(unused) fails Refusal.no_such_leg
+
+  expect roster.undo(a) fails Refusal.nothing_to_undo
+  roster.undo(b)
+  expect roster.broken_pairings() == [b]
 }

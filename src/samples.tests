@@ -19,6 +19,13 @@ pub fn pairing_named(roster: Roster, name: Text) -> Id<Pairing> {
   roster.pairings.find(name) else panic("no pairing {name}")
 }
 
+pub fn expect_same_roster(roster: Roster, expected: Roster) {
+  expect roster.pairings.by_id.values == expected.pairings.by_id.values
+  expect roster.legs.by_id.values == expected.legs.by_id.values
+  expect roster.seats.values == expected.seats.values
+  expect roster.accepts == expected.accepts
+}
+
 // Describes a repair by its legs, with a * on each deadhead, and its added duty: "*hop back +30".
 pub fn summary(roster: Roster, repair: Repair) -> Text {
   var text = ""
