@@ -103,6 +103,10 @@ pub fn Desk.accept(
   _ = @offers.swap_remove(pairing)
 }
 
+// Takes back a crew's repair or trip, or else fails and changes nothing. The crew has no offers
+// until its next `retry` or `call`, and the other crews keep theirs.
+pub fn Desk.undo(edit self, pairing: Id<Pairing>) { @roster.undo(pairing) }
+
 // Rules out the offer at this position for good, and searches again to fill its place. A reserve's
 // trips are still for the leg that its last call named.
 pub fn Desk.reject(
@@ -121,7 +125,8 @@ pub fn Desk.reject(
   @refill(pairing, is_available)
 }
 
-// Cancels another leg. That withdraws all offers, since any of them may have counted on it.
+// Cancels another leg. That withdraws all offers, since any of them may have counted on it, and
+// makes every accept so far final.
 pub fn Desk.cancel(edit self, leg: Id<Leg>) {
   claim succeeds == (old @roster).legs.has(leg)
   claim if fails { identical(self, old self) } else { @roster.has_cancelled(old @roster, leg) }

@@ -207,3 +207,33 @@ test "a trip stays rejected when its reserve comes back on call" {
   desk.call(r, none, any_seat)
   expect desk.shown(r) == ""
 }
+
+test "an undo frees the last seat for a crew that still has it on offer" {
+  var (desk, a, b) = open_desk(1)
+  desk.accept(a, 0, any_seat)
+  desk.undo(a)
+  expect desk.shown(a) == "" and desk.shown(b) == "*early +30"
+  desk.accept(b, 0, any_seat)
+}
+
+test "after an undo, what was rejected stays so, and what was undone is offered again" {
+  var (desk, a, _) = open_desk(3)
+  desk.reject(a, 0, any_seat)
+  desk.accept(a, 0, any_seat)
+  desk.undo(a)
+  desk.retry(a, any_seat)
+  expect desk.shown(a) == "*home +60, *late +120"
+}
+
+test "what accept_best and call_out_best chose can be undone, until a cancellation" {
+  var roster = day("{two_reserves}\nleg home DEN ORD 08:00 09:00\nseats home 1A")
+  accept_best(edit roster, any_seat)
+  call_out_best(edit roster, any_seat)
+  [a, r, s] = roster.pairings.by_id.ids() else panic("there are three")
+
+  var desk = Desk.new(roster, 1)
+  desk.undo(each(a, r))
+  expect desk.undo(s) fails Refusal.nothing_to_undo
+  desk.cancel(leg_named(roster, "west"))
+  expect desk.undo(each(a, r)) fails Refusal.nothing_to_undo
+}

@@ -56,7 +56,7 @@ fn flies(way: Way, wanted: Id<Leg>?) -> Bool {
 }
 
 // Returns a day with three reserves, on which many pairings have lost their first leg.
-fn stormy_day(edit rng: Rng, shape: Shape) -> Roster {
+pub fn stormy_day(edit rng: Rng, shape: Shape) -> Roster {
   var roster = random_day(edit rng, shape)
   for id in roster.pairings.by_id.ids() {
     if rng.chance(0.6) and roster.pairings.at(id).segments.first() is some(first) {
