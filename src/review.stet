@@ -5,11 +5,12 @@ import ./repairs { Stale }
 import ./report
 import ./roster { Leg, Pairing, Refusal, Roster }
 
-pub const usage = "accept PAIRING [N], reject PAIRING [N], retry PAIRING [without LEG...] or done"
+pub const usage =
+  "accept PAIRING [N], reject PAIRING [N], retry PAIRING [without LEG...], undo NAME or done"
 
 const usage_with_reserves =
   "accept NAME [N], reject NAME [N], retry PAIRING [without LEG...], open, "
-    + "call RESERVE [for LEG] [without LEG...] or done"
+    + "call RESERVE [for LEG] [without LEG...], undo NAME or done"
 
 // A line that makes no sense, and so changes nothing.
 pub data Mistake { message: Text }
@@ -51,7 +52,7 @@ fn Review.offers(self, pairing: Id<Pairing>) -> Text {
 pub fn Review.decide(edit self, line: Str) -> Text {
   claim if fails { identical(@desk.roster, old @desk.roster) }
   claim identical(@desk.roster, old @desk.roster)
-    or line.cut('#').0.words().list() is ["accept", ..]
+    or line.cut('#').0.words().list() is ["accept" | "undo", ..]
 
   content = line.cut('#').0
   words = content.words().list()
@@ -72,6 +73,7 @@ pub fn Review.decide(edit self, line: Str) -> Text {
     ["call", name, "without", _, ..] => @call(name, none, words[3..])
     ["call", name, "for", leg] => @call(name, leg, [])
     ["call", name, "for", leg, "without", _, ..] => @call(name, leg, words[5..])
+    ["undo", name] => @undo(name)
     else => fail Mistake { message: "expected {@usage()}" }
   }
 }
@@ -105,6 +107,24 @@ fn Review.accept(edit self, name: Str, number: Str) -> Text {
   }
 
   if is_trip { "{name} is called out.\n" } else { "{name} is repaired.\n" }
+}
+
+fn Review.undo(edit self, name: Text) -> Text {
+  id = @desk.roster.pairings.find(name) else fail Mistake { message: "there's no crew {name}" }
+  @desk.undo(id) catch refusal {
+    :has_rider(_, rider) = refusal else fail Mistake { message: "{name} has no accept to undo" }
+    state = if @desk.roster.pairings.at(id).status == :called_out {
+      "called out"
+    } else {
+      "repaired"
+    }
+
+    return "{name} is still {state}, as {refusal}. Undo {rider} first.\n"
+  }
+
+  if @desk.roster.is_on_call(id) { return "{name} is on call again.\n" }
+  offers = @retry(name, []) catch _ { panic("the pairing is broken again") }
+  "{name} is broken again.\n{offers}"
 }
 
 fn Review.reject(edit self, name: Str, number: Str) -> Text {

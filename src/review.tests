@@ -1,4 +1,4 @@
-import ./samples { day, pairing_named, summary, two_reserves, two_stranded }
+import ./samples { day, expect_same_roster, pairing_named, summary, two_reserves, two_stranded }
 
 // A can merge with the rest of B, or ride on `home` or `late`. The crew of B is still at its base.
 fn start(count: Size = 1) -> Review {
@@ -224,4 +224,74 @@ test "a line about a reserve that makes no sense is a mistake" {
     ),
   )
   expect review.decide(line) fails Mistake { message }
+}
+
+test "an undo shows the offers as a plain retry would, and forgets the last `without`" {
+  var review = start(3)
+  offers = review.decide("retry A")
+  for line in ["retry A without home late", "accept A"] { _ = review.decide(line) }
+  expect review.decide("undo A") == "A is broken again.\n{offers}"
+  expect offers.contains("merged from B") and offers.contains("drops    a3")
+
+  _ = review.decide("reject A")
+  expect review.shown() == ["*home +0", "*late +60"]
+}
+
+test "a reserve that's undone has no trips until its next call" {
+  var review = Review.new(day(two_reserves), 3)
+  trips = review.decide("call R")
+  _ = review.decide("accept R")
+  expect review.decide("undo R") == "R is on call again.\n"
+  expect review.decide("accept R") fails Mistake { message: "R has no trip 1" }
+  expect review.decide("call R") == trips
+}
+
+// A, B and R can each get to SFO, where `b2` is the only way home and has no crew.
+const one_way_home = """
+  leg a1 ORD SFO 06:00 10:00
+  leg a2 SFO ORD 10:30 14:30
+  leg b1 ORD SFO 06:00 10:00
+  leg b2 SFO ORD 11:00 15:00
+  leg west ORD SFO 06:15 10:15
+  seats b2 1A
+  seats west 1A 1B
+  pairing A ORD a1 a2
+  pairing B ORD b1 b2
+  reserve R ORD 06:00 18:00
+  cancel a2 b1
+  """
+
+test "an undo that would strand a rider is refused with the reason, until the rider is undone" {
+  var review = Review.new(day(one_way_home), 1)
+  (search, name, state) = each(("retry", "B", "repaired"), ("call", "R", "called out"))
+  for line in ["{search} {name}", "accept {name}", "retry A", "accept A"] {
+    _ = review.decide(line)
+  }
+
+  before = copy review.desk.roster
+  expect review.decide("undo {name}")
+    == "{name} is still {state}, as A rides on b2, which would have no crew. Undo A first.\n"
+  expect_same_roster(review.desk.roster, before)
+
+  for line in ["undo A", "undo {name}"] { _ = review.decide(line) }
+  expect_same_roster(review.desk.roster, day(one_way_home))
+}
+
+test "an offer to ride with a crew that's been undone stays on the list, and is refused" {
+  var review = Review.new(day(one_way_home), 1)
+  for line in ["accept B", "retry A", "undo B"] { _ = review.decide(line) }
+  expect review.shown() == ["*b2 +30"]
+  expect review.decide("accept A").starts_with("A is still broken, as b2 has no crew to fly it.")
+}
+
+test "an undo with nothing to take back is a mistake" {
+  var review = Review.new(day(one_way_home.replace("cancel a2", "cancel")), 1)
+  name = each("A", "B", "R")
+  (line, message) = each(
+    ("undo {name}", "{name} has no accept to undo"),
+    ("undo X", "there's no crew X"),
+    (each("undo", "undo B 1"), "expected {usage_with_reserves}"),
+  )
+  expect review.decide(line) fails Mistake { message }
+  expect review.usage().contains("undo NAME")
 }
