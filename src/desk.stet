@@ -105,7 +105,14 @@ pub fn Desk.accept(
 
 // Takes back a crew's repair or trip, or else fails and changes nothing. The crew has no offers
 // until its next `retry` or `call`, and the other crews keep theirs.
-pub fn Desk.undo(edit self, pairing: Id<Pairing>) { @roster.undo(pairing) }
+pub fn Desk.undo(edit self, pairing: Id<Pairing>) {
+  claim succeeds == (old @roster).can_undo(pairing)
+  claim if fails { identical(self, old self) } else { @roster.has_undone(old @roster, pairing) }
+  claim if succeeds { @offers_for(pairing).is_empty() }
+  claim identical(@offers, old @offers)
+
+  @roster.undo(pairing)
+}
 
 // Rules out the offer at this position for good, and searches again to fill its place. A reserve's
 // trips are still for the leg that its last call named.

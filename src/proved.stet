@@ -59,6 +59,31 @@ pub fn call_out_best(edit roster: Roster, allowed: [(Leg, Seat)]) {
   desk.call_out_best(edit roster, (leg, seat) => allowed.has((leg, seat)))
 }
 
+// An accept can always be undone at once, and that leaves the roster as it was.
+pub fn accept_and_undo(edit session: Desk, pairing: Id<Pairing>, position: Size) {
+  claim is_same(session.roster, (old session).roster)
+  claim succeeds
+
+  session.accept(pairing, position, Reservations.is_available) catch _ { return }
+  session.undo(pairing)
+  proof roster.riders_follow_pairings(session.roster, (old session).roster)
+  proof roster.riders_follow_pairings((old session).roster, session.roster)
+  prove every id: Id<Seat> {
+    session.roster.seats.get(id)?.name == (old session).roster.seats.get(id)?.name
+      and session.roster.seats.get(id)?.rider == (old session).roster.seats.get(id)?.rider
+  }
+}
+
+// True if every crew, leg and seat is the same, and so is what can be undone.
+spec fn is_same(a: Roster, b: Roster) -> Bool {
+  a.rules == b.rules
+    and identical(a.cabins, b.cabins)
+    and every id: Id<Pairing> { a.pairings.get(id) == b.pairings.get(id) }
+    and every id: Id<Leg> { a.legs.get(id) == b.legs.get(id) }
+    and every id: Id<Seat> { a.seats.get(id) == b.seats.get(id) }
+    and every id: Id<Pairing> { identical(a.accepts.get(id), b.accepts.get(id)) }
+}
+
 // True if the repair is legal and in time, its legs are free, and each deadhead has a seat.
 spec fn can_apply(roster: Roster, repair: Repair, allowed: [(Leg, Seat)]) -> Bool {
   repairs.fits(roster, repair) and every step in repair.steps {

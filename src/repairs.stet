@@ -108,6 +108,7 @@ pub spec fn lacked_a_seat(repair: Repair) -> Bool {
 pub spec fn is_made(before: Roster, after: Roster, repair: Repair) -> Bool {
   added = after.gained(before, repair.pairing)
   after.has_completed(before, repair.pairing)
+    and after.has_recorded(before, repair.pairing)
     and added.size == repair.steps.size
     and every at, step in repair.steps {
       added[at].leg == step.leg

@@ -110,6 +110,13 @@ fn Review.accept(edit self, name: Str, number: Str) -> Text {
 }
 
 fn Review.undo(edit self, name: Text) -> Text {
+  // The crew with this name has its accept undone if it can be, and otherwise nothing changes.
+  claim if (old @desk).roster.pairings.find(name) is some(id) and (old @desk).roster.can_undo(id) {
+    succeeds and @desk.roster.has_undone(old @desk.roster, id)
+  } else {
+    identical(self, old self)
+  }
+
   id = @desk.roster.pairings.find(name) else fail Mistake { message: "there's no crew {name}" }
   @desk.undo(id) catch refusal {
     :has_rider(_, rider) = refusal else fail Mistake { message: "{name} has no accept to undo" }

@@ -153,6 +153,18 @@ pub type Roster {
       (pairing.status == :on_call) == (pairing.window is not none and pairing.segments.is_empty())
     }
   }
+  // An accept can be undone only while its crew still has all that it gained.
+  claim every id: Id<Pairing> {
+    if @accepts.get(id) is some(accept) { @still_stands(id, accept) }
+  }
+  // Whatever is decided later, an undo puts back what was there before its accept.
+  claim every pub method {
+    every id: Id<Pairing> {
+      if (old @accepts).get(id) is some(was) and @accepts.get(id) is some(now) {
+        identical(now, was)
+      }
+    }
+  }
   // However often a pairing is broken and repaired, it's held to the same time. Only a reserve's
   // plan changes, as it's called out or that's undone.
   claim every pub method {
@@ -166,6 +178,27 @@ pub type Roster {
       }
     }
   }
+
+// True if the crew is the accept's with more segments, and flies just the accept's legs in those.
+spec fn Roster.still_stands(self, id: Id<Pairing>, accept: Accept) -> Bool {
+  was = accept.crew
+  now = @pairings.get(id) else return false
+  (was.status, now.status) is ((:broken, :repaired) | (:on_call, :called_out))
+    and (now.name, now.base, now.window) == (was.name, was.base, was.window)
+    and (was.status == :on_call) == (was.window is not none and was.segments.is_empty())
+    and (was.status == :on_call or now.planned_arrival == was.planned_arrival)
+    and was.segments.is_prefix_of(now.segments)
+    and every leg: Id<Leg> {
+      accept.owners.has(leg) == @flies_from(id, was.segments.size, leg)
+    }
+}
+
+// True if the crew flies the leg, at this position in its segments or later.
+spec fn Roster.flies_from(self, id: Id<Pairing>, position: Size, leg: Id<Leg>) -> Bool {
+  @legs.get(leg)?.crew is some(:assigned(place))
+    and place.pairing == id
+    and place.position >= position
+}
 
 // True if the segment has the flight of a leg in the roster, and any seat is on that leg.
 spec fn Roster.describes(self, segment: Segment) -> Bool {
@@ -307,6 +340,7 @@ pub fn Roster.cancel(edit self, leg: Id<Leg>) {
     invariant @legs.has(leg) and @legs.at(leg).crew is not :assigned(_)
     invariant @cut_only_at(old self, leg)
     invariant @kept_other_legs(old self, leg)
+    invariant @accepts.is_empty()
 
     if @seats.at(seat).rider is some(place) { @break_at(place) }
     _ = @cabins.remove_member(seat)
@@ -317,9 +351,11 @@ pub fn Roster.cancel(edit self, leg: Id<Leg>) {
 }
 
 // True if the leg is gone, each pairing that can't take one of its flights is cut off and has
-// exactly its segments before the first of them, and every other pairing is as it was.
+// exactly its segments before the first of them, and every other pairing is as it was. No accept
+// can be undone.
 pub spec fn Roster.has_cancelled(self, before: Roster, leg: Id<Leg>) -> Bool {
   not @legs.has(leg)
+    and @accepts.is_empty()
     and @rules == before.rules
     and @kept_other_legs(before, leg)
     and every id: Id<Pairing> {
@@ -380,6 +416,7 @@ pub fn Roster.complete(edit self, pairing: Id<Pairing>, bookings: [Booking]) {
   claim succeeds == (old self).can_complete(pairing, bookings)
   claim if fails { identical(self, old self) } else { @has_completed(old self, pairing) }
   claim if succeeds { are_booked(@gained(old self, pairing), bookings) }
+  claim if succeeds { @has_recorded(old self, pairing) }
 
   if not @is_waiting(pairing) { fail Refusal.not_broken }
 
@@ -414,17 +451,67 @@ pub fn Roster.complete(edit self, pairing: Id<Pairing>, bookings: [Booking]) {
     @finish(pairing, added, :called_out)
   }
 
+  spec kept = accept.crew.segments.size
+  prove every at, segment in added { @pairings.at(pairing).segments[kept + at] == segment }
+  prove every segment in added {
+    if segment.seat is none {
+      (old self).is_stranded(segment.leg) and @flies_from(pairing, kept, segment.leg)
+    } else {
+      not (old self).is_stranded(segment.leg) and not @is_stranded(segment.leg)
+    }
+  }
+
+  prove every leg: Id<Leg> {
+    if accept.owners.has(leg) { @flies_from(pairing, kept, leg) }
+  }
+
+  prove every leg: Id<Leg> {
+    if @flies_from(pairing, kept, leg) { accept.owners.has(leg) }
+  }
+
+  prove (old self).has_legs_back(self, accept.owners)
+  prove @still_stands(pairing, accept)
+  prove every seat: Id<Seat> {
+    if @seats.get(seat)?.rider is some(place) {
+      @segment_at(place) is some(ride)
+        and @cabins.owner_of(seat) == ride.leg
+        and not (old self).is_stranded(ride.leg)
+    }
+  }
+
   @accepts[pairing] = accept
 }
 
 // Returns the pairing that each of these segments' stranded legs belongs to.
 fn Roster.owners_of(self, segments: [Segment]) -> Map<Id<Leg>, Id<Pairing>> {
+  claim @are_owners(result, segments)
+
   var owners = Map<Id<Leg>, Id<Pairing>>()
-  for segment in segments {
+  for at, segment in segments {
+    invariant @are_owners(owners, segments[..at])
+
     if @legs.at(segment.leg).crew is :stranded(owner) { owners[segment.leg] = owner }
   }
 
   owners
+}
+
+spec fn Roster.are_owners(self, owners: Map<Id<Leg>, Id<Pairing>>, segments: [Segment]) -> Bool {
+  every segment in segments { owners.has(segment.leg) == @is_stranded(segment.leg) }
+    and every leg: Id<Leg> {
+      if owners.get(leg) is some(owner) {
+        @legs.get(leg)?.crew == :stranded(owner) and any segment in segments { segment.leg == leg }
+      }
+    }
+}
+
+// True if the crew's accept says just how it and the legs were before, and nothing stops an undo.
+pub spec fn Roster.has_recorded(self, before: Roster, id: Id<Pairing>) -> Bool {
+  opaque
+  accept = @accepts.get(id) else return false
+  before.pairings.get(id) == accept.crew
+    and before.has_legs_back(self, accept.owners)
+    and @can_undo(id)
 }
 
 // True if each booking is open, and they save a broken pairing or are a trip for a reserve.
@@ -548,18 +635,101 @@ spec fn Roster.has_same_timetable(self, before: Roster) -> Bool {
 
 // Takes back a crew's repair or trip, unless another crew rides on a leg that it took.
 pub fn Roster.undo(edit self, pairing: Id<Pairing>) {
+  claim succeeds == (old self).can_undo(pairing)
+  claim if fails { identical(self, old self) } else { @has_undone(old self, pairing) }
+
   accept = @accepts.get(pairing) else fail Refusal.nothing_to_undo
   kept = accept.crew.segments.size
-  for segment in @pairings.at(pairing).segments[kept..] {
+  added = @pairings.at(pairing).segments[kept..]
+  for at, segment in added {
+    invariant every earlier in added[..at] { @dependent_ride(earlier) is none }
+
     if @dependent_ride(segment) is some(ride) {
       fail Refusal.has_rider(@legs.at(segment.leg).name, @pairings.at(ride.pairing).name)
     }
   }
 
+  prove every leg: Id<Leg> {
+    if accept.owners.has(leg) {
+      @legs.get(leg)?.crew is some(:assigned(place))
+        and added.get(place.position - kept) is some(segment)
+        and segment.leg == leg
+        and segment.seat is none
+    }
+  }
+
+  prove @can_undo(pairing)
   _ = @accepts.swap_remove(pairing)
-  while @pairings.at(pairing).segments.size > kept { @pop_segment(pairing) }
-  for leg, owner in accept.owners { @legs.at(leg).crew = :stranded(owner) }
+  while @pairings.at(pairing).segments.size > kept {
+    invariant not @accepts.has(pairing) and @changed_only(old self, pairing)
+    invariant @only_released(old self)
+    invariant @pairings.get(pairing) is some(now)
+      and now.segments.size >= kept
+      and now.segments.is_prefix_of((old @pairings).at(pairing).segments)
+
+    @pop_segment(pairing)
+  }
+
+  prove @pairings.at(pairing).segments == accept.crew.segments
+  prove every leg: Id<Leg> {
+    if accept.owners.has(leg) { @is_stranded(leg) } else { @legs.get(leg) == (old @legs).get(leg) }
+  }
+
   @pairings.at(pairing) = accept.crew
+  @give_back(accept.owners)
+}
+
+// Has each of these stranded legs belong to its owner.
+fn Roster.give_back(edit self, owners: Map<Id<Leg>, Id<Pairing>>) {
+  proved require every leg: Id<Leg> {
+    if owners.has(leg) { @is_stranded(leg) }
+  }
+
+  claim @has_same_timetable(old self) and @has_legs_back(old self, owners)
+
+  for leg, owner in owners {
+    invariant @has_same_timetable(old self)
+    invariant every each: Id<Leg> {
+      if owners.get(each) is some(its_owner) and not _rest.has(each) {
+        @legs.get(each)?.crew == :stranded(its_owner)
+      } else {
+        @legs.get(each) == (old @legs).get(each)
+      }
+    }
+
+    @legs.at(leg).crew = :stranded(owner)
+  }
+}
+
+// True if the crew has an accept that isn't final, and nobody rides on a leg that it took.
+pub spec fn Roster.can_undo(self, id: Id<Pairing>) -> Bool {
+  accept = @accepts.get(id) else return false
+  every seat: Id<Seat> {
+    if @cabins.owner_of(seat) is some(leg) and accept.owners.has(leg) {
+      @seats.get(seat)?.rider is none
+    }
+  }
+}
+
+// True if the crew and the legs that it took are as its accept says, and nothing else has changed.
+pub spec fn Roster.has_undone(self, before: Roster, id: Id<Pairing>) -> Bool {
+  accept = before.accepts.get(id) else return false
+  @pairings.get(id) == accept.crew
+    and not @accepts.has(id)
+    and @changed_only(before, id)
+    and @has_same_timetable(before)
+    and @has_legs_back(before, accept.owners)
+}
+
+// True if these legs are stranded from their owners, and the others are as in `accepted`.
+spec fn Roster.has_legs_back(self, accepted: Roster, owners: Map<Id<Leg>, Id<Pairing>>) -> Bool {
+  every leg: Id<Leg> {
+    if owners.get(leg) is some(owner) {
+      @legs.get(leg)?.crew == :stranded(owner)
+    } else {
+      @legs.get(leg) == accepted.legs.get(leg)
+    }
+  }
 }
 
 // Adds the segments that make a waiting pairing legal.
@@ -604,7 +774,9 @@ fn Roster.finish(edit self, pairing: Id<Pairing>, added: [Segment], status: Stat
 
 spec fn Roster.changed_only(self, before: Roster, pairing: Id<Pairing>) -> Bool {
   @rules == before.rules and every other: Id<Pairing> {
-    other == pairing or @pairings.get(other) == before.pairings.get(other)
+    other == pairing
+      or (@pairings.get(other) == before.pairings.get(other)
+        and identical(@accepts.get(other), before.accepts.get(other)))
   }
 }
 
@@ -628,7 +800,7 @@ proof fn departs_in_order(rules: Rules, flights: [Flight]) {
 // Takes this segment and all later ones from a pairing, since its crew can't get to them. Before a
 // leg loses its crew, each of its riders is cut off there in the same way.
 fn Roster.break_at(edit self, place: Place) {
-  proved require @segment_at(place) is not none
+  proved require @segment_at(place) is not none and @accepts.is_empty()
   spec leg = (old @pairings).at(place.pairing).segments[place.position].leg
   claim @segment_at(place) is none
   claim @cut_only_at(old self, leg)
@@ -741,6 +913,7 @@ fn Roster.push_segment(edit self, pairing: Id<Pairing>, segment: Segment) {
 fn Roster.pop_segment(edit self, pairing: Id<Pairing>) {
   proved require @pairings.get(pairing)?.segments.last() is some(last)
     and @dependent_ride(last) is none
+  proved require not @accepts.has(pairing)
 
   edit cut = @pairings.at(pairing)
   segment = cut.segments.pop() else panic("the pairing has a segment")
@@ -780,5 +953,13 @@ pub proof fn nothing_is_missing_or_shared(roster: Roster, a: Id<Pairing>, b: Id<
         }
       }
     }
+  }
+}
+
+// The pairings settle who is in each seat.
+pub proof fn riders_follow_pairings(a: Roster, b: Roster) {
+  require every id: Id<Pairing> { a.pairings.get(id) == b.pairings.get(id) }
+  claim every id: Id<Seat> {
+    if a.seats.get(id)?.rider is some(place) { b.seats.get(id)?.rider == place }
   }
 }
