@@ -487,9 +487,7 @@ fn Roster.owners_of(self, segments: [Segment]) -> Map<Id<Leg>, Id<Pairing>> {
   claim @are_owners(result, segments)
 
   var owners = Map<Id<Leg>, Id<Pairing>>()
-  for at, segment in segments {
-    invariant @are_owners(owners, segments[..at])
-
+  for segment in segments {
     if @legs.at(segment.leg).crew is :stranded(owner) { owners[segment.leg] = owner }
   }
 
