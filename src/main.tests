@@ -785,3 +785,55 @@ test "a script goes on after an undo that's refused" with scenarios {
     expect result.stderr.ends_with("Undo P1 first.\nEvery leg has a crew.\n")
   })
 }
+
+// P1 has two equal ways home. The one through MSP takes the seat on B1, which P2 needs.
+const two_equal_repairs = """
+  leg F1 ORD DEN 06:00 08:00
+  leg F2 DEN ORD 09:00 13:00
+  leg F3 ORD SFO 06:00 08:00
+  leg F4 SFO ORD 09:00 13:00
+  leg A1 SFO MSP 08:30 10:00
+  leg A2 SFO MSP 09:00 10:30
+  leg B1 MSP ORD 11:00 13:00
+  leg C1 STL ORD 11:00 13:00
+  leg B0 DEN MSP 09:00 10:30
+  leg C0 DEN STL 09:00 10:30
+  seats A1 1A
+  seats A2 1A
+  seats B0 1A
+  seats B1 1A
+  seats C0 1A
+  seats C1 1A
+  pairing P1 ORD F1 F2
+  pairing P2 ORD F3 F4
+
+  """
+
+test "the order of the cancellations doesn't decide between equal repairs" with scenarios {
+  options = each("", "--accept-best")
+  with_tool(() => {
+    expect run_day("{two_equal_repairs}cancel F2 F4", options)
+      == run_day("{two_equal_repairs}cancel F4 F2", options)
+  })
+}
+
+test "a scheduler can save both crews, wherever the cancellations are" with scenarios {
+  roster = """
+    Roster
+      P1 (ORD): repaired
+        fly      F1 ORD 06:00 -> DEN 08:00
+        deadhead C0 DEN 09:00 -> STL 10:30, seat 1A
+        deadhead C1 STL 11:00 -> ORD 13:00, seat 1A
+      P2 (ORD): repaired
+        fly      F3 ORD 06:00 -> SFO 08:00
+        deadhead A1 SFO 08:30 -> MSP 10:00, seat 1A
+        deadhead B1 MSP 11:00 -> ORD 13:00, seat 1A
+
+    """
+  day = each("{two_equal_repairs}cancel F2 F4", "cancel F4\n{two_equal_repairs}cancel F2")
+  with_tool(() => {
+    decisions = "retry P1 without B0\nretry P2 without A2\naccept P1\naccept P2\n"
+    result = run_day(day, input: decisions)
+    expect result.exit_code == 0 and result.stdout == roster
+  })
+}
