@@ -23,6 +23,8 @@ None.
 12. With `--accept-best`, the pairings come out exactly as they would with no reserves.
 13. A reserve that has a trip is offered its best one that fits the call and hasn't been rejected.
 14. An accept that's undone at once leaves the roster exactly as it was before the accept.
+15. The order of the cancellations never changes what's offered or printed, so long as no decision comes
+    between them.
 
 ## Other rules
 - A duty period runs from a departure to the last arrival before a rest, which is a gap of at least
@@ -42,15 +44,16 @@ None.
 - A pairing whose crew is at its base is still broken. If it has flown, one repair is to end the trip
   there. If it hasn't, it's saved only by flying some leg.
 - Repairs are ranked by added duty, and then by deadheads. Those that tie are ranked by how many of the
-  pairing's own legs they keep, and then by arrival.
+  pairing's own legs they keep, and then by arrival. The order of the legs' lines can settle a tie that's
+  left, for a trip too.
 - Deadheads in a row never return to an airport. Below the first offer, a roundabout route may be left
   out until the scheduler has rejected the shorter one.
 - A `Repair` that a caller makes up isn't held to three rules that only the search keeps: it may call a
   crew in early, send it out just to ride back, or deadhead in a circle.
 - A leg that's in no pairing is taken to have a crew of its own, so it can be ridden but not flown.
 - A pairing that's broken by a ride with no crew strands its own later legs. That can break further
-  pairings in turn, even repaired ones, or cut a broken one further back. The order of the lines and of
-  the cancellations makes no difference to where they're cut.
+  pairings in turn, even repaired ones, or cut a broken one further back. The order of the lines makes
+  no difference to where they're cut.
 - A leg that has lost its crew isn't cancelled. Any repair may fly it, and a retry may then offer a seat
   on it. A pairing that it broke stays broken until its own repair is accepted.
 - The library refuses a new pairing that would ride on a leg with no crew.

@@ -93,19 +93,17 @@ pub fn open_steps(
   earliest: Int,
   is_available: readonly fn(Leg, Seat) -> Bool,
 ) -> List<Step> {
-  var steps = roster.legs.by_id.ids().filter_map(leg => {
-    Leg { flight, crew, .. } = roster.legs.at(leg)
-    if flight.departs < earliest { return none }
-    if not is_in_time(pairing, roster.rules, flight) { return none }
-    if flight.arrives - flight.departs > roster.rules.max_duty { return none }
+  legs = roster.legs_where(leg => {
+    leg.flight.departs >= earliest
+      and is_in_time(pairing, roster.rules, leg.flight)
+      and leg.flight.arrives - leg.flight.departs <= roster.rules.max_duty
+  })
 
-    is_deadhead = crew is not :stranded(_)
+  legs.filter_map(leg => {
+    is_deadhead = roster.legs.at(leg).crew is not :stranded(_)
     if is_deadhead and open_seat(roster, leg, is_available) is none { return none }
     Step { leg, is_deadhead }
   })
-
-  steps.sort_by_int(step => roster.legs.at(step.leg).flight.departs)
-  steps
 }
 
 fn is_in_time(pairing: Pairing, rules: Rules, flight: Flight) -> Bool {

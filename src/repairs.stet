@@ -31,10 +31,9 @@ pub Stale is Shown {
 
 // Returns the pairing's own stranded legs that a repair doesn't fly, in order of departure.
 pub fn dropped_legs(roster: Roster, repair: Repair) -> List<Id<Leg>> {
-  roster.legs.by_id.ids()
-    .filter(leg => roster.legs.at(leg).crew == :stranded(repair.pairing))
+  roster
+    .legs_where(leg => leg.crew == :stranded(repair.pairing))
     .filter(leg => not repair.steps.any(step => step.leg == leg))
-    .sorted_by(leg => roster.legs.at(leg).flight.departs)
 }
 
 // Returns a seat on this leg that no pairing holds, and that the caller's lookup allows.

@@ -5,7 +5,12 @@ import ./duty {
   is_within_window,
 }
 
-pub data Leg { name: Text, flight: Flight, crew: Crew }
+pub data Leg {
+  name: Text,
+  flight: Flight,
+  crew: Crew,
+  number: Size,  // how many legs were added before it
+}
 
 pub type Crew =
   | elsewhere  // No pairing here was to fly the leg, so it's taken to have a crew.
@@ -103,6 +108,7 @@ pub type Roster {
   pub readonly cabins: Groups<Leg, Seat> = Groups.new(),
   pub readonly pairings: NamedIdMap<Text, Pairing> = NamedIdMap.new(),
   pub readonly accepts: Map<Id<Pairing>, Accept> = Map(),  // those since the last cancellation
+  legs_added: Size = 0,
 }
   claim @cabins.joins(@legs.by_id, @seats)
   // Each segment is on a leg that exists, and is the one holder of that leg or of its seat.
@@ -228,7 +234,19 @@ spec fn Roster.is_free(self, segment: Segment) -> Bool {
 pub fn Roster.new(rules: Rules) -> Roster { Roster { rules } }
 
 pub fn Roster.add_leg(edit self, name: Text, flight: Flight) -> Id<Leg> {
-  @legs.add(name, Leg { name, flight, crew: :elsewhere }) else fail Refusal.name_in_use
+  leg = Leg { name, flight, crew: :elsewhere, number: @legs_added }
+  id = @legs.add(name, leg) else fail Refusal.name_in_use
+  @legs_added += 1
+  id
+}
+
+// Returns the legs that pass a test, in order of departure, and then in the order they were added.
+// Use this wherever their order can show. The order of `legs`, and even the ids of later legs,
+// depend on the order of the cancellations.
+pub fn Roster.legs_where(self, is_wanted: fn(Leg) -> Bool) -> List<Id<Leg>> {
+  var ids = @legs.by_id.ids().filter(id => is_wanted(@legs.at(id)))
+  ids.sort_by_int(id => @legs.at(id).flight.departs * @legs_added + @legs.at(id).number)
+  ids
 }
 
 pub fn Roster.add_seat(edit self, leg: Id<Leg>, name: Text) -> Id<Seat> {
@@ -628,6 +646,7 @@ spec fn Roster.has_same_timetable(self, before: Roster) -> Bool {
     and every id: Id<Leg> {
       @legs.get(id)?.name == before.legs.get(id)?.name
         and @legs.get(id)?.flight == before.legs.get(id)?.flight
+        and @legs.get(id)?.number == before.legs.get(id)?.number
     }
 }
 
