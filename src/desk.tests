@@ -1,4 +1,6 @@
+import ./day_file
 import ./repairs { Stale }
+import ./report
 import ./samples { any_seat, day, leg_named, pairing_named, summary, two_reserves, two_stranded }
 
 // A and B are stranded together, with one seat on the early flight and two on each later one.
@@ -236,4 +238,90 @@ test "what accept_best and call_out_best chose can be undone, until a cancellati
   expect desk.undo(s) fails Refusal.nothing_to_undo
   desk.cancel(leg_named(roster, "west"))
   expect desk.undo(each(a, r)) fails Refusal.nothing_to_undo
+}
+
+// P2's only repair rides on A, and flies P1's leg F3.
+const merge_day = """
+  min_connection 30
+  max_duty 720
+  min_rest 600
+  leg F1 ORD DEN 06:00 08:00
+  leg F2 DEN SFO 09:00 11:00
+  leg F3 SFO ORD 13:00 17:00
+  leg G1 ORD MSP 06:00 08:00
+  leg G2 MSP ORD 15:00 17:00
+  leg A MSP SFO 09:00 12:00
+  leg B DEN SFO 09:30 11:30
+  leg C DEN ORD 09:30 11:40
+  seats A 1A
+  seats B 1A
+  seats C 1A
+  pairing P1 ORD F1 F2 F3
+  pairing P2 ORD G1 G2
+  cancel F2 G2
+
+  """
+
+fn Desk.retried(edit self, name: Text) -> Text {
+  id = pairing_named(@roster, name)
+  @retry(id, any_seat)
+  report.offers_text(@roster, id, @offers_for(id))
+}
+
+// Has P2 take F3 and lose it again.
+fn Desk.merge_and_cancel(edit self) {
+  expect @retried("P2").contains("F3 SFO 13:00 -> ORD 17:00, merged from P1")
+  @accept(pairing_named(@roster, "P2"), 0, any_seat)
+  @cancel(leg_named(@roster, "A"))
+}
+
+test "a leg is still its first pairing's own after another has taken and lost it" {
+  offers = """
+    P1 (ORD): crew stranded at DEN from 08:00
+      1. +0 min duty, 1 deadhead
+         deadhead B DEN 09:30 -> SFO 11:30
+         fly      F3 SFO 13:00 -> ORD 17:00
+      2. +0 min duty, 1 deadhead
+         deadhead C DEN 09:30 -> ORD 11:40
+         drops    F3
+
+    """
+  var desk = Desk.new(day_file.load(merge_day), 3)
+  expect desk.retried("P1") == offers
+  desk.merge_and_cancel()
+  expect desk.retried("P1") == offers
+
+  var roster = copy desk.roster
+  accept_best(edit roster, any_seat)
+  expect report.roster_text(roster) == """
+    Roster
+      P1 (ORD): repaired
+        fly      F1 ORD 06:00 -> DEN 08:00
+        deadhead B DEN 09:30 -> SFO 11:30, seat 1A
+        fly      F3 SFO 13:00 -> ORD 17:00
+
+    Not saved
+      P2 (ORD): crew stranded at MSP from 08:00
+        fly      G1 ORD 06:00 -> MSP 08:00
+
+    """
+}
+
+test "to every other crew, a leg belongs to the one that lost it last" {
+  var desk = Desk.new(
+    day_file.load(
+      merge_day + """
+        leg H1 ORD SFO 06:00 10:00
+        leg H2 SFO ORD 13:00 17:00
+        leg D MSP ORD 18:00+1 20:00+1
+        seats D 1A
+        pairing P3 ORD H1 H2
+        cancel H2
+        """
+    ),
+    3,
+  )
+  desk.merge_and_cancel()
+  expect desk.retried("P2").ends_with("drops    F3\n")
+  expect desk.retried("P3").ends_with("merged from P2\n")
 }
