@@ -3,7 +3,7 @@ import idmap { Id }
 import random { Rng }
 import ./desk { Desk }
 import ./model {
-  Shape, all_ways, expect_best_offers, expect_rules_hold, is_on_sale, planned_minutes, random_day,
+  Plan, Shape, all_ways, expect_best_offers, expect_rules_hold, is_on_sale, plans, random_day,
 }
 import ./repairs { Repair, Step }
 import ./roster { Booking, Pairing, Roster, Segment }
@@ -20,7 +20,7 @@ pub fn steps_of(segments: [Segment]) -> List<Step> {
 
 // Goes through the pairings in their turns, and expects `after` to give each a repair that's the
 // model's best at that point, and to have no other change.
-fn expect_best_were_accepted(before: Roster, after: Roster, planned: Map<Id<Pairing>, List<Int>>) {
+fn expect_best_were_accepted(before: Roster, after: Roster, planned: Map<Id<Pairing>, Plan>) {
   // The choices are counted by the search, since it may leave out a second one that's roundabout.
   turns = before.broken_pairings().sorted_by(id => {
     choices = search.best_repairs(before, id, 2, [], is_on_sale).size
@@ -58,7 +58,7 @@ test "accept_best gives each crew its best repair, until none has one" (seed: u6
   var rng = random.new(seed)
   for _ in 0..10 {
     var roster = random_day(edit rng, shape)
-    planned = planned_minutes(roster)
+    planned = plans(roster)
     for _ in 0..3 {
       for leg in rng.sample(roster.legs.by_id.ids(), 4) { roster.cancel(leg) }
       before = copy roster
@@ -66,8 +66,8 @@ test "accept_best gives each crew its best repair, until none has one" (seed: u6
 
       expect_rules_hold(roster)
       expect_best_were_accepted(before, roster, planned)
-      for id, minutes in planned {
-        if roster.is_broken(id) { expect all_ways(roster, id, minutes, []).is_empty() }
+      for id, plan in planned {
+        if roster.is_broken(id) { expect all_ways(roster, id, plan, []).is_empty() }
         if roster.is_broken(id) or not before.is_broken(id) {
           expect roster.pairings.at(id) == before.pairings.at(id)
         }
@@ -80,7 +80,7 @@ test "accept_best gives each crew its best repair, until none has one" (seed: u6
 type Session {
   desk: Desk,
   count: Size,
-  planned: Map<Id<Pairing>, List<Int>>,
+  planned: Map<Id<Pairing>, Plan>,
   rejected: List<Repair> = [],
   full: List<Text> = [],  // the legs whose seats have all been sold, for now
 }
@@ -126,7 +126,7 @@ test "the desk agrees with the model through any decisions" (seed: u64, shape: S
   for _ in 0..10 {
     roster = random_day(edit rng, shape)
     count = rng.between(1, 3)
-    var session = Session { desk: Desk.new(roster, count), count, planned: planned_minutes(roster) }
+    var session = Session { desk: Desk.new(roster, count), count, planned: plans(roster) }
     for _ in 0..3 {
       for leg in rng.sample(session.desk.roster.legs.by_id.ids(), 4) { session.desk.cancel(leg) }
       for id in session.desk.roster.broken_pairings() { session.retry(id) }

@@ -5,6 +5,7 @@ import random { Rng }
 import ./day_file
 import ./duty { Flight, Rules }
 import ./repairs { Repair, Step }
+import ./report
 import ./roster { Booking, Leg, Pairing, Roster, Seat }
 import ./samples { day, pairing_named, summary }
 import ./search
@@ -33,11 +34,20 @@ pub fn duty_minutes(rules: Rules, base: Text, flights: [Flight]) -> List<Int>? {
   minutes
 }
 
-// `planned` is the pairing's minutes of duty, so it was to be home when the last of them ended.
-fn is_in_time(rules: Rules, pairing: Pairing, planned: [Int], home: Flight) -> Bool {
+// What the model remembers of a pairing: its minutes of duty, and the legs that it was first to
+// fly.
+pub data Plan { minutes: List<Int>, legs: List<Id<Leg>> = [] }
+
+// A leg with no crew is the own leg of its first pairing, and of the crew that lost it last.
+fn is_own(roster: Roster, id: Id<Pairing>, planned: Plan, leg: Id<Leg>) -> Bool {
+  roster.legs.get(leg)?.crew is some(:stranded(last)) and (last == id or planned.legs.has(leg))
+}
+
+// The pairing was to be home when its last minute of duty ended.
+fn is_in_time(rules: Rules, pairing: Pairing, planned: Plan, home: Flight) -> Bool {
   if pairing.window is some(window) { return home.arrives <= window.until }
   limit = rules.max_late else return true
-  home.arrives <= planned[planned.size - 1] + 1 + limit
+  home.arrives <= planned.minutes[planned.minutes.size - 1] + 1 + limit
 }
 
 fn flights(roster: Roster, pairing: Pairing) -> List<Flight> {
@@ -50,19 +60,21 @@ pub fn is_on_sale(_leg: Leg, seat: Seat) -> Bool { seat.name != "sold" }
 // What a repair is ranked by: added duty, deadheads, the pairing's own legs and the time it's home.
 pub data Way { steps: List<Step>, rank: (Int, Int, Int, Int) }
 
-// Returns every repair that begins with these steps. `planned` is the pairing's minutes of duty,
-// and `full` names legs on which the lookup allows no seat.
+// Returns every repair that begins with these steps. `full` names legs on which the lookup allows
+// no seat.
 pub fn all_ways(
   roster: Roster,
   id: Id<Pairing>,
-  planned: [Int],
+  planned: Plan,
   steps: List<Step>,
   full: [Text] = [],
 ) -> List<Way> {
   pairing = roster.pairings.at(id)
   trip = flights(roster, pairing) + steps.map(step => roster.legs.at(step.leg).flight)
   minutes = duty_minutes(roster.rules, pairing.base, trip) else return []
-  if trip.first() is some(first) and pairing.segments.is_empty() and first.departs < planned[0] {
+  if trip.first() is some(first)
+      and pairing.segments.is_empty()
+      and first.departs < planned.minutes[0] {
     return []
   }
 
@@ -76,8 +88,8 @@ pub fn all_ways(
   if trip.last() is some(last)
       and last.to == pairing.base
       and is_in_time(roster.rules, pairing, planned, last) {
-    added = minutes.count(minute => not planned.has(minute))
-    own = steps.count(step => roster.legs.at(step.leg).crew == :stranded(id))
+    added = minutes.count(minute => not planned.minutes.has(minute))
+    own = steps.count(step => is_own(roster, id, planned, step.leg))
     ways.push(Way {
       steps,
       rank: (added, steps.count(step => step.is_deadhead), -own, last.arrives),
@@ -178,7 +190,7 @@ pub fn random_day(edit rng: Rng, shape: Shape) -> Roster {
 }
 
 // Checks a pairing's repairs against the model's, and returns them.
-fn checked_repairs(roster: Roster, id: Id<Pairing>, planned: [Int]) -> List<Repair> {
+fn checked_repairs(roster: Roster, id: Id<Pairing>, planned: Plan) -> List<Repair> {
   ways = all_ways(roster, id, planned, []).sorted_by(way => way.rank)
   way_of = Map.of(ways, way => (way.steps, way))
   found = search.best_repairs(roster, id, ways.size + 1, [], is_on_sale)
@@ -261,7 +273,7 @@ fn repairs_checked_after_rejections(
   edit rng: Rng,
   roster: Roster,
   id: Id<Pairing>,
-  planned: [Int],
+  planned: Plan,
 ) -> List<Repair> {
   ways = all_ways(roster, id, planned, []).sorted_by(way => way.rank)
   every_repair = ways.map(way => repair_by(roster, id, way))
@@ -276,30 +288,48 @@ fn repairs_checked_after_rejections(
   every_repair
 }
 
-// Returns the minutes that each pairing of a day with no cancellations is on duty.
-pub fn planned_minutes(roster: Roster) -> Map<Id<Pairing>, List<Int>> {
+// Returns the plan of each pairing of a day with no cancellations.
+pub fn plans(roster: Roster) -> Map<Id<Pairing>, Plan> {
   Map.of(roster.pairings.by_id.ids(), id => {
     pairing = roster.pairings.at(id)
-    (id, duty_minutes(roster.rules, pairing.base, flights(roster, pairing)) else panic("illegal"))
+    minutes =
+      duty_minutes(roster.rules, pairing.base, flights(roster, pairing)) else panic("illegal")
+    legs = pairing.segments.filter(segment => segment.seat is none).map(segment => segment.leg)
+    (id, Plan { minutes, legs })
   })
+}
+
+// Expects an offer to drop just the own legs that it doesn't fly, and to merge just the others.
+fn expect_own_legs_shown(roster: Roster, repair: Repair, planned: Plan) {
+  text = report.offers_text(roster, repair.pairing, [repair])
+  lines = text.lines().map(line => line.words().list())
+  for leg in roster.legs.by_id.ids() {
+    name = roster.legs.at(leg).name
+    is_flown = repair.steps.has(Step { leg, is_deadhead: false })
+    is_ours = is_own(roster, repair.pairing, planned, leg)
+    expect lines.any(words => words[0] == "drops" and words.has(name)) == (is_ours and not is_flown)
+    expect lines.any(words => words.has("merged") and words[1] == name)
+      == (is_flown and not is_ours)
+  }
 }
 
 // Cancels legs and repairs pairings in turn, so that repaired pairings break again.
 fn weather_storm(
   edit rng: Rng,
   shape: Shape,
-  check_repairs: fn(edit Rng, Roster, Id<Pairing>, [Int]) -> List<Repair>,
+  check_repairs: fn(edit Rng, Roster, Id<Pairing>, Plan) -> List<Repair>,
 ) {
   var roster = random_day(edit rng, shape)
-  planned = planned_minutes(roster)
+  planned = plans(roster)
   for _ in 0..3 {
     for leg in rng.sample(roster.legs.by_id.ids(), 4) { roster.cancel(leg) }
     expect_rules_hold(roster)
 
-    for id, minutes in planned {
+    for id, plan in planned {
       if roster.pairings.at(id).status != :broken { continue }
-      choices = check_repairs(edit rng, roster, id, minutes)
+      choices = check_repairs(edit rng, roster, id, plan)
       repair = rng.choice(choices) else continue
+      expect_own_legs_shown(roster, repair, plan)
       repairs.apply(edit roster, repair, is_on_sale)
       expect_rules_hold(roster)
     }
@@ -393,7 +423,7 @@ test "a scheduler who keeps rejecting is offered every repair, best first" (seed
   for _ in 0..10 {
     roster = crowded_day(edit rng)
     id = pairing_named(roster, "A")
-    ways = all_ways(roster, id, [0, 1], [])
+    ways = all_ways(roster, id, Plan { minutes: [0, 1] }, [])
     count = rng.between(1, 3)
     var rejected = List<Repair>()
     loop {
@@ -431,8 +461,8 @@ test "a repair is roundabout only if it comes round to where the crew could have
     cancel a2 b1 b3
     """)
   id = pairing_named(roster, "A")
-  ways = all_ways(roster, id, List.filled_by(9 * 60, minute => 6 * 60 + minute), [])
-    .sorted_by(way => way.rank)
+  planned = Plan { minutes: List.filled_by(9 * 60, minute => 6 * 60 + minute) }
+  ways = all_ways(roster, id, planned, []).sorted_by(way => way.rank)
   roundabout = ways.filter(way => is_roundabout(roster, id, way, ways))
   expect ways.size == 5
   expect roundabout.map(way => summary(roster, repair_by(roster, id, way)))

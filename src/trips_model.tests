@@ -6,7 +6,8 @@ import ./cancel_model { pairings_after }
 import ./desk_model { steps_of }
 import ./duty { Window }
 import ./model {
-  Shape, Way, all_ways, duty_minutes, expect_best_offers, expect_rules_hold, is_on_sale, random_day,
+  Plan, Shape, Way, all_ways, duty_minutes, expect_best_offers, expect_rules_hold, is_on_sale,
+  random_day,
 }
 import ./repairs { Repair, Step }
 import ./roster { Leg, Pairing, Roster, flights_of }
@@ -188,7 +189,10 @@ fn Session.reject(edit self, id: Id<Pairing>, position: Size) {
 
 // Returns a reserve's trips, or its repairs if it's broken.
 fn Session.ways(self, id: Id<Pairing>) -> List<Way> {
-  if @desk.roster.is_broken(id) { return all_ways(@desk.roster, id, @planned[id], []) }
+  if @desk.roster.is_broken(id) {
+    return all_ways(@desk.roster, id, Plan { minutes: @planned[id] }, [])
+  }
+
   all_trips(@desk.roster, id).filter(way => flies(way, @wanted[id]))
 }
 
