@@ -1,7 +1,9 @@
 # Notes
 
 ## Open questions about the spec
-None.
+- Should a leg with no crew be the own leg of its first pairing alone? The ticket that gave it back to that
+  pairing says "for every other crew, it's as today". So if P2 takes P1's leg F3 and loses it, P2's offers
+  still say `drops F3`, and P3's say `merged from P2`.
 
 ## Rules that must always hold
 1. Every pairing that isn't reported as broken starts and ends at its crew's base.
@@ -46,6 +48,9 @@ None.
 - Repairs are ranked by added duty, and then by deadheads. Those that tie are ranked by how many of the
   pairing's own legs they keep, and then by arrival. The order of the legs' lines can settle a tie that's
   left, for a trip too.
+- For `merged from`, `drops` and ties, a leg with no crew is always the own leg of the pairing that was
+  first planned to fly it. It's also the own leg of the crew that lost it last, and that's the crew that
+  any other sees it as `merged from`.
 - Deadheads in a row never return to an airport. Below the first offer, a roundabout route may be left
   out until the scheduler has rejected the shorter one.
 - A `Repair` that a caller makes up isn't held to three rules that only the search keeps: it may call a

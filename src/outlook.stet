@@ -61,7 +61,7 @@ pub fn departures(
   var airports = Map<Text, Airport>()
   no_departures = Airport {}
   for step in reverse steps {
-    Leg { flight, crew, .. } = roster.legs.at(step.leg)
+    flight = roster.legs.at(step.leg).flight
     there = airports.get(flight.to) else no_departures
     onward = there.ways.best_after(flight, pairing, roster.rules) else continue
     onward_if_only_ridden: Rank? = if not step.is_deadhead {
@@ -75,7 +75,7 @@ pub fn departures(
     cost = Cost {
       ..duty_cost(pairing, flight.departs, flight.arrives),
       deadheads: Int(step.is_deadhead),
-      own_legs_credit: -Int(crew == :stranded(id)),
+      own_legs_credit: -Int(roster.is_own_leg(id, step.leg)),
     }
 
     departure = Departure { step, departs: flight.departs, cost, onward, onward_if_only_ridden }
@@ -94,9 +94,10 @@ pub fn open_steps(
   is_available: readonly fn(Leg, Seat) -> Bool,
 ) -> List<Step> {
   legs = roster.legs_where(leg => {
-    leg.flight.departs >= earliest
-      and is_in_time(pairing, roster.rules, leg.flight)
-      and leg.flight.arrives - leg.flight.departs <= roster.rules.max_duty
+    flight = roster.legs.at(leg).flight
+    flight.departs >= earliest
+      and is_in_time(pairing, roster.rules, flight)
+      and flight.arrives - flight.departs <= roster.rules.max_duty
   })
 
   legs.filter_map(leg => {

@@ -32,7 +32,7 @@ pub Stale is Shown {
 // Returns the pairing's own stranded legs that a repair doesn't fly, in order of departure.
 pub fn dropped_legs(roster: Roster, repair: Repair) -> List<Id<Leg>> {
   roster
-    .legs_where(leg => leg.crew == :stranded(repair.pairing))
+    .legs_where(leg => roster.is_own_leg(repair.pairing, leg))
     .filter(leg => not repair.steps.any(step => step.leg == leg))
 }
 

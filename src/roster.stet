@@ -15,7 +15,7 @@ pub data Leg {
 pub type Crew =
   | elsewhere  // No pairing here was to fly the leg, so it's taken to have a crew.
   | assigned(Place)
-  | stranded(Id<Pairing>)  // This pairing was to fly the leg, and broke before it got there.
+  | stranded(Id<Pairing>)  // This was the last pairing to have the leg, and broke before it.
 
 pub data Seat { name: Text, rider: Place? }
 
@@ -37,6 +37,7 @@ pub data Pairing {
   planned_duty: List<Period>,
   planned_arrival: Minutes,  // when the last flight of the original plan was to arrive
   window: Window? = none,
+  first_legs: List<Id<Leg>> = [],  // the legs that it was the first pairing planned to fly
 }
 
 // Returns the airport where the pairing's segments leave its crew.
@@ -171,13 +172,14 @@ pub type Roster {
       }
     }
   }
-  // However often a pairing is broken and repaired, it's held to the same time. Only a reserve's
-  // plan changes, as it's called out or that's undone.
+  // However often a pairing is broken and repaired, it's held to the same time, and has the same
+  // first legs. Only a reserve's plan changes, as it's called out or that's undone.
   claim every pub method {
     @rules == (old self).rules and every id: Id<Pairing> {
       if (old self).pairings.get(id) is some(was) {
         @pairings.get(id) is some(now)
           and now.window == was.window
+          and now.first_legs == was.first_legs
           and (now.planned_arrival == was.planned_arrival
             or was.status == :on_call
             or (was.status == :called_out and now.status == :on_call))
@@ -191,6 +193,7 @@ spec fn Roster.still_stands(self, id: Id<Pairing>, accept: Accept) -> Bool {
   now = @pairings.get(id) else return false
   (was.status, now.status) is ((:broken, :repaired) | (:on_call, :called_out))
     and (now.name, now.base, now.window) == (was.name, was.base, was.window)
+    and now.first_legs == was.first_legs
     and (was.status == :on_call) == (was.window is not none and was.segments.is_empty())
     and (was.status == :on_call or now.planned_arrival == was.planned_arrival)
     and was.segments.is_prefix_of(now.segments)
@@ -243,8 +246,8 @@ pub fn Roster.add_leg(edit self, name: Text, flight: Flight) -> Id<Leg> {
 // Returns the legs that pass a test, in order of departure, and then in the order they were added.
 // Use this wherever their order can show. The order of `legs`, and even the ids of later legs,
 // depend on the order of the cancellations.
-pub fn Roster.legs_where(self, is_wanted: fn(Leg) -> Bool) -> List<Id<Leg>> {
-  var ids = @legs.by_id.ids().filter(id => is_wanted(@legs.at(id)))
+pub fn Roster.legs_where(self, is_wanted: fn(Id<Leg>) -> Bool) -> List<Id<Leg>> {
+  var ids = @legs.by_id.ids().filter(is_wanted)
   ids.sort_by_int(id => @legs.at(id).flight.departs * @legs_added + @legs.at(id).number)
   ids
 }
@@ -276,6 +279,13 @@ pub fn Roster.is_on_call(self, reserve: Id<Pairing>) -> Bool {
 
 // True if the crew is waiting for a repair or a trip.
 pub fn Roster.is_waiting(self, id: Id<Pairing>) -> Bool { @is_broken(id) or @is_on_call(id) }
+
+// True if the leg has no crew, and this pairing was the first planned to fly it or the last to lose
+// it.
+pub fn Roster.is_own_leg(self, pairing: Id<Pairing>, leg: Id<Leg>) -> Bool {
+  @legs.at(leg).crew is :stranded(last)
+    and (last == pairing or @pairings.at(pairing).first_legs.has(leg))
+}
 
 // Returns the reserves that are on call, in the order they were added.
 pub fn Roster.reserves_on_call(self) -> List<Id<Pairing>> {
@@ -337,6 +347,9 @@ pub fn Roster.add_pairing(edit self, name: Text, base: Text, bookings: [Booking]
     segments: [],
     planned_duty: @rules.duty_periods(flights),
     planned_arrival: flights[flights.size - 1].arrives,
+    first_legs: segments
+      .filter(segment => segment.seat is none and @legs.at(segment.leg).crew is :elsewhere)
+      .map(segment => segment.leg),
   }
 
   pairing = @pairings.add(name, unbooked) else fail Refusal.name_in_use

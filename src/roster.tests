@@ -162,6 +162,20 @@ test "a new pairing can't ride on a leg that has no crew, until another flies it
   _ = roster.plan("B", "out/1A back/1A")
 }
 
+test "a leg stays its first pairing's own, though later ones were planned to fly it" {
+  var roster = sample()
+  back = roster.leg("back")
+  var crews = List<Id<Pairing>>()
+  for name in ["A", "B", "C"] {
+    leg = roster.add_leg(name, Flight { from: "ORD", to: "DEN", departs: 0, arrives: 100 })
+    crews.push(roster.plan(name, "{name} back"))
+    expect not roster.is_own_leg(crews[0], back)
+    roster.cancel(leg)
+  }
+
+  expect crews.map(crew => roster.is_own_leg(crew, back)) == [true, false, true]
+}
+
 test "a completion may be just as late as the limit allows, counted from the original plan" {
   limit: Minutes = each(0, 50)
   var roster = sample(limit)
