@@ -837,3 +837,49 @@ test "a scheduler can save both crews, wherever the cancellations are" with scen
     expect result.exit_code == 0 and result.stdout == roster
   })
 }
+
+// The only way home to ROR is by F8, X1 and X2, whose times are left to each test.
+const long_way_home = """
+  leg F1 ROR ORD 00:00 10:00
+  leg F2 ORD ROR 21:00 07:00+1
+  leg X1 DEN GUM 08:00+4 17:00+4
+  seats X1 1A
+  seats X2 1A
+  pairing P1 ROR F1 F2
+  cancel F2
+  leg F8 ORD DEN 08:00+1 10:00+1
+  seats F8 1A
+  leg X2 GUM ROR
+  """
+
+test "a way home that's a minute over the duty limit is no repair" with scenarios {
+  roster = """
+    Roster
+
+    Not saved
+      P1 (ROR): crew stranded at ORD from 10:00
+        fly      F1 ROR 00:00 -> ORD 10:00
+
+    """
+  with_tool(() => {
+    expect run_day("{long_way_home} 18:00+4 20:01+4", "--accept-best")
+      == CommandResult { exit_code: 1, stdout: roster }
+  })
+}
+
+test "a way home may reach the duty limit, or avoid it by the shortest rest" with scenarios {
+  (departs, arrives) = each(("18:00+4", "20:00+4"), ("03:00+5", "06:00+5"))
+  roster = """
+    Roster
+      P1 (ROR): repaired
+        fly      F1 ROR 00:00 -> ORD 10:00
+        deadhead F8 ORD 08:00+1 -> DEN 10:00+1, seat 1A
+        deadhead X1 DEN 08:00+4 -> GUM 17:00+4, seat 1A
+        deadhead X2 GUM {departs} -> ROR {arrives}, seat 1A
+
+    """
+  with_tool(() => {
+    expect run_day("{long_way_home} {departs} {arrives}", "--accept-best")
+      == CommandResult { stdout: roster }
+  })
+}
