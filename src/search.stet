@@ -34,7 +34,7 @@ type Search {
   roster: read Roster,
   id: Id<Pairing>,
   pairing: read Pairing,
-  departures: read Map<Text, List<Departure>>,
+  departures: Map<Text, List<Departure>>,
   count: Size,  // how many repairs to find
   rejected: [Repair],
   routes: List<Route>,
@@ -54,12 +54,7 @@ pub fn best_repairs(
   claim result.size <= count
   claim every repair in result { repair.pairing == id and not rejected.has(repair) }
 
-  pairing = roster.pairings.at(id)
-  first = first_route(pairing, roster.rules)
-  departures = outlook.departures(roster, id, first.ready_at(pairing, roster.rules), is_available)
-  var search = Search { roster, id, pairing, departures, count, rejected, routes: [first] }
-  search.go_on_from(0)
-
+  var search = Search.new(roster, id, count, rejected, is_available)
   var found = List<Repair>()
   while found.size < count and search.next_finished() is some(route) {
     repair = search.repair(route)
@@ -67,6 +62,21 @@ pub fn best_repairs(
   }
 
   found
+}
+
+fn Search.new(
+  roster: Roster,
+  id: Id<Pairing>,
+  count: Size,
+  rejected: [Repair],
+  is_available: readonly fn(Leg, Seat) -> Bool,
+) -> Search {
+  pairing = roster.pairings.at(id)
+  first = first_route(pairing, roster.rules)
+  departures = outlook.departures(roster, id, first.ready_at(pairing, roster.rules), is_available)
+  var search = Search { roster, id, pairing, departures, count, rejected, routes: [first] }
+  search.go_on_from(0)
+  search
 }
 
 fn first_route(pairing: Pairing, rules: Rules) -> Route {
@@ -94,7 +104,7 @@ fn Search.next_finished(edit self) -> Size? {
 // Queues each thing that the crew could do at the end of a route.
 fn Search.go_on_from(edit self, at: Size) {
   route = @routes[at]
-  airport = @airport_after(route)
+  airport = copy @airport_after(route)
   if airport == @pairing.base and route.duty is some(duty) {
     at_best = Rank { cost: route.cost, home_at: duty.end }
     @leads.push(Lead { at_best, route: at, is_finished: true }, comes_first)

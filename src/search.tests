@@ -1,3 +1,5 @@
+import random
+import ./model { Shape, Way, all_ways, is_on_sale, plans, random_day }
 import ./samples { any_seat, day, leg_named, pairing_named, summary, two_stranded }
 
 // Returns the best repairs of the pairing A, as `summary` describes them.
@@ -136,4 +138,39 @@ test "a broken reserve's repairs end by UNTIL, and the duty of its trip is free"
   roster.cancel(leg_named(roster, "back"))
   expect best_repairs(roster, reserve, 9, [], any_seat).map(repair => summary(roster, repair))
     == ["*due +60"]
+}
+
+// A large day has millions of routes, so the search is only quick if it wastes no time on one that
+// leads nowhere, or only to worse repairs than the one that it's about to find.
+fn expect_no_wasted_route(roster: Roster, id: Id<Pairing>, ways: [Way]) {
+  var search = Search.new(roster, id, 1, [], is_on_sale)
+  _ = search.next_finished()
+  best = ways.filter(way => way.rank == ways[0].rank)
+  for at in Set.of(search.routes.filter_map(route => route.last?.previous)) {
+    steps = search.steps_of(at)
+    expect steps.is_empty() or best.any(way => way.steps.first_items(steps.size) == steps)
+  }
+}
+
+test "the search only goes on from a route that begins the best repair" (seed: u64) {
+  set_time_limit(120s)
+  var rng = random.new(seed)
+  for _ in 0..30 {
+    // Duty periods are short, so that the limit often rules a route out.
+    shape = Shape {
+      min_connection: rng.between(0, 1),
+      max_duty: rng.between(5, 14),
+      min_rest: rng.between(3, 12),
+      airports: rng.between(3, 5),
+      round_trips: rng.below(2),
+    }
+
+    var roster = random_day(edit rng, shape)
+    planned = plans(roster)
+    for leg in rng.sample(roster.legs.by_id.ids(), 8) { roster.cancel(leg) }
+    for id in roster.broken_pairings() {
+      ways = all_ways(roster, id, planned[id], []).sorted_by(way => way.rank)
+      expect_no_wasted_route(roster, id, ways)
+    }
+  }
 }
