@@ -1,10 +1,9 @@
-// The best that a broken pairing's crew can hope for, after each leg that's open to it.
+// The best ways home for a broken pairing's crew, from each leg that's open to it.
 //
-// One pass through the legs, latest first, works that out. It leaves aside how long a duty period
-// has lasted, and any circle of deadheads but one back to the break. So the crew may do worse than
-// its outlook, but never better.
+// One pass through the legs, latest first, works them out. A way that ranks well may need more of
+// the duty period than the crew has left, so each leg keeps all that no other is as good as.
 import idmap { Id }
-import ./duty { Flight, Minutes, Period, Rules }
+import ./duty { Flight, Minutes, Rules }
 import ./repairs { Step, open_seat }
 import ./roster { Leg, Pairing, Roster, Seat }
 
@@ -39,50 +38,148 @@ pub Rank is Ordered
 
 pub fn Rank.plus(self, cost: Cost) -> Rank { Rank { cost: @cost.plus(cost), home_at: @home_at } }
 
-// A leg that's open to the crew, and the best that could follow it.
-pub data Departure {
+// A leg that's open to the crew. Airports are known by number here.
+pub data OpenLeg {
   step: Step,
+  from: Size,
+  to: Size,
   departs: Minutes,
-  cost: Cost,                    // of the flight alone
-  onward: Rank,                  // if the crew has flown some leg since the break
-  onward_if_only_ridden: Rank?,  // if it hasn't, and so mustn't ride back to the break
+  arrives: Minutes,
+  cost: Cost,       // of the flight alone
+  full_wait: Cost,  // of being on duty from minute 0 until it departs
 }
 
-// Returns each airport's departures after which the crew might get home, latest first.
-pub fn departures(
+// A way home that begins with some leg, and keeps the duty limit if the crew is rested before it.
+pub data Way {
+  onward: Rank,       // of all that follows the leg
+  duty_end: Minutes,  // when the duty period that has the leg ends
+}
+
+// A leg's part of `Outlook.ways`. Each way in it ends its duty period later than the one before,
+// and ranks better.
+data Span { start: Size = 0, end: Size = 0 }
+
+// Each leg's ways for a crew that mustn't ride to some airports, until it has flown a leg.
+data View { avoided: List<Size>, spans: List<Span> }
+
+// The view that avoids no airport.
+pub const open_view = 0
+
+pub type Outlook {
+  rules: Rules,
+  pub readonly base: Size,
+  pub readonly start: Size,          // the airport where the crew is at the break
+  pub readonly legs: List<OpenLeg>,  // in order of departure
+  departures: List<List<Size>>,      // the positions of each airport's legs, in the same order
+  by_arrival: List<Size>,
+  ways: List<Way> = [],
+  views: List<View> = [],
+}
+
+pub fn Outlook.new(
   roster: Roster,
   id: Id<Pairing>,
   earliest: Int,
   is_available: readonly fn(Leg, Seat) -> Bool,
-) -> Map<Text, List<Departure>> {
+) -> Outlook {
   pairing = roster.pairings.at(id)
-  steps = open_steps(roster, pairing, earliest, is_available)
-
-  var airports = Map<Text, Airport>()
-  no_departures = Airport {}
-  for step in reverse steps {
+  var airports = Map<Text, Size>()
+  base = airports.get_or_insert(pairing.base, airports.size)
+  start = airports.get_or_insert(pairing.location(), airports.size)
+  legs = open_steps(roster, pairing, earliest, is_available).map(step => {
     flight = roster.legs.at(step.leg).flight
-    there = airports.get(flight.to) else no_departures
-    onward = there.ways.best_after(flight, pairing, roster.rules) else continue
-    onward_if_only_ridden: Rank? = if not step.is_deadhead {
-      onward
-    } else if flight.to == pairing.location() {
-      none
-    } else {
-      there.ways_if_only_ridden.best_after(flight, pairing, roster.rules)
+    OpenLeg {
+      step,
+      from: airports.get_or_insert(flight.from, airports.size),
+      to: airports.get_or_insert(flight.to, airports.size),
+      departs: flight.departs,
+      arrives: flight.arrives,
+      cost: Cost {
+        ..duty_cost(pairing, flight.departs, flight.arrives),
+        deadheads: Int(step.is_deadhead),
+        own_legs_credit: -Int(roster.is_own_leg(id, step.leg)),
+      },
+      full_wait: duty_cost(pairing, 0, flight.departs),
+    }
+  })
+
+  var departures = List.filled(airports.size, List<Size>())
+  for at, leg in legs { departures[leg.from].push(at) }
+  var by_arrival: List<Size> = List.filled_by(legs.size, at => at)
+  by_arrival.sort_by_int(at => legs[at].arrives)
+
+  var outlook = Outlook { rules: roster.rules, base, start, legs, departures, by_arrival }
+  outlook.add_view([])
+  outlook
+}
+
+// Returns the positions of the legs that leave an airport, in order of departure.
+pub fn Outlook.departures_from(self, airport: Size) -> [Size] { @departures[airport] }
+
+// Returns a leg's best way home for a crew whose duty period began at this time, if it has one.
+pub fn Outlook.best_way(self, view: Size, leg: Size, duty_start: Minutes) -> Way? {
+  Span { start, end } = @views[view].spans[leg]
+  @ways[start..end].last_where(way => way.duty_end - duty_start <= @rules.max_duty)
+}
+
+// Returns the view that avoids one more airport than this one does.
+pub fn Outlook.avoiding(edit self, view: Size, airport: Size) -> Size {
+  @add_view(@views[view].avoided + [airport])
+  @views.size - 1
+}
+
+fn Outlook.add_view(edit self, take avoided: List<Size>) {
+  var spans = List.filled(@legs.size, Span {})
+  var airports = List.filled(@departures.size, Airport {})
+  min_rest = max(@rules.min_rest, @rules.min_connection)
+
+  // These are the first legs that a crew could take after the leg in hand, and after a rest too.
+  var connecting = @legs.size, rested = @legs.size
+  for position in reverse 0..@legs.size {
+    at = @by_arrival[position]
+    leg = @legs[at]
+    while connecting > 0 and @legs[connecting - 1].departs >= leg.arrives + @rules.min_connection {
+      connecting -= 1
+      Span { start, end } = spans[connecting]
+      airports[@legs[connecting].from].add_on_duty(@legs[connecting], @ways[start..end])
     }
 
-    cost = Cost {
-      ..duty_cost(pairing, flight.departs, flight.arrives),
-      deadheads: Int(step.is_deadhead),
-      own_legs_credit: -Int(roster.is_own_leg(id, step.leg)),
+    while rested > 0 and @legs[rested - 1].departs >= leg.arrives + min_rest {
+      rested -= 1
+      Span { start, end } = spans[rested]
+      airports[@legs[rested].from].add_rested(@legs[rested], @ways[start..end])
     }
 
-    departure = Departure { step, departs: flight.departs, cost, onward, onward_if_only_ridden }
-    airports.get_or_insert(flight.from, Airport {}).add(departure, pairing)
+    if not avoided.is_empty() and not leg.step.is_deadhead {
+      spans[at] = @views[open_view].spans[at]
+    } else if not avoided.has(leg.to) {
+      spans[at] = @add_ways(leg, airports[leg.to])
+    }
   }
 
-  Map.of_pairs(airports.map((name, airport) => (name, airport.departures)))
+  @views.push(View { avoided, spans })
+}
+
+// Works out a leg's ways home, from those that a crew could take where it lands.
+fn Outlook.add_ways(edit self, leg: OpenLeg, there: Airport) -> Span {
+  start = @ways.size
+  var off_duty = there.if_rested
+  if leg.to == @base {
+    home = Rank { cost: Cost {}, home_at: leg.arrives }
+    off_duty = min(home, off_duty else home)
+  }
+
+  if off_duty is some(onward) { @ways.push(Way { onward, duty_end: leg.arrives }) }
+
+  not_waited = Cost { added_duty: -leg.full_wait.plus(leg.cost).added_duty }
+  for way in there.if_on_duty {
+    if way.duty_end - leg.departs > @rules.max_duty { break }
+    onward = way.onward.plus(not_waited)
+    if off_duty is some(rank) and rank <= onward { continue }
+    @ways.push(Way { ..way, onward })
+  }
+
+  Span { start, end: @ways.size }
 }
 
 // Returns a step on each leg that's stranded or has a seat, unless it's too early, late or long.
@@ -112,54 +209,26 @@ fn is_in_time(pairing: Pairing, rules: Rules, flight: Flight) -> Bool {
   not rules.is_too_late(pairing.planned_arrival, flight.arrives)
 }
 
-// What's known of an airport from the legs so far, which are the later ones.
-type Airport {
-  departures: List<Departure> = [],
-  ways: Ways = Ways {},
-  ways_if_only_ridden: Ways = Ways {},
+// The ways home from an airport by the legs so far, which are the later ones. For a crew that's on
+// duty, each one's cost includes a wait from minute 0, so that their order doesn't depend on when
+// the crew lands. They're ordered as a Span's are.
+type Airport { if_rested: Rank? = none, if_on_duty: List<Way> = [] }
+
+fn Airport.add_rested(edit self, leg: OpenLeg, ways: [Way]) {
+  best = ways.last() else return
+  rank = best.onward.plus(leg.cost)
+  @if_rested = min(rank, @if_rested else rank)
 }
 
-fn Airport.add(edit self, departure: Departure, pairing: Pairing) {
-  Departure { departs, cost, onward, onward_if_only_ridden, .. } = departure
-  @departures.push(departure)
-  wait = duty_cost(pairing, 0, departs)
-  @ways.add(departs, onward.plus(cost), wait)
-  if onward_if_only_ridden is some(rank) {
-    @ways_if_only_ridden.add(departs, rank.plus(cost), wait)
+fn Airport.add_on_duty(edit self, leg: OpenLeg, ways: [Way]) {
+  for each in ways {
+    way = Way { ..each, onward: each.onward.plus(leg.cost).plus(leg.full_wait) }
+    if @if_on_duty.any(other => other.is_as_good_as(way)) { continue }
+    @if_on_duty.retain(other => not way.is_as_good_as(other))
+    @if_on_duty.insert(@if_on_duty.partition_point(other => other.duty_end < way.duty_end), way)
   }
 }
 
-// The ways home from an airport. For a crew that hasn't rested, each one's cost includes a wait on
-// duty from minute 0, so that their order doesn't depend on when the crew lands.
-type Ways { if_rested: Shortlist = Shortlist {}, if_on_duty: Shortlist = Shortlist {} }
-
-fn Ways.add(edit self, departs: Minutes, rank: Rank, wait: Cost) {
-  @if_rested.add(departs, rank)
-  @if_on_duty.add(departs, rank.plus(wait))
-}
-
-// Returns the best that could follow a flight to this airport, or none if there's no way home.
-fn Ways.best_after(self, flight: Flight, pairing: Pairing, rules: Rules) -> Rank? {
-  var best = @if_rested.best_from(flight.arrives + max(rules.min_rest, rules.min_connection))
-  if @if_on_duty.best_from(flight.arrives + rules.min_connection) is some(from_zero) {
-    on_duty = from_zero.plus(Cost { added_duty: -duty_cost(pairing, 0, flight.arrives).added_duty })
-    best = min(on_duty, best else on_duty)
-  }
-
-  if flight.to != pairing.base { return best }
-  home = Rank { cost: Cost {}, home_at: flight.arrives }
-  min(home, best else home)
-}
-
-// Ways home and when they leave, latest first. Each is better than all those that leave later.
-type Shortlist { entries: List<(Minutes, Rank)> = [] }
-
-fn Shortlist.add(edit self, departs: Minutes, rank: Rank) {
-  if @entries.last() is some((_, later)) and later <= rank { return }
-  @entries.push((departs, rank))
-}
-
-// Returns the best way that leaves at this time or later.
-fn Shortlist.best_from(self, time: Int) -> Rank? {
-  @entries[..@entries.partition_point(((departs, _)) => departs >= time)].last()?.1
+fn Way.is_as_good_as(self, other: Way) -> Bool {
+  @duty_end <= other.duty_end and @onward <= other.onward
 }

@@ -4,8 +4,8 @@
 // with the one that has the best outlook, so the repairs come out best first, and few other routes
 // are ever followed.
 import idmap { Id }
-import ./duty { Flight, Minutes, Period, Rules }
-import ./outlook { Cost, Departure, Rank, duty_cost }
+import ./duty { Minutes, Period, Rules }
+import ./outlook { Cost, OpenLeg, Outlook, Rank, duty_cost, open_view }
 import ./repairs { Repair, Step }
 import ./roster { Leg, Pairing, Roster, Seat, flights_of }
 
@@ -21,8 +21,8 @@ data Route {
   fork: Size?,
 }
 
-// A route's last step, and the position in `Search.routes` of the route that leads to it.
-data Link { step: Step, previous: Size }
+// A route's last leg, and the position in `Search.routes` of the route that leads to it.
+data Link { leg: OpenLeg, previous: Size }
 
 // A route to go on from, or to offer as it is. No repair that comes of it beats `at_best`.
 data Lead { at_best: Rank, route: Size, is_finished: Bool }
@@ -34,7 +34,9 @@ type Search {
   roster: read Roster,
   id: Id<Pairing>,
   pairing: read Pairing,
-  departures: Map<Text, List<Departure>>,
+  outlook: Outlook,
+  // the view for a crew that hasn't flown, and so mustn't ride back to the break
+  only_ridden: Size,
   count: Size,  // how many repairs to find
   rejected: [Repair],
   routes: List<Route>,
@@ -73,8 +75,19 @@ fn Search.new(
 ) -> Search {
   pairing = roster.pairings.at(id)
   first = first_route(pairing, roster.rules)
-  departures = outlook.departures(roster, id, first.ready_at(pairing, roster.rules), is_available)
-  var search = Search { roster, id, pairing, departures, count, rejected, routes: [first] }
+  var outlook = Outlook.new(roster, id, first.ready_at(pairing, roster.rules), is_available)
+  only_ridden = outlook.avoiding(open_view, outlook.start)
+  var search = Search {
+    roster,
+    id,
+    pairing,
+    outlook,
+    only_ridden,
+    count,
+    rejected,
+    routes: [first],
+  }
+
   search.go_on_from(0)
   search
 }
@@ -104,58 +117,49 @@ fn Search.next_finished(edit self) -> Size? {
 // Queues each thing that the crew could do at the end of a route.
 fn Search.go_on_from(edit self, at: Size) {
   route = @routes[at]
-  airport = copy @airport_after(route)
-  if airport == @pairing.base and route.duty is some(duty) {
+  airport = @airport_after(route)
+  if airport == @outlook.base and route.duty is some(duty) {
     at_best = Rank { cost: route.cost, home_at: duty.end }
     @leads.push(Lead { at_best, route: at, is_finished: true }, comes_first)
   }
 
   ready_at = route.ready_at(@pairing, @roster.rules)
-  for departure in @departures.get(airport) else [] {
-    if departure.departs < ready_at { break }
-    onward = if route.has_flown {
-      departure.onward
-    } else {
-      departure.onward_if_only_ridden else continue
-    }
+  view = if route.has_flown { open_view } else { @only_ridden }
+  departures = copy @outlook.departures_from(airport)
+  for position in reverse departures {
+    leg = @outlook.legs[position]
+    if leg.departs < ready_at { break }
+    next = @extended(at, leg)
+    way = @outlook.best_way(view, position, next.duty_start()) else continue
+    if @is_outdone(next, leg.step.leg) or @ends_in_circle(next) { continue }
 
-    next = @extended(at, departure) else continue
-    if @is_outdone(next, departure.step.leg) or @ends_in_circle(next) { continue }
-
-    lead = Lead { at_best: onward.plus(next.cost), route: @routes.size, is_finished: false }
+    lead = Lead { at_best: way.onward.plus(next.cost), route: @routes.size, is_finished: false }
     @routes.push(next)
-    @ending_with.get_or_insert(departure.step.leg, []).push(lead.route)
+    @ending_with.get_or_insert(leg.step.leg, []).push(lead.route)
     @leads.push(lead, comes_first)
   }
 }
 
-fn Search.airport_after(self, route: Route) -> Str {
-  if route.last is some(link) {
-    @roster.legs.at(link.step.leg).flight.to
-  } else {
-    @pairing.location()
-  }
-}
+fn Search.airport_after(self, route: Route) -> Size { route.last?.leg.to else @outlook.start }
 
-// Returns a route with one more step, or none if that would exceed the duty limit.
-fn Search.extended(self, previous: Size, departure: Departure) -> Route? {
+// Returns a route with one more leg. The outlook has no way home for it if it's over the duty
+// limit.
+fn Search.extended(self, previous: Size, leg: OpenLeg) -> Route {
   route = @routes[previous]
-  flight = @roster.legs.at(departure.step.leg).flight
-  var start = flight.departs, cost = route.cost.plus(departure.cost)
+  var start = leg.departs, cost = route.cost.plus(leg.cost)
 
   // Unless the crew has rested, the wait for this leg is duty too.
-  if route.duty is some(duty) and not @roster.rules.is_rest(duty.end, flight.departs) {
+  if route.duty is some(duty) and not @roster.rules.is_rest(duty.end, leg.departs) {
     start = duty.start
-    cost = cost.plus(duty_cost(@pairing, duty.end, flight.departs))
+    cost = cost.plus(duty_cost(@pairing, duty.end, leg.departs))
   }
 
-  if flight.arrives - start > @roster.rules.max_duty { return none }
   Route {
-    last: Link { step: departure.step, previous },
-    duty: Period { start, end: flight.arrives },
+    last: Link { leg, previous },
+    duty: Period { start, end: leg.arrives },
     cost,
-    has_flown: route.has_flown or not departure.step.is_deadhead,
-    fork: @fork_after(previous, departure.step),
+    has_flown: route.has_flown or not leg.step.is_deadhead,
+    fork: @fork_after(previous, leg.step),
   }
 }
 
@@ -176,8 +180,8 @@ fn Search.fork_after(self, previous: Size, step: Step) -> Size? {
 fn Search.ends_in_circle(self, route: Route) -> Bool {
   airport = @airport_after(route)
   var last = route.last
-  while last is some(link) and link.step.is_deadhead {
-    if @roster.legs.at(link.step.leg).flight.from == airport { return true }
+  while last is some(link) and link.leg.step.is_deadhead {
+    if link.leg.from == airport { return true }
     last = @routes[link.previous].last
   }
 
@@ -206,7 +210,7 @@ fn Route.duty_start(self) -> Minutes { @duty?.start else panic("a route with a l
 fn Search.steps_of(self, last: Size) -> List<Step> {
   var steps = List<Step>(), at = last
   while @routes[at].last is some(link) {
-    steps.push(link.step)
+    steps.push(link.leg.step)
     at = link.previous
   }
 
