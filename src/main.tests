@@ -883,3 +883,55 @@ test "a way home may reach the duty limit, or avoid it by the shortest rest" wit
       == CommandResult { stdout: roster }
   })
 }
+
+test "a ride home isn't offered again with a round trip of deadheads after it" with scenarios {
+  day = """
+    leg F1 ORD ASE 06:00 07:00
+    leg F2 ASE ORD 08:00 09:00
+    leg F9 ASE ORD 10:00 11:00
+    leg T1 ORD DEN 12:00 13:00
+    leg T2 DEN ORD 14:00 15:00
+    seats F9 1A
+    seats T1 1A
+    seats T2 1A
+    pairing P1 ORD F1 F2
+    cancel F2
+    """
+  with_tool(() => {
+    result = run_day(day, "--offers 30", input: "accept P1 2\n")
+    expect result.exit_code == 2 and result.stdout == ""
+    expect result.stderr.contains("P1 has no repair 2")
+  })
+}
+
+test "a crew may ride home and out again, if it then flies a leg" with scenarios {
+  day = """
+    leg F1 ORD ASE 06:00 07:00
+    leg F2 ASE ORD 08:00 09:00
+    leg F3 ORD MSP 12:00 13:00
+    leg F4 MSP DEN 13:30 14:30
+    leg F5 DEN ORD 15:00 16:00
+    leg F6 ORD MSP 11:30 12:30
+    leg F7 DEN ORD 15:30 17:00
+    leg F9 ASE ORD 10:00 11:00
+    seats F6 1A
+    seats F7 1A
+    seats F9 1A
+    pairing P1 ORD F1 F2 F3 F4 F5
+    cancel F2 F3 F5
+    """
+  roster = """
+    Roster
+      P1 (ORD): repaired
+        fly      F1 ORD 06:00 -> ASE 07:00
+        deadhead F9 ASE 10:00 -> ORD 11:00, seat 1A
+        deadhead F6 ORD 11:30 -> MSP 12:30, seat 1A
+        fly      F4 MSP 13:30 -> DEN 14:30
+        deadhead F7 DEN 15:30 -> ORD 17:00, seat 1A
+
+    """
+  with_tool(() => {
+    result = run_day(day, input: "accept P1 2\n")
+    expect result.exit_code == 0 and result.stdout == roster
+  })
+}

@@ -11,7 +11,7 @@ import subprocess
 import sys
 
 sys.dont_write_bytecode = True
-from large_day import write_day
+from large_day import HUBS, write_day
 from long_trips import closing, plan_trips
 
 
@@ -50,4 +50,29 @@ def check_way_over_the_limit():
         assert output == expected and output[0].count("(ROR): crew stranded") == 10
 
 
+def check_one_ride_home(crews, *options, due=540, max_late=None):
+    """Each crew loses its last leg, at an outstation with one other flight, which goes home."""
+    random.seed(1)
+    legs, pairings = plan_trips(4, 20000)
+    for n in range(crews):
+        hub, spoke = HUBS[n % 8], f"X{n}"
+        legs[f"O{n}"], legs[f"B{n}"] = (hub, spoke, 360, 420), (spoke, hub, due - 60, due)
+        legs[f"L{n}"] = (spoke, hub, 600, 660)
+        pairings[f"Q{n}"] = (hub, [f"O{n}", f"B{n}"])
+    write_day(legs, pairings, {f"B{n}" for n in range(crews)}, max_late)
+
+    (_, offers), one = run("--offers", "1")
+    (roster, dialogue), seconds = run(*options, limit=8 * one)
+    print(f"{crews} with one ride home", *options, f"took {seconds:.1f} s, and {one:.1f} s for one offer")
+    assert offers.count("deadhead L") == crews
+    if "--accept-best" in options:
+        assert roster.count("deadhead L") == crews and "Not saved" not in roster
+    else:
+        assert dialogue == offers
+
+
+check_one_ride_home(60)
+check_one_ride_home(60, "--accept-best")
+check_one_ride_home(1, "--offers", "30")
+check_one_ride_home(1, "--offers", "30", due=3 * 1440 + 1200, max_late=240)
 check_way_over_the_limit()
