@@ -1,4 +1,5 @@
-import random
+import random { Rng }
+import ./duty { Flight }
 import ./model { Shape, Way, all_ways, is_on_sale, plans, random_day }
 import ./samples { any_seat, day, leg_named, pairing_named, summary, two_stranded }
 
@@ -141,18 +142,28 @@ test "a broken reserve's repairs end by UNTIL, and the duty of its trip is free"
 }
 
 // A large day has millions of routes, so the search is only quick if it wastes no time on one that
-// leads nowhere, or only to worse repairs than the one that it's about to find.
-fn expect_no_wasted_route(roster: Roster, id: Id<Pairing>, ways: [Way]) {
-  var search = Search.new(roster, id, 1, [], is_on_sale)
-  _ = search.next_finished()
-  best = ways.filter(way => way.rank == ways[0].rank)
+// leads nowhere, or only to worse repairs than those that are asked for.
+fn expect_no_wasted_route(roster: Roster, id: Id<Pairing>, count: Size, ways: [Way]) {
+  var search = Search.new(roster, id, count, [], is_on_sale)
+  for _ in 0..count { _ = search.next_finished() }
+  best = ways.filter(way => way.rank <= ways[min(count, ways.size) - 1].rank)
   for at in Set.of(search.routes.filter_map(route => route.last?.previous)) {
     steps = search.steps_of(at)
     expect steps.is_empty() or best.any(way => way.steps.first_items(steps.size) == steps)
   }
 }
 
-test "the search only goes on from a route that begins the best repair" (seed: u64) {
+// Adds flights with seats, for ways home that are longer and more tangled than a random day's.
+fn add_flights(edit roster: Roster, edit rng: Rng) {
+  for number, leg in rng.sample(roster.legs.by_id.values, rng.below(25)) {
+    delay = rng.below(15)
+    Flight { from, to, departs, arrives } = leg.flight
+    later = Flight { from, to, departs: departs + delay, arrives: arrives + delay }
+    _ = roster.add_seat(roster.add_leg("extra{number}", later), "1A")
+  }
+}
+
+test "the search only goes on from routes that begin the best repairs" (seed: u64) {
   set_time_limit(120s)
   var rng = random.new(seed)
   for _ in 0..30 {
@@ -167,10 +178,13 @@ test "the search only goes on from a route that begins the best repair" (seed: u
 
     var roster = random_day(edit rng, shape)
     planned = plans(roster)
-    for leg in rng.sample(roster.legs.by_id.ids(), 8) { roster.cancel(leg) }
+
+    // The fewer legs are there to fly, the more routes can only end in a circle of deadheads.
+    for leg in rng.sample(roster.legs.by_id.ids(), rng.between(1, 8)) { roster.cancel(leg) }
+    add_flights(edit roster, edit rng)
     for id in roster.broken_pairings() {
       ways = all_ways(roster, id, planned[id], []).sorted_by(way => way.rank)
-      expect_no_wasted_route(roster, id, ways)
+      for count in [1, 3, 30] { expect_no_wasted_route(roster, id, count, ways) }
     }
   }
 }
