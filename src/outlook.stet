@@ -2,6 +2,10 @@
 //
 // One pass through the legs, latest first, works them out. A way that ranks well may need more of
 // the duty period than the crew has left, so each leg keeps all that no other is as good as.
+//
+// A crew can wait instead of riding round a circle, and that ranks higher. So a best way has no
+// circle in it, but it may close one that the crew has begun. For that, a further pass makes a view
+// that avoids the airport.
 import idmap { Id }
 import ./duty { Flight, Minutes, Rules }
 import ./repairs { Step, open_seat }
@@ -51,6 +55,8 @@ pub data OpenLeg {
 
 // A way home that begins with some leg, and keeps the duty limit if the crew is rested before it.
 pub data Way {
+  leg: Size,
+  next: Size?,        // the way that the crew then takes, unless it's home
   onward: Rank,       // of all that follows the leg
   duty_end: Minutes,  // when the duty period that has the leg ends
 }
@@ -122,9 +128,22 @@ pub fn Outlook.best_way(self, view: Size, leg: Size, duty_start: Minutes) -> Way
   @ways[start..end].last_where(way => way.duty_end - duty_start <= @rules.max_duty)
 }
 
+// Returns the first of these airports that a way rides to before it flies a leg.
+pub fn Outlook.first_ride_to(self, airports: [Size], way: Way) -> Size? {
+  var rest = way
+  while @legs[rest.leg].step.is_deadhead {
+    if airports.has(@legs[rest.leg].to) { return @legs[rest.leg].to }
+    rest = @ways[try rest.next]
+  }
+
+  none
+}
+
 // Returns the view that avoids one more airport than this one does.
 pub fn Outlook.avoiding(edit self, view: Size, airport: Size) -> Size {
-  @add_view(@views[view].avoided + [airport])
+  avoided = (@views[view].avoided + [airport]).sorted()
+  if @views.find_where(other => other.avoided == avoided) is some(known) { return known }
+  @add_view(avoided)
   @views.size - 1
 }
 
@@ -140,43 +159,58 @@ fn Outlook.add_view(edit self, take avoided: List<Size>) {
     leg = @legs[at]
     while connecting > 0 and @legs[connecting - 1].departs >= leg.arrives + @rules.min_connection {
       connecting -= 1
-      Span { start, end } = spans[connecting]
-      airports[@legs[connecting].from].add_on_duty(@legs[connecting], @ways[start..end])
+      later = @legs[connecting]
+      for way in spans[connecting].start..spans[connecting].end {
+        airports[later.from].add_on_duty(@choice(way, later.full_wait))
+      }
     }
 
     while rested > 0 and @legs[rested - 1].departs >= leg.arrives + min_rest {
       rested -= 1
       Span { start, end } = spans[rested]
-      airports[@legs[rested].from].add_rested(@legs[rested], @ways[start..end])
+      if start < end {
+        airports[@legs[rested].from].add_rested(@choice(end - 1, Cost {}))
+      }
     }
 
     if not avoided.is_empty() and not leg.step.is_deadhead {
       spans[at] = @views[open_view].spans[at]
     } else if not avoided.has(leg.to) {
-      spans[at] = @add_ways(leg, airports[leg.to])
+      spans[at] = @add_ways(at, airports[leg.to])
     }
   }
 
   @views.push(View { avoided, spans })
 }
 
-// Works out a leg's ways home, from those that a crew could take where it lands.
-fn Outlook.add_ways(edit self, leg: OpenLeg, there: Airport) -> Span {
+fn Outlook.choice(self, way: Size, wait: Cost) -> Choice {
+  Way { leg, onward, duty_end, .. } = @ways[way]
+  Choice { way, rank: onward.plus(@legs[leg].cost).plus(wait), duty_end }
+}
+
+// Works out a leg's ways home, from the choices that a crew has where it lands.
+fn Outlook.add_ways(edit self, at: Size, there: Airport) -> Span {
+  leg = @legs[at]
   start = @ways.size
-  var off_duty = there.if_rested
-  if leg.to == @base {
-    home = Rank { cost: Cost {}, home_at: leg.arrives }
-    off_duty = min(home, off_duty else home)
+
+  // The duty period may end with this leg, as the crew rests or is home.
+  var best = there.if_rested?.rank, next = there.if_rested?.way
+  home = Rank { cost: Cost {}, home_at: leg.arrives }
+  if leg.to == @base and home <= (best else home) {
+    best = home
+    next = none
   }
 
-  if off_duty is some(onward) { @ways.push(Way { onward, duty_end: leg.arrives }) }
+  if best is some(onward) {
+    @ways.push(Way { leg: at, next, onward, duty_end: leg.arrives })
+  }
 
   not_waited = Cost { added_duty: -leg.full_wait.plus(leg.cost).added_duty }
-  for way in there.if_on_duty {
-    if way.duty_end - leg.departs > @rules.max_duty { break }
-    onward = way.onward.plus(not_waited)
-    if off_duty is some(rank) and rank <= onward { continue }
-    @ways.push(Way { ..way, onward })
+  for choice in there.if_on_duty {
+    if choice.duty_end - leg.departs > @rules.max_duty { break }
+    onward = choice.rank.plus(not_waited)
+    if best is some(rank) and rank <= onward { continue }
+    @ways.push(Way { leg: at, next: choice.way, onward, duty_end: choice.duty_end })
   }
 
   Span { start, end: @ways.size }
@@ -209,26 +243,25 @@ fn is_in_time(pairing: Pairing, rules: Rules, flight: Flight) -> Bool {
   not rules.is_too_late(pairing.planned_arrival, flight.arrives)
 }
 
-// The ways home from an airport by the legs so far, which are the later ones. For a crew that's on
-// duty, each one's cost includes a wait from minute 0, so that their order doesn't depend on when
-// the crew lands. They're ordered as a Span's are.
-type Airport { if_rested: Rank? = none, if_on_duty: List<Way> = [] }
+// A way that a crew at some airport could take. Its rank includes its first leg.
+data Choice { way: Size, rank: Rank, duty_end: Minutes }
 
-fn Airport.add_rested(edit self, leg: OpenLeg, ways: [Way]) {
-  best = ways.last() else return
-  rank = best.onward.plus(leg.cost)
-  @if_rested = min(rank, @if_rested else rank)
+fn Choice.is_as_good_as(self, other: Choice) -> Bool {
+  @duty_end <= other.duty_end and @rank <= other.rank
 }
 
-fn Airport.add_on_duty(edit self, leg: OpenLeg, ways: [Way]) {
-  for each in ways {
-    way = Way { ..each, onward: each.onward.plus(leg.cost).plus(leg.full_wait) }
-    if @if_on_duty.any(other => other.is_as_good_as(way)) { continue }
-    @if_on_duty.retain(other => not way.is_as_good_as(other))
-    @if_on_duty.insert(@if_on_duty.partition_point(other => other.duty_end < way.duty_end), way)
-  }
+// The best choices among the legs so far, which are the later ones. Those for a crew on duty are
+// ordered as a Span's ways are. Their ranks include a wait from minute 0, so that the order doesn't
+// depend on when the crew lands.
+type Airport { if_rested: Choice? = none, if_on_duty: List<Choice> = [] }
+
+fn Airport.add_rested(edit self, choice: Choice) {
+  if @if_rested is some(other) and other.rank <= choice.rank { return }
+  @if_rested = choice
 }
 
-fn Way.is_as_good_as(self, other: Way) -> Bool {
-  @duty_end <= other.duty_end and @onward <= other.onward
+fn Airport.add_on_duty(edit self, choice: Choice) {
+  if @if_on_duty.any(other => other.is_as_good_as(choice)) { return }
+  @if_on_duty.retain(other => not choice.is_as_good_as(other))
+  @if_on_duty.insert(@if_on_duty.partition_point(other => other.duty_end < choice.duty_end), choice)
 }

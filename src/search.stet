@@ -1,11 +1,11 @@
 // Finds the best repairs of a broken pairing.
 //
-// The search keeps a queue of the routes that the crew could take from the break. It always goes on
-// with the one that has the best outlook, so the repairs come out best first, and few other routes
-// are ever followed.
+// The search keeps a queue of the routes that the crew could take from the break, each ranked by
+// its best way home. It only goes on from a route once it has seen that this way closes no circle
+// of deadheads. So the repairs come out best first, and no route is followed in vain.
 import idmap { Id }
 import ./duty { Minutes, Period, Rules }
-import ./outlook { Cost, OpenLeg, Outlook, Rank, duty_cost, open_view }
+import ./outlook { Cost, OpenLeg, Outlook, Rank, Way, duty_cost, open_view }
 import ./repairs { Repair, Step }
 import ./roster { Leg, Pairing, Roster, Seat, flights_of }
 
@@ -14,18 +14,16 @@ data Route {
   last: Link?,    // This is none for the route that stays at the break.
   duty: Period?,  // This is the latest duty period, or none if the crew hasn't set out yet.
   cost: Cost,
-  has_flown: Bool,  // This is false if every step since the break is a deadhead.
-
-  // A fork is the first route, or one that a rejected repair begins with. This is the position of
-  // the last fork on the way here, unless the crew has flown a leg since.
-  fork: Size?,
 }
 
-// A route's last leg, and the position in `Search.routes` of the route that leads to it.
-data Link { leg: OpenLeg, previous: Size }
+// The positions of a route's last leg in the outlook, and of the route that leads to it.
+data Link { leg: Size, previous: Size }
 
 // A route to go on from, or to offer as it is. No repair that comes of it beats `at_best`.
-data Lead { at_best: Rank, route: Size, is_finished: Bool }
+data Lead { at_best: Rank, route: Size, ahead: Ahead? }
+
+// The best way home from a route's last leg, in one view of the outlook.
+data Ahead { view: Size, way: Way }
 
 // Of leads that tie, the newest comes first, so that one route is followed all the way home.
 fn comes_first(a: Lead, b: Lead) -> Bool { (a.at_best, b.route) < (b.at_best, a.route) }
@@ -36,11 +34,9 @@ type Search {
   pairing: read Pairing,
   outlook: Outlook,
   // the view for a crew that hasn't flown, and so mustn't ride back to the break
-  only_ridden: Size,
-  count: Size,  // how many repairs to find
-  rejected: [Repair],
+  count: Int,  // how many repairs may be asked for, including the rejected ones
   routes: List<Route>,
-  ending_with: Map<Id<Leg>, List<Size>> = Map(),  // the routes that end with each leg
+  ending_with: Map<Size, List<Size>> = Map(),  // the routes that end with each leg
   leads: Heap<Lead> = Heap(),
 }
 
@@ -56,7 +52,7 @@ pub fn best_repairs(
   claim result.size <= count
   claim every repair in result { repair.pairing == id and not rejected.has(repair) }
 
-  var search = Search.new(roster, id, count, rejected, is_available)
+  var search = Search.new(roster, id, count + rejected.size, is_available)
   var found = List<Repair>()
   while found.size < count and search.next_finished() is some(route) {
     repair = search.repair(route)
@@ -69,33 +65,21 @@ pub fn best_repairs(
 fn Search.new(
   roster: Roster,
   id: Id<Pairing>,
-  count: Size,
-  rejected: [Repair],
+  count: Int,
   is_available: readonly fn(Leg, Seat) -> Bool,
 ) -> Search {
   pairing = roster.pairings.at(id)
   first = first_route(pairing, roster.rules)
-  var outlook = Outlook.new(roster, id, first.ready_at(pairing, roster.rules), is_available)
-  only_ridden = outlook.avoiding(open_view, outlook.start)
-  var search = Search {
-    roster,
-    id,
-    pairing,
-    outlook,
-    only_ridden,
-    count,
-    rejected,
-    routes: [first],
-  }
-
-  search.go_on_from(0)
+  outlook = Outlook.new(roster, id, first.ready_at(pairing, roster.rules), is_available)
+  var search = Search { roster, id, pairing, outlook, count, routes: [first] }
+  search.go_on_from(0, open_view)
   search
 }
 
 fn first_route(pairing: Pairing, rules: Rules) -> Route {
   periods = rules.duty_periods(flights_of(pairing.segments))
   added_duty = periods.sum(period => duty_cost(pairing, period.start, period.end).added_duty)
-  Route { last: none, duty: periods.last(), cost: Cost { added_duty }, has_flown: false, fork: 0 }
+  Route { last: none, duty: periods.last(), cost: Cost { added_duty } }
 }
 
 // Returns the time from which the crew can take its next flight.
@@ -107,45 +91,58 @@ fn Route.ready_at(self, pairing: Pairing, rules: Rules) -> Int {
 // Returns the next best route that ends at the base.
 fn Search.next_finished(edit self) -> Size? {
   while @leads.pop(comes_first) is some(lead) {
-    if lead.is_finished { return lead.route }
-    @go_on_from(lead.route)
+    Ahead { view, way } = lead.ahead else return lead.route
+    if @outlook.first_ride_to(@ridden_from(lead.route), way) is some(airport) {
+      narrower = @outlook.avoiding(view, airport)
+      again = @lead(@routes[lead.route], lead.route, narrower) else continue
+      @leads.push(again, comes_first)
+    } else {
+      @go_on_from(lead.route, view)
+    }
   }
 
   none
 }
 
 // Queues each thing that the crew could do at the end of a route.
-fn Search.go_on_from(edit self, at: Size) {
+fn Search.go_on_from(edit self, at: Size, view: Size) {
   route = @routes[at]
-  airport = @airport_after(route)
+  airport = if route.last is some(link) { @outlook.legs[link.leg].to } else { @outlook.start }
   if airport == @outlook.base and route.duty is some(duty) {
     at_best = Rank { cost: route.cost, home_at: duty.end }
-    @leads.push(Lead { at_best, route: at, is_finished: true }, comes_first)
+    @leads.push(Lead { at_best, route: at, ahead: none }, comes_first)
   }
 
   ready_at = route.ready_at(@pairing, @roster.rules)
-  view = if route.has_flown { open_view } else { @only_ridden }
+  visited = @ridden_from(at) + [airport]
   departures = copy @outlook.departures_from(airport)
   for position in reverse departures {
     leg = @outlook.legs[position]
     if leg.departs < ready_at { break }
-    next = @extended(at, leg)
-    way = @outlook.best_way(view, position, next.duty_start()) else continue
-    if @is_outdone(next, leg.step.leg) or @ends_in_circle(next) { continue }
+    if leg.step.is_deadhead and visited.has(leg.to) { continue }
 
-    lead = Lead { at_best: way.onward.plus(next.cost), route: @routes.size, is_finished: false }
+    next = @extended(at, position)
+    (next_view, barred) = if leg.step.is_deadhead { (view, visited[..]) } else { (open_view, []) }
+    lead = @lead(next, @routes.size, next_view) else continue
+    if @is_outdone(next, position, barred) { continue }
+
     @routes.push(next)
-    @ending_with.get_or_insert(leg.step.leg, []).push(lead.route)
+    @ending_with.get_or_insert(position, []).push(lead.route)
     @leads.push(lead, comes_first)
   }
 }
 
-fn Search.airport_after(self, route: Route) -> Size { route.last?.leg.to else @outlook.start }
+// Ranks the route at this position by its best way home in a view, if it has one.
+fn Search.lead(self, route: Route, at: Size, view: Size) -> Lead? {
+  link = route.last else panic("the first route is never queued")
+  way = try @outlook.best_way(view, link.leg, route.duty_start())
+  Lead { at_best: way.onward.plus(route.cost), route: at, ahead: Ahead { view, way } }
+}
 
-// Returns a route with one more leg. The outlook has no way home for it if it's over the duty
-// limit.
-fn Search.extended(self, previous: Size, leg: OpenLeg) -> Route {
+// Returns a route with one more leg, which may take it over the duty limit.
+fn Search.extended(self, previous: Size, position: Size) -> Route {
   route = @routes[previous]
+  leg = @outlook.legs[position]
   var start = leg.departs, cost = route.cost.plus(leg.cost)
 
   // Unless the crew has rested, the wait for this leg is duty too.
@@ -154,55 +151,34 @@ fn Search.extended(self, previous: Size, leg: OpenLeg) -> Route {
     cost = cost.plus(duty_cost(@pairing, duty.end, leg.departs))
   }
 
-  Route {
-    last: Link { leg, previous },
-    duty: Period { start, end: leg.arrives },
-    cost,
-    has_flown: route.has_flown or not leg.step.is_deadhead,
-    fork: @fork_after(previous, leg.step),
-  }
+  Route { last: Link { leg: position, previous }, duty: Period { start, end: leg.arrives }, cost }
 }
 
-// Returns the `fork` of the route that's to be added next, which is this one with another step.
-fn Search.fork_after(self, previous: Size, step: Step) -> Size? {
-  fork = @routes[previous].fork
-  if fork == previous {
-    steps = @steps_of(previous) + [step]
-    if @rejected.any(repair => repair.steps.first_items(steps.size) == steps) {
-      return @routes.size
-    }
-  }
-
-  if step.is_deadhead { fork } else { none }
-}
-
-// True if the deadheads at the end of a route include one from the airport where it ends.
-fn Search.ends_in_circle(self, route: Route) -> Bool {
-  airport = @airport_after(route)
-  var last = route.last
-  while last is some(link) and link.leg.step.is_deadhead {
-    if link.leg.from == airport { return true }
+// Returns the airports that the deadheads at the end of a route leave from. The crew can't ride
+// back to one of them until it has flown a leg.
+fn Search.ridden_from(self, at: Size) -> List<Size> {
+  var airports = List<Size>(), last = @routes[at].last
+  while last is some(link) and @outlook.legs[link.leg].step.is_deadhead {
+    airports.push(@outlook.legs[link.leg].from)
     last = @routes[link.previous].last
   }
 
-  false
+  airports
 }
 
-// True if `count` other routes that end with this leg are as good. Dropping such a route is what
-// keeps the number of routes from growing exponentially. It never loses the best repair that's
-// left. It can lose a lower one, if the other routes would have to go in a circle to follow it, but
-// then one of them has a shortcut.
-fn Search.is_outdone(self, route: Route, leg: Id<Leg>) -> Bool {
+// True if so many other routes with the same last leg are as good, and can go on in every way that
+// this one can, that none of its repairs will be asked for. `barred` is where it can't ride to.
+fn Search.is_outdone(self, route: Route, leg: Size, barred: [Size]) -> Bool {
   others = @ending_with.get(leg) else []
-  others.count(other => @routes[other].is_as_good_as(route)) >= @count
+  others.size >= @count
+    and others.count(other => {
+      @routes[other].is_as_good_as(route)
+        and @ridden_from(other).all(airport => barred.has(airport))
+    }) >= @count
 }
 
-// A shortcut from a fork may be a rejected repair, or no trip at all. So a route that could circle
-// back to a fork only stands in for another that has ridden from the same one.
 fn Route.is_as_good_as(self, other: Route) -> Bool {
-  @cost <= other.cost
-    and @duty_start() >= other.duty_start()
-    and (@fork is none or @fork == other.fork)
+  @cost <= other.cost and @duty_start() >= other.duty_start()
 }
 
 fn Route.duty_start(self) -> Minutes { @duty?.start else panic("a route with a leg has begun") }
@@ -210,7 +186,7 @@ fn Route.duty_start(self) -> Minutes { @duty?.start else panic("a route with a l
 fn Search.steps_of(self, last: Size) -> List<Step> {
   var steps = List<Step>(), at = last
   while @routes[at].last is some(link) {
-    steps.push(link.leg.step)
+    steps.push(@outlook.legs[link.leg].step)
     at = link.previous
   }
 

@@ -1,6 +1,6 @@
 import random { Rng }
 import ./duty { Flight }
-import ./model { Shape, Way, all_ways, is_on_sale, plans, random_day }
+import ./model { Shape, all_ways, is_on_sale, plans, random_day }
 import ./samples { any_seat, day, leg_named, pairing_named, summary, two_stranded }
 
 // Returns the best repairs of the pairing A, as `summary` describes them.
@@ -143,8 +143,8 @@ test "a broken reserve's repairs end by UNTIL, and the duty of its trip is free"
 
 // A large day has millions of routes, so the search is only quick if it wastes no time on one that
 // leads nowhere, or only to worse repairs than those that are asked for.
-fn expect_no_wasted_route(roster: Roster, id: Id<Pairing>, count: Size, ways: [Way]) {
-  var search = Search.new(roster, id, count, [], is_on_sale)
+fn expect_no_wasted_route(roster: Roster, id: Id<Pairing>, count: Size, ways: [model.Way]) {
+  var search = Search.new(roster, id, count, is_on_sale)
   for _ in 0..count { _ = search.next_finished() }
   best = ways.filter(way => way.rank <= ways[min(count, ways.size) - 1].rank)
   for at in Set.of(search.routes.filter_map(route => route.last?.previous)) {
