@@ -224,8 +224,8 @@ pub fn open_steps(
   earliest: Int,
   is_available: readonly fn(Leg, Seat) -> Bool,
 ) -> List<Step> {
-  legs = roster.legs_where(leg => {
-    flight = roster.legs.at(leg).flight
+  legs = roster.legs_where((_, leg) => {
+    flight = leg.flight
     flight.departs >= earliest
       and is_in_time(pairing, roster.rules, flight)
       and flight.arrives - flight.departs <= roster.rules.max_duty

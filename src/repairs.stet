@@ -32,7 +32,7 @@ pub Stale is Shown {
 // Returns the pairing's own stranded legs that a repair doesn't fly, in order of departure.
 pub fn dropped_legs(roster: Roster, repair: Repair) -> List<Id<Leg>> {
   roster
-    .legs_where(leg => roster.is_own_leg(repair.pairing, leg))
+    .legs_where((id, leg) => leg.crew is :stranded(_) and roster.is_own_leg(repair.pairing, id))
     .filter(leg => not repair.steps.any(step => step.leg == leg))
 }
 

@@ -246,10 +246,17 @@ pub fn Roster.add_leg(edit self, name: Text, flight: Flight) -> Id<Leg> {
 // Returns the legs that pass a test, in order of departure, and then in the order they were added.
 // Use this wherever their order can show. The order of `legs`, and even the ids of later legs,
 // depend on the order of the cancellations.
-pub fn Roster.legs_where(self, is_wanted: fn(Id<Leg>) -> Bool) -> List<Id<Leg>> {
-  var ids = @legs.by_id.ids().filter(is_wanted)
-  ids.sort_by_int(id => @legs.at(id).flight.departs * @legs_added + @legs.at(id).number)
-  ids
+pub fn Roster.legs_where(self, is_wanted: fn(Id<Leg>, Leg) -> Bool) -> List<Id<Leg>> {
+  var keyed = List<(Int, Id<Leg>)>()
+  for position, leg in @legs.by_id.values {
+    id = @legs.by_id.id_at(position)
+    if is_wanted(id, leg) {
+      keyed.push((leg.flight.departs * @legs_added + leg.number, id))
+    }
+  }
+
+  keyed.sort_by_int(((key, _)) => key)
+  keyed.map(((_, id)) => id)
 }
 
 pub fn Roster.add_seat(edit self, leg: Id<Leg>, name: Text) -> Id<Seat> {
