@@ -27,6 +27,7 @@
 14. An accept that's undone at once leaves the roster exactly as it was before the accept.
 15. The order of the cancellations never changes what's offered or printed, so long as no decision comes
     between them.
+16. No repair or trip is lost or ranked lower for the sake of speed. The offers are exactly the best.
 
 ## Other rules
 - A duty period runs from a departure to the last arrival before a rest, which is a gap of at least
@@ -51,8 +52,7 @@
 - For `merged from`, `drops` and ties, a leg with no crew is always the own leg of the pairing that was
   first planned to fly it. It's also the own leg of the crew that lost it last, and that's the crew that
   any other sees it as `merged from`.
-- Deadheads in a row never return to an airport. Below the first offer, a roundabout route may be left
-  out until the scheduler has rejected the shorter one.
+- Deadheads in a row never return to an airport.
 - A `Repair` that a caller makes up isn't held to three rules that only the search keeps: it may call a
   crew in early, send it out just to ride back, or deadhead in a circle.
 - A leg that's in no pairing is taken to have a crew of its own, so it can be ridden but not flown.
@@ -75,7 +75,7 @@
 - A reserve is called out for one trip from its base and back, which flies at least one leg that has no
   crew. It may deadhead, rest and pass through its base, and its deadheads never go in a circle.
 - Trips are ranked by most legs flown, then fewest deadheads, then fewest minutes on duty, and then
-  earliest arrival. No roundabout trip is left out of the list.
+  earliest arrival.
 - A trip that a caller makes up is refused if it's outside the window or flies nothing. Like a made-up
   repair, it may deadhead in a circle.
 - A reserve may be given a leg that a broken pairing wanted. Others may then ride on it, but

@@ -7,7 +7,6 @@ import ./model {
 }
 import ./repairs { Repair, Step }
 import ./roster { Booking, Pairing, Roster, Segment }
-import ./search
 
 // Returns the segments that a pairing has gained.
 fn added_segments(before: Roster, after: Roster, id: Id<Pairing>) -> List<Segment> {
@@ -21,9 +20,8 @@ pub fn steps_of(segments: [Segment]) -> List<Step> {
 // Goes through the pairings in their turns, and expects `after` to give each a repair that's the
 // model's best at that point, and to have no other change.
 fn expect_best_were_accepted(before: Roster, after: Roster, planned: Map<Id<Pairing>, Plan>) {
-  // The choices are counted by the search, since it may leave out a second one that's roundabout.
   turns = before.broken_pairings().sorted_by(id => {
-    choices = search.best_repairs(before, id, 2, [], is_on_sale).size
+    choices = min(all_ways(before, id, planned[id], []).size, 2)
     (before.pairings.at(id).is_at_base(), choices)
   })
 

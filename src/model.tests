@@ -213,28 +213,6 @@ fn checked_repairs(roster: Roster, id: Id<Pairing>, planned: Plan) -> List<Repai
   found
 }
 
-// True if a way takes two deadheads or more to an airport where a cheaper way has the crew before
-// they leave, and from which it goes on just the same. Only such a way may be left out.
-fn is_roundabout(roster: Roster, id: Id<Pairing>, way: Way, ways: [Way]) -> Bool {
-  for end in 2..=way.steps.size {
-    if not way.steps[end - 2..end].all(step => step.is_deadhead) { continue }
-    leaves = roster.legs.at(way.steps[end - 2].leg).flight.departs
-    airport = roster.legs.at(way.steps[end - 1].leg).flight.to
-    rest = way.steps[end..]
-    for other in ways {
-      if (other.rank.0, other.rank.1) >= (way.rank.0, way.rank.1) { continue }
-      if other.steps.last_items(rest.size) != rest { continue }
-      lead =
-        other.steps[..other.steps.size - rest.size].map(step => roster.legs.at(step.leg).flight)
-      trip = flights(roster, roster.pairings.at(id)) + lead
-      last = trip.last() else return true  // The crew can wait at its base.
-      if last.to == airport and last.arrives <= leaves { return true }
-    }
-  }
-
-  false
-}
-
 // Checks all that the search promises of a list of up to `count` offers. `ways` are the model's.
 pub fn expect_best_offers(
   roster: Roster,
@@ -250,17 +228,10 @@ pub fn expect_best_offers(
     expect offer == repair_by(roster, id, way_of[offer.steps])
   }
 
-  ranks = offers.map(offer => way_of[offer.steps].rank)
-  expect ranks.is_sorted() and offers.size <= count
-  expect Set.of(offers.map(offer => offer.steps)).size == offers.size
-
   open = ways.filter(way => not rejected.has(repair_by(roster, id, way)))
-  expect ranks.first() == open.map(way => way.rank).min()
-  for way in open {
-    if offers.has(repair_by(roster, id, way)) { continue }
-    if offers.size == count and ranks.all(rank => rank <= way.rank) { continue }
-    expect is_roundabout(roster, id, way, open)
-  }
+  expect offers.map(offer => way_of[offer.steps].rank)
+    == open.map(way => way.rank).sorted().first_items(count)
+  expect Set.of(offers.map(offer => offer.steps)).size == offers.size
 }
 
 fn repair_by(roster: Roster, id: Id<Pairing>, way: Way) -> Repair {
@@ -336,8 +307,6 @@ fn weather_storm(
   }
 }
 
-// The seeds are fixed because this is stricter than the search promises to be: it also expects the
-// rare roundabout route that `is_outdone` may drop. None of these days has one.
 test "the search finds what the model does, and the rules hold through a storm" {
   set_time_limit(120s)
   for seed in 0..3000 {
@@ -366,7 +335,7 @@ test "under a limit on lateness, the offers are the best that keep it" (seed: u6
   }
 }
 
-test "on any day, only a roundabout repair is missing from the offers" (seed: u64, shape: Shape) {
+test "on any day, the offers are exactly the best repairs" (seed: u64, shape: Shape) {
   set_time_limit(120s)
   var rng = random.new(seed)
   for _ in 0..10 {
@@ -434,8 +403,9 @@ test "a scheduler who keeps rejecting is offered every repair, best first" (seed
   }
 }
 
-// Random days almost never have one. Here it's the route by `b2` that comes back to DEN.
-test "a repair is roundabout only if it comes round to where the crew could have waited" {
+// The route by `b2` comes back to DEN, which those by `north1` and `north2` can't. So they don't
+// stand in for it on `west`, though they get there as cheaply. Random days almost never have that.
+test "a roundabout repair is offered in its turn" {
   roster = day("""
     leg a1 ORD DEN 06:00 07:00
     leg a2 DEN ORD 14:00 15:00
@@ -463,12 +433,13 @@ test "a repair is roundabout only if it comes round to where the crew could have
   id = pairing_named(roster, "A")
   planned = Plan { minutes: List.filled_by(9 * 60, minute => 6 * 60 + minute) }
   ways = all_ways(roster, id, planned, []).sorted_by(way => way.rank)
-  roundabout = ways.filter(way => is_roundabout(roster, id, way, ways))
   expect ways.size == 5
-  expect roundabout.map(way => summary(roster, repair_by(roster, id, way)))
-    == ["b2 *north3 *west *back *home +0"]
+  expect ways.any(way => {
+    summary(roster, repair_by(roster, id, way)) == "b2 *north3 *west *back *home +0"
+  })
 
-  rejected = [repair_by(roster, id, ways[0])]
-  offers = search.best_repairs(roster, id, 1, rejected, is_on_sale)
-  expect_best_offers(roster, id, offers, 1, rejected, ways)
+  count = each(1..=5)
+  rejected = ways[..each(0, 1)].map(way => repair_by(roster, id, way))
+  offers = search.best_repairs(roster, id, count, rejected, is_on_sale)
+  expect_best_offers(roster, id, offers, count, rejected, ways)
 }
