@@ -1,10 +1,7 @@
 // Uses the library without the command: builds a roster, cancels a leg and accepts a repair.
-import /src/desk { Desk }
-import /src/duty { Flight, Rules }
-import /src/report
-import /src/roster { Leg, Roster, Seat }
+import repair { Desk, Flight, Leg, Roster, Rules, Seat }
 
-// This stands for a question to the reservation system.
+// This stands for a copy of the reservation system's seat map, held in memory.
 fn is_unsold(_leg: Leg, seat: Seat) -> Bool { seat.name != "1A" }
 
 fn main() {
@@ -18,7 +15,7 @@ fn main() {
 
   var desk = Desk.new(roster, 3)
   desk.retry(pairing, is_unsold)
-  Console.print(report.offers_text(desk.roster, pairing, desk.offers_for(pairing)))
+  Console.print(repair.offers_text(desk.roster, pairing, desk.offers_for(pairing)))
   desk.accept(pairing, 0, is_unsold)
-  Console.print(report.roster_text(desk.roster))
+  Console.print(repair.roster_text(desk.roster))
 }

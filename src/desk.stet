@@ -1,7 +1,7 @@
 // A scheduler's review of a roster: the repairs and trips on offer, and what was decided about
 // them.
 import idmap { Id }
-import ./repairs { Repair }
+import ./repairs { Repair, Stale }
 import ./roster { Leg, Pairing, Refusal, Roster, Seat }
 import ./search
 import ./trips
@@ -39,7 +39,8 @@ pub fn Desk.new(take roster: Roster, count: Size) -> Desk { Desk { roster, count
 pub fn Desk.offers_for(self, pairing: Id<Pairing>) -> [Repair] { @offers.get(pairing) else [] }
 
 // Replaces a pairing's offers by searching the roster and the seats as they are now.
-pub fn Desk.retry(edit self, pairing: Id<Pairing>, is_available: readonly fn(Leg, Seat) -> Bool) {
+pub fn Desk.retry(edit self, pairing: Id<Pairing>, is_available: readonly fn(Leg, Seat) -> Bool)
+    fails Refusal {
   claim succeeds == (old @roster).is_broken(pairing)
   claim identical(@roster, old @roster)
 
@@ -54,7 +55,7 @@ pub fn Desk.call(
   reserve: Id<Pairing>,
   wanted: Id<Leg>?,
   is_available: readonly fn(Leg, Seat) -> Bool,
-) {
+) fails Refusal {
   claim succeeds
     == ((old @roster).is_on_call(reserve)
       and if wanted is some(leg) { (old @roster).legs.has(leg) })
@@ -84,7 +85,7 @@ pub fn Desk.accept(
   pairing: Id<Pairing>,
   position: Size,
   is_available: readonly fn(Leg, Seat) -> Bool,
-) {
+) fails NotOnOffer | Stale | Refusal {
   spec offer = (old self).offers_for(pairing).get(position)
   claim if fails { identical(self, old self) }
   claim if succeeds {
@@ -105,7 +106,7 @@ pub fn Desk.accept(
 
 // Takes back a crew's repair or trip, or else fails and changes nothing. The crew has no offers
 // until its next `retry` or `call`, and the other crews keep theirs.
-pub fn Desk.undo(edit self, pairing: Id<Pairing>) {
+pub fn Desk.undo(edit self, pairing: Id<Pairing>) fails Refusal {
   claim succeeds == (old @roster).can_undo(pairing)
   claim if fails { identical(self, old self) } else { @roster.has_undone(old @roster, pairing) }
   claim if succeeds { @offers_for(pairing).is_empty() }
@@ -121,7 +122,7 @@ pub fn Desk.reject(
   pairing: Id<Pairing>,
   position: Size,
   is_available: readonly fn(Leg, Seat) -> Bool,
-) {
+) fails NotOnOffer {
   spec offer = (old self).offers_for(pairing).get(position)
   claim if offer is some(chosen) { succeeds and @has_rejected(chosen) } else { fails NotOnOffer }
   claim identical(@roster, old @roster)
@@ -134,7 +135,7 @@ pub fn Desk.reject(
 
 // Cancels another leg. That withdraws all offers, since any of them may have counted on it, and
 // makes every accept so far final.
-pub fn Desk.cancel(edit self, leg: Id<Leg>) {
+pub fn Desk.cancel(edit self, leg: Id<Leg>) fails Refusal {
   claim succeeds == (old @roster).legs.has(leg)
   claim if fails { identical(self, old self) } else { @roster.has_cancelled(old @roster, leg) }
   claim if succeeds {

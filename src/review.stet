@@ -49,7 +49,7 @@ fn Review.offers(self, pairing: Id<Pairing>) -> Text {
 }
 
 // Carries out a line, and returns the reply.
-pub fn Review.decide(edit self, line: Str) -> Text {
+pub fn Review.decide(edit self, line: Str) -> Text fails Mistake {
   claim if fails { identical(@desk.roster, old @desk.roster) }
   claim identical(@desk.roster, old @desk.roster)
     or line.cut('#').0.words().list() is ["accept" | "undo", ..]

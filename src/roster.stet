@@ -236,7 +236,7 @@ spec fn Roster.is_free(self, segment: Segment) -> Bool {
 
 pub fn Roster.new(rules: Rules) -> Roster { Roster { rules } }
 
-pub fn Roster.add_leg(edit self, name: Text, flight: Flight) -> Id<Leg> {
+pub fn Roster.add_leg(edit self, name: Text, flight: Flight) -> Id<Leg> fails Refusal {
   leg = Leg { name, flight, crew: :elsewhere, number: @legs_added }
   id = @legs.add(name, leg) else fail Refusal.name_in_use
   @legs_added += 1
@@ -259,7 +259,7 @@ pub fn Roster.legs_where(self, is_wanted: fn(Id<Leg>, Leg) -> Bool) -> List<Id<L
   keyed.map(((_, id)) => id)
 }
 
-pub fn Roster.add_seat(edit self, leg: Id<Leg>, name: Text) -> Id<Seat> {
+pub fn Roster.add_seat(edit self, leg: Id<Leg>, name: Text) -> Id<Seat> fails Refusal {
   if not @legs.has(leg) { fail Refusal.no_such_leg }
   if @find_seat(leg, name) is not none { fail Refusal.name_in_use }
 
@@ -299,7 +299,8 @@ pub fn Roster.reserves_on_call(self) -> List<Id<Pairing>> {
   @pairings.by_id.ids().filter(reserve => @is_on_call(reserve))
 }
 
-pub fn Roster.add_reserve(edit self, name: Text, base: Text, window: Window) -> Id<Pairing> {
+pub fn Roster.add_reserve(edit self, name: Text, base: Text, window: Window) -> Id<Pairing>
+    fails Refusal {
   claim if fails {
     identical(self, old self)
   } else {
@@ -327,7 +328,8 @@ pub fn Roster.add_reserve(edit self, name: Text, base: Text, window: Window) -> 
 }
 
 // Adds a pairing as it was planned, which has to be legal.
-pub fn Roster.add_pairing(edit self, name: Text, base: Text, bookings: [Booking]) -> Id<Pairing> {
+pub fn Roster.add_pairing(edit self, name: Text, base: Text, bookings: [Booking]) -> Id<Pairing>
+    fails Refusal {
   claim if fails {
     identical(self, old self)
   } else {
@@ -366,7 +368,7 @@ pub fn Roster.add_pairing(edit self, name: Text, base: Text, bookings: [Booking]
 
 // Removes a leg and its seats. Each pairing that flew it or rode on it is cut off there, and so is
 // each that was to ride on a leg that's left with no crew. Every accept so far becomes final.
-pub fn Roster.cancel(edit self, leg: Id<Leg>) {
+pub fn Roster.cancel(edit self, leg: Id<Leg>) fails Refusal {
   claim succeeds == (old @legs).has(leg)
   claim if fails { identical(self, old self) } else { @has_cancelled(old self, leg) }
 
@@ -450,7 +452,7 @@ spec fn Roster.is_kept_or_stranded(self, before: Roster, id: Id<Leg>) -> Bool {
 
 // Repairs a broken pairing by adding bookings after the break, which have to make it legal and
 // bring its crew home in time. A reserve that's on call is called out for them, if it flies one.
-pub fn Roster.complete(edit self, pairing: Id<Pairing>, bookings: [Booking]) {
+pub fn Roster.complete(edit self, pairing: Id<Pairing>, bookings: [Booking]) fails Refusal {
   claim succeeds == (old self).can_complete(pairing, bookings)
   claim if fails { identical(self, old self) } else { @has_completed(old self, pairing) }
   claim if succeeds { are_booked(@gained(old self, pairing), bookings) }
@@ -671,7 +673,7 @@ spec fn Roster.has_same_timetable(self, before: Roster) -> Bool {
 }
 
 // Takes back a crew's repair or trip, unless another crew rides on a leg that it took.
-pub fn Roster.undo(edit self, pairing: Id<Pairing>) {
+pub fn Roster.undo(edit self, pairing: Id<Pairing>) fails Refusal {
   claim succeeds == (old self).can_undo(pairing)
   claim if fails { identical(self, old self) } else { @has_undone(old self, pairing) }
 
