@@ -100,8 +100,23 @@ pub fn Desk.accept(
   }
 
   repair = @offers_for(pairing).get(position) else fail NotOnOffer {}
+  prove repair.pairing == pairing
+  prove every other: Id<Pairing> {
+    if not @offers_for(other).is_empty() { @roster.is_waiting(other) }
+  } by {
+    prove if not @offers_for(other).is_empty() { @offers_for(other)[0].pairing == other }
+  }
+
   repairs.apply(edit @roster, repair, is_available)
+  prove every other: Id<Pairing> {
+    if other != pairing and (old @roster).is_waiting(other) { @roster.is_waiting(other) }
+  }
+
   _ = @offers.swap_remove(pairing)
+  prove every other, offers in @offers { other != pairing and (old @offers).get(other) == offers }
+  prove every other, offers in @offers {
+    every _offer in offers { (old @roster).is_waiting(other) }
+  }
 }
 
 // Takes back a crew's repair or trip, or else fails and changes nothing. The crew has no offers

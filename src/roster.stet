@@ -345,6 +345,13 @@ pub fn Roster.add_pairing(edit self, name: Text, base: Text, bookings: [Booking]
       and added.segments.last()?.flight.arrives == added.planned_arrival
   }
 
+  claim if succeeds {
+    @pairings.get(result) is some(added) and every leg: Id<Leg> {
+      added.first_legs.has(leg)
+        == (bookings.has(:fly(leg)) and (old @legs).get(leg)?.crew == :elsewhere)
+    }
+  }
+
   segments = bookings.map(booking => @free_segment(booking))
   flights = flights_of(segments)
   if @rules.find_fault(base, flights) is some(fault) { fail Refusal.illegal(fault) }
