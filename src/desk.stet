@@ -100,13 +100,6 @@ pub fn Desk.accept(
   }
 
   repair = @offers_for(pairing).get(position) else fail NotOnOffer {}
-  prove repair.pairing == pairing
-  prove every other: Id<Pairing> {
-    if not @offers_for(other).is_empty() { @roster.is_waiting(other) }
-  } by {
-    prove if not @offers_for(other).is_empty() { @offers_for(other)[0].pairing == other }
-  }
-
   repairs.apply(edit @roster, repair, is_available)
   prove every other: Id<Pairing> {
     if other != pairing and (old @roster).is_waiting(other) { @roster.is_waiting(other) }
@@ -115,7 +108,9 @@ pub fn Desk.accept(
   _ = @offers.swap_remove(pairing)
   prove every other, offers in @offers { other != pairing and (old @offers).get(other) == offers }
   prove every other, offers in @offers {
-    every _offer in offers { (old @roster).is_waiting(other) }
+    every each in offers {
+      (old @roster).is_waiting(each.pairing) and each.pairing == other
+    }
   }
 }
 

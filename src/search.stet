@@ -5,7 +5,7 @@
 // of deadheads. So the repairs come out best first, and no route is followed in vain.
 import idmap { Id }
 import ./duty { Minutes, Period, Rules }
-import ./outlook { Cost, OpenLeg, Outlook, Rank, Way, duty_cost, open_view }
+import ./outlook { Cost, Outlook, Rank, Way, duty_cost, open_view }
 import ./repairs { Repair, Step }
 import ./roster { Leg, Pairing, Roster, Seat, flights_of }
 
@@ -22,7 +22,7 @@ data Link { leg: Size, previous: Size }
 // A route to go on from, or to offer as it is. No repair that comes of it beats `at_best`.
 data Lead { at_best: Rank, route: Size, ahead: Ahead? }
 
-// The best way home from a route's last leg, in one view of the outlook.
+// The best way home from a route's last leg, in one view of the outlook. A finished route has none.
 data Ahead { view: Size, way: Way }
 
 // Of leads that tie, the newest comes first, so that one route is followed all the way home.
@@ -33,7 +33,6 @@ type Search {
   id: Id<Pairing>,
   pairing: read Pairing,
   outlook: Outlook,
-  // the view for a crew that hasn't flown, and so mustn't ride back to the break
   count: Int,  // how many repairs may be asked for, including the rejected ones
   routes: List<Route>,
   ending_with: Map<Size, List<Size>> = Map(),  // the routes that end with each leg
