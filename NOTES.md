@@ -64,9 +64,12 @@
 - The library refuses a new pairing that would ride on a leg with no crew.
 - A repair's seats are chosen when it's accepted. If another crew has taken what it needs, it's refused.
 - A retry searches again, with the roster and the seats as they are now.
-- A rejected repair is never offered again. `without` lasts until that pairing's next retry or undo.
+- A rejected repair is never offered again. A repair from a different break is another repair, so if a
+  cancellation moves the break, an earlier rejection doesn't cover the same way home.
+- `without` lasts until that pairing's next retry or undo.
 - `--accept-best` gives each crew its own best repair in turn, even if that leaves another with none.
   Crews away from base go before the others, and in each group those with only one repair go first.
+- Accepting or rejecting an offer that isn't there is a mistake, even if the crew has none.
 - A pairing that's left undecided is listed as not saved.
 - A file with a pairing that's illegal as planned is refused whole.
 - A mistyped decision can be typed again at a terminal. From a file or a pipe, it ends the run with 2.
