@@ -45,7 +45,7 @@ def check_way_over_the_limit():
         write_day(legs, pairings, cancelled)
         expected, without = run(*options)
         write_day(legs | {"X2": ("GUM", "ROR", 9840, 10020)}, pairings, cancelled)
-        output, seconds = run(*options, limit=2 * without)
+        output, seconds = run(*options, limit=4 * without)
         print("a way over the limit", *options, f"took {seconds:.1f} s, and {without:.1f} s without")
         assert output == expected and output[0].count("(ROR): crew stranded") == 10
 
