@@ -1,0 +1,204 @@
+// Completing a waiting crew's flights, which repairs a broken pairing or calls out a reserve.
+part of roster
+
+// Repairs a broken pairing by adding bookings after the break, which have to make it legal and
+// bring its crew home in time. A reserve that's on call is called out for them, if it flies one.
+pub fn Roster.complete(edit self, pairing: Id<Pairing>, bookings: [Booking]) fails Refusal {
+  claim succeeds == (old self).can_complete(pairing, bookings)
+  claim if fails { identical(self, old self) } else { @has_completed(old self, pairing) }
+  claim if succeeds { are_booked(@gained(old self, pairing), bookings) }
+  claim if succeeds { @has_recorded(old self, pairing) }
+
+  if not @is_waiting(pairing) { fail Refusal.not_broken }
+
+  added = bookings.map(booking => @free_segment(booking))
+  for at, segment in added {
+    invariant every booking in bookings[..at] { @is_open(booking) }
+
+    leg = @legs.at(segment.leg)
+    if segment.seat is none and leg.crew is :elsewhere { fail Refusal.leg_taken(leg.name) }
+  }
+
+  waiting = @pairings.at(pairing)
+  flights = flights_of(waiting.segments + added)
+  prove flights
+    == flights_of(waiting.segments) + existing(bookings.map(booking => @flight_of(booking)))
+  if @rules.find_fault(waiting.base, flights) is some(fault) { fail Refusal.illegal(fault) }
+
+  home_at = flights[flights.size - 1].arrives
+  if waiting.window is some(window) {
+    if not flights.all(flight => window.covers(flight)) { fail Refusal.outside_window }
+  } else if @rules.is_too_late(waiting.planned_arrival, home_at) {
+    fail Refusal.too_late
+  }
+
+  accept = Accept { crew: waiting, owners: @owners_of(added) }
+  if waiting.status == :broken {
+    @finish(pairing, added, :repaired)
+  } else {
+    if not bookings.any(booking => booking is :fly(_)) { fail Refusal.flies_nothing }
+    @pairings.at(pairing).planned_duty = @rules.duty_periods(flights)
+    @pairings.at(pairing).planned_arrival = home_at
+    @finish(pairing, added, :called_out)
+  }
+
+  spec kept = accept.crew.segments.size
+  prove every at, segment in added { @pairings.at(pairing).segments[kept + at] == segment }
+  prove every segment in added {
+    if segment.seat is none {
+      (old self).is_stranded(segment.leg) and @flies_from(pairing, kept, segment.leg)
+    } else {
+      not (old self).is_stranded(segment.leg) and not @is_stranded(segment.leg)
+    }
+  }
+
+  prove every leg: Id<Leg> {
+    if accept.owners.has(leg) { @flies_from(pairing, kept, leg) }
+  }
+
+  prove every leg: Id<Leg> {
+    if @flies_from(pairing, kept, leg) { accept.owners.has(leg) }
+  }
+
+  prove (old self).has_legs_back(self, accept.owners)
+  prove @still_stands(pairing, accept)
+  prove every seat: Id<Seat> {
+    if @seats.get(seat)?.rider is some(place) {
+      @segment_at(place) is some(ride)
+        and @cabins.owner_of(seat) == ride.leg
+        and not (old self).is_stranded(ride.leg)
+    }
+  }
+
+  @accepts[pairing] = accept
+}
+
+// Returns the pairing that each of these segments' stranded legs belongs to.
+fn Roster.owners_of(self, segments: [Segment]) -> Map<Id<Leg>, Id<Pairing>> {
+  claim @are_owners(result, segments)
+
+  var owners = Map<Id<Leg>, Id<Pairing>>()
+  for segment in segments {
+    if @legs.at(segment.leg).crew is :stranded(owner) { owners[segment.leg] = owner }
+  }
+
+  owners
+}
+
+// The rest of this file is only for the claims and their proofs.
+
+// True if each booking is open, and they save a broken pairing or are a trip for a reserve.
+pub spec fn Roster.can_complete(self, id: Id<Pairing>, bookings: [Booking]) -> Bool {
+  every booking in bookings { @is_open(booking) }
+    and (not @is_on_call(id) or any booking in bookings { booking is :fly(_) })
+    and @is_saved_by(id, bookings.map(booking => @flight_of(booking)))
+}
+
+// A repair may fly a stranded leg, or ride in a free seat of a leg that has a crew.
+pub spec fn Roster.is_open(self, booking: Booking) -> Bool {
+  match booking {
+    :fly(leg) => @is_stranded(leg)
+    :ride(seat) => @cabins.owner_of(seat) is some(leg)
+      and not @is_stranded(leg)
+      and @seats.get(seat)?.rider is none
+  }
+}
+
+// True if the pairing is waiting, and these flights all exist and would make it legal in time.
+pub spec fn Roster.is_saved_by(self, id: Id<Pairing>, added: [Flight?]) -> Bool {
+  pairing = @pairings.get(id) else return false
+  flights = flights_of(pairing.segments) + existing(added)
+  pairing.status is (:broken | :on_call)
+    and every flight in added { flight is not none }
+    and is_legal(@rules, pairing.base, flights)
+    and pairing.is_in_time(@rules, flights)
+}
+
+pub spec fn Roster.flight_of(self, booking: Booking) -> Flight? {
+  match booking {
+    :fly(leg) => @legs.get(leg)?.flight
+    :ride(seat) => @legs.get(try @cabins.owner_of(seat))?.flight
+  }
+}
+
+spec fn existing(flights: [Flight?]) -> [Flight] {
+  claim if every flight in flights { flight is not none } {
+    result.size == flights.size and every at, flight in flights { flight == result[at] }
+  }
+
+  if flights.is_empty() { return [] }
+  earlier = existing(flights[..flights.size - 1])
+  if flights[flights.size - 1] is some(last) { earlier + [last] } else { earlier }
+}
+
+// True if this pairing has been repaired or called out, and nothing else has changed.
+pub spec fn Roster.has_completed(self, before: Roster, id: Id<Pairing>) -> Bool {
+  (@is_repaired_since(before, id) or @is_called_out_since(before, id))
+    and @changed_only(before, id)
+    and @only_crewed(before)
+}
+
+// True if this pairing was broken and is now repaired, with its base and its earlier segments.
+pub spec fn Roster.is_repaired_since(self, before: Roster, id: Id<Pairing>) -> Bool {
+  broken = before.pairings.get(id) else return false
+  broken.status == :broken
+    and @pairings.get(id) is some(repaired)
+    and repaired == Pairing { ..broken, status: :repaired, segments: repaired.segments }
+    and broken.segments.is_prefix_of(repaired.segments)
+    and @took_open_legs(before, @gained(before, id))
+}
+
+// True if this reserve was on call, and now has a trip that flies a leg.
+pub spec fn Roster.is_called_out_since(self, before: Roster, id: Id<Pairing>) -> Bool {
+  was = before.pairings.get(id) else return false
+  now = @pairings.get(id) else return false
+  was.status == :on_call
+    and now.status == :called_out
+    and (now.name, now.base, now.window) == (was.name, was.base, was.window)
+    and now.segments.last()?.flight.arrives == now.planned_arrival
+    and any segment in now.segments { segment.seat is none }
+    and @took_open_legs(before, now.segments)
+}
+
+// Returns the segments that have been added to a pairing.
+pub spec fn Roster.gained(self, before: Roster, id: Id<Pairing>) -> [Segment] {
+  was = before.pairings.get(id) else return []
+  now = @pairings.get(id) else return []
+  now.segments[min(was.segments.size, now.segments.size)..]
+}
+
+// True if each leg that's flown had lost its crew, and each that's ridden has one.
+spec fn Roster.took_open_legs(self, before: Roster, added: [Segment]) -> Bool {
+  every segment in added {
+    if segment.seat is none {
+      before.is_stranded(segment.leg)
+    } else {
+      not @is_stranded(segment.leg)
+    }
+  }
+}
+
+// True if the legs and seats are the same ones, and only a stranded leg has a new crew.
+pub spec fn Roster.only_crewed(self, before: Roster) -> Bool {
+  @has_same_timetable(before) and every id: Id<Leg> {
+    before.is_stranded(id) or @legs.get(id) == before.legs.get(id)
+  }
+}
+
+// True if the crew's accept says just how it and the legs were before, and nothing stops an undo.
+pub spec fn Roster.has_recorded(self, before: Roster, id: Id<Pairing>) -> Bool {
+  opaque
+  accept = @accepts.get(id) else return false
+  before.pairings.get(id) == accept.crew
+    and before.has_legs_back(self, accept.owners)
+    and @can_undo(id)
+}
+
+spec fn Roster.are_owners(self, owners: Map<Id<Leg>, Id<Pairing>>, segments: [Segment]) -> Bool {
+  every segment in segments { owners.has(segment.leg) == @is_stranded(segment.leg) }
+    and every leg: Id<Leg> {
+      if owners.get(leg) is some(owner) {
+        @legs.get(leg)?.crew == :stranded(owner) and any segment in segments { segment.leg == leg }
+      }
+    }
+}
