@@ -5,7 +5,7 @@ import ./duty {
   is_within_window,
 }
 
-part roster/cancel, roster/complete, roster/records, roster/segments, roster/undo
+part roster/add, roster/cancel, roster/complete, roster/records, roster/segments, roster/undo
 
 pub type Roster {
   pub readonly rules: Rules,
@@ -136,13 +136,6 @@ spec fn Roster.holder(self, segment: Segment) -> Place? {
 
 pub fn Roster.new(rules: Rules) -> Roster { Roster { rules } }
 
-pub fn Roster.add_leg(edit self, name: Text, flight: Flight) -> Id<Leg> fails Refusal {
-  leg = Leg { name, flight, crew: :elsewhere, number: @legs_added }
-  id = @legs.add(name, leg) else fail Refusal.name_in_use
-  @legs_added += 1
-  id
-}
-
 // Returns the legs that pass a test, in order of departure, and then in the order they were added.
 // Use this wherever their order can show. The order of `legs`, and even the ids of later legs,
 // depend on the order of the cancellations.
@@ -157,15 +150,6 @@ pub fn Roster.legs_where(self, is_wanted: fn(Id<Leg>, Leg) -> Bool) -> List<Id<L
 
   keyed.sort_by_int(((key, _)) => key)
   keyed.map(((_, id)) => id)
-}
-
-pub fn Roster.add_seat(edit self, leg: Id<Leg>, name: Text) -> Id<Seat> fails Refusal {
-  if not @legs.has(leg) { fail Refusal.no_such_leg }
-  if @find_seat(leg, name) is not none { fail Refusal.name_in_use }
-
-  seat = @seats.add(Seat { name, rider: none })
-  @cabins.put(leg, seat)
-  seat
 }
 
 pub fn Roster.find_seat(self, leg: Id<Leg>, name: Str) -> Id<Seat>? {
@@ -197,80 +181,6 @@ pub fn Roster.is_own_leg(self, pairing: Id<Pairing>, leg: Id<Leg>) -> Bool {
 // Returns the reserves that are on call, in the order they were added.
 pub fn Roster.reserves_on_call(self) -> List<Id<Pairing>> {
   @pairings.by_id.ids().filter(reserve => @is_on_call(reserve))
-}
-
-pub fn Roster.add_reserve(edit self, name: Text, base: Text, window: Window) -> Id<Pairing>
-    fails Refusal {
-  claim if fails {
-    identical(self, old self)
-  } else {
-    not (old @pairings).has(result) and @changed_only(old self, result)
-  }
-
-  claim if succeeds {
-    @pairings.get(result) is some(added)
-      and added.base == base
-      and added.status == :on_call
-      and added.window == window
-  }
-
-  reserve = Pairing {
-    name,
-    base,
-    status: :on_call,
-    segments: [],
-    planned_duty: [],
-    planned_arrival: window.until,
-    window,
-  }
-
-  @pairings.add(name, reserve) else fail Refusal.name_in_use
-}
-
-// Adds a pairing as it was planned, which has to be legal.
-pub fn Roster.add_pairing(edit self, name: Text, base: Text, bookings: [Booking]) -> Id<Pairing>
-    fails Refusal {
-  claim if fails {
-    identical(self, old self)
-  } else {
-    not (old @pairings).has(result) and @changed_only(old self, result)
-  }
-
-  claim if succeeds {
-    @pairings.get(result) is some(added)
-      and added.base == base
-      and added.status == :as_planned
-      and added.window is none
-      and are_booked(added.segments, bookings)
-      and added.segments.last()?.flight.arrives == added.planned_arrival
-  }
-
-  claim if succeeds {
-    @pairings.get(result) is some(added) and every leg: Id<Leg> {
-      added.first_legs.has(leg)
-        == (bookings.has(:fly(leg)) and (old @legs).get(leg)?.crew == :elsewhere)
-    }
-  }
-
-  segments = bookings.map(booking => @free_segment(booking))
-  flights = flights_of(segments)
-  if @rules.find_fault(base, flights) is some(fault) { fail Refusal.illegal(fault) }
-
-  unbooked = Pairing {
-    name,
-    base,
-    status: :broken,
-    segments: [],
-    planned_duty: @rules.duty_periods(flights),
-    planned_arrival: flights[flights.size - 1].arrives,
-    first_legs: segments
-      .filter(segment => segment.seat is none and @legs.at(segment.leg).crew is :elsewhere)
-      .map(segment => segment.leg),
-  }
-
-  pairing = @pairings.add(name, unbooked) else fail Refusal.name_in_use
-  @finish(pairing, segments, :as_planned)
-  pairing
 }
 
 pub spec fn Roster.is_stranded(self, leg: Id<Leg>) -> Bool {
