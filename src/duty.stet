@@ -73,6 +73,15 @@ pub proof fn start_is_flyable(rules: Rules, base: Text, flights: [Flight], start
   claim is_flyable(rules, base, start)
 }
 
+internal proof fn departs_in_order(rules: Rules, flights: [Flight]) {
+  require is_connected(rules, flights)
+  claim every later in 0..flights.size {
+    every earlier in 0..later { flights[earlier].departs < flights[later].departs }
+  }
+
+  if flights.size > 1 { departs_in_order(rules, flights[..flights.size - 1]) }
+}
+
 pub spec fn is_connected(rules: Rules, flights: [Flight]) -> Bool {
   every at in 1..flights.size {
     flights[at].from == flights[at - 1].to

@@ -1,4 +1,5 @@
-// The day's legs, deadhead seats, pairings and reserves. Every change to a crew is made here.
+// The day's legs, deadhead seats, pairings and reserves. This file has the rules that a roster
+// always keeps, and the questions that it answers. Every change to it is made in one of the parts.
 import idmap { Groups, Id, IdMap, NamedIdMap }
 import ./duty {
   Fault, Flight, Minutes, Period, Rules, Window, is_flyable, is_home_in_time, is_legal,
@@ -92,48 +93,6 @@ pub type Roster {
     }
   }
 
-// True if the crew is the accept's with more segments, and flies just the accept's legs in those.
-spec fn Roster.still_stands(self, id: Id<Pairing>, accept: Accept) -> Bool {
-  was = accept.crew
-  now = @pairings.get(id) else return false
-  (was.status, now.status) is ((:broken, :repaired) | (:on_call, :called_out))
-    and (now.name, now.base, now.window) == (was.name, was.base, was.window)
-    and now.first_legs == was.first_legs
-    and (was.status == :on_call) == (was.window is not none and was.segments.is_empty())
-    and (was.status == :on_call or now.planned_arrival == was.planned_arrival)
-    and was.segments.is_prefix_of(now.segments)
-    and every leg: Id<Leg> {
-      accept.owners.has(leg) == @flies_from(id, was.segments.size, leg)
-    }
-}
-
-// True if the crew flies the leg, at this position in its segments or later.
-spec fn Roster.flies_from(self, id: Id<Pairing>, position: Size, leg: Id<Leg>) -> Bool {
-  @legs.get(leg)?.crew is some(:assigned(place))
-    and place.pairing == id
-    and place.position >= position
-}
-
-// True if the segment has the flight of a leg in the roster, and any seat is on that leg.
-spec fn Roster.describes(self, segment: Segment) -> Bool {
-  @legs.get(segment.leg)?.flight == segment.flight
-    and if segment.seat is some(seat) { @cabins.owner_of(seat) == segment.leg }
-}
-
-spec fn Roster.is_lost_ride(self, segment: Segment) -> Bool {
-  segment.seat is not none and @is_stranded(segment.leg)
-}
-
-spec fn Roster.segment_at(self, place: Place) -> Segment? {
-  (try @pairings.get(place.pairing)).segments.get(place.position)
-}
-
-// Returns who holds the segment's seat, or its leg if it has no seat.
-spec fn Roster.holder(self, segment: Segment) -> Place? {
-  if segment.seat is some(seat) { return @seats.get(seat)?.rider }
-  if @legs.get(segment.leg)?.crew is some(:assigned(place)) { place } else { none }
-}
-
 pub fn Roster.new(rules: Rules) -> Roster { Roster { rules } }
 
 // Returns the legs that pass a test, in order of departure, and then in the order they were added.
@@ -168,6 +127,11 @@ pub fn Roster.is_on_call(self, reserve: Id<Pairing>) -> Bool {
   @pairings.get(reserve)?.status == :on_call
 }
 
+// Returns the reserves that are on call, in the order they were added.
+pub fn Roster.reserves_on_call(self) -> List<Id<Pairing>> {
+  @pairings.by_id.ids().filter(reserve => @is_on_call(reserve))
+}
+
 // True if the crew is waiting for a repair or a trip.
 pub fn Roster.is_waiting(self, id: Id<Pairing>) -> Bool { @is_broken(id) or @is_on_call(id) }
 
@@ -178,22 +142,52 @@ pub fn Roster.is_own_leg(self, pairing: Id<Pairing>, leg: Id<Leg>) -> Bool {
     and (last == pairing or @pairings.at(pairing).first_legs.has(leg))
 }
 
-// Returns the reserves that are on call, in the order they were added.
-pub fn Roster.reserves_on_call(self) -> List<Id<Pairing>> {
-  @pairings.by_id.ids().filter(reserve => @is_on_call(reserve))
+// The rest of this file is only for the claims and their proofs.
+
+// True if the segment has the flight of a leg in the roster, and any seat is on that leg.
+spec fn Roster.describes(self, segment: Segment) -> Bool {
+  @legs.get(segment.leg)?.flight == segment.flight
+    and if segment.seat is some(seat) { @cabins.owner_of(seat) == segment.leg }
+}
+
+// Returns who holds the segment's seat, or its leg if it has no seat.
+spec fn Roster.holder(self, segment: Segment) -> Place? {
+  if segment.seat is some(seat) { return @seats.get(seat)?.rider }
+  if @legs.get(segment.leg)?.crew is some(:assigned(place)) { place } else { none }
+}
+
+spec fn Roster.segment_at(self, place: Place) -> Segment? {
+  (try @pairings.get(place.pairing)).segments.get(place.position)
 }
 
 pub spec fn Roster.is_stranded(self, leg: Id<Leg>) -> Bool {
   @legs.get(leg)?.crew is some(:stranded(_))
 }
 
-proof fn departs_in_order(rules: Rules, flights: [Flight]) {
-  require duty.is_connected(rules, flights)
-  claim every later in 0..flights.size {
-    every earlier in 0..later { flights[earlier].departs < flights[later].departs }
-  }
+spec fn Roster.is_lost_ride(self, segment: Segment) -> Bool {
+  segment.seat is not none and @is_stranded(segment.leg)
+}
 
-  if flights.size > 1 { departs_in_order(rules, flights[..flights.size - 1]) }
+// True if the crew is the accept's with more segments, and flies just the accept's legs in those.
+spec fn Roster.still_stands(self, id: Id<Pairing>, accept: Accept) -> Bool {
+  was = accept.crew
+  now = @pairings.get(id) else return false
+  (was.status, now.status) is ((:broken, :repaired) | (:on_call, :called_out))
+    and (now.name, now.base, now.window) == (was.name, was.base, was.window)
+    and now.first_legs == was.first_legs
+    and (was.status == :on_call) == (was.window is not none and was.segments.is_empty())
+    and (was.status == :on_call or now.planned_arrival == was.planned_arrival)
+    and was.segments.is_prefix_of(now.segments)
+    and every leg: Id<Leg> {
+      accept.owners.has(leg) == @flies_from(id, was.segments.size, leg)
+    }
+}
+
+// True if the crew flies the leg, at this position in its segments or later.
+spec fn Roster.flies_from(self, id: Id<Pairing>, position: Size, leg: Id<Leg>) -> Bool {
+  @legs.get(leg)?.crew is some(:assigned(place))
+    and place.pairing == id
+    and place.position >= position
 }
 
 // No crew is sent to a leg that has gone, and no two are sent to fly one leg or to sit in one seat.

@@ -46,6 +46,8 @@ pub fn Roster.add_pairing(edit self, name: Text, base: Text, bookings: [Booking]
   flights = flights_of(segments)
   if @rules.find_fault(base, flights) is some(fault) { fail Refusal.illegal(fault) }
 
+  // A segment's place has the pairing's id, so the pairing is added first, with no flights. The
+  // roster's claims allow that only of one that's broken, so it's that until `finish` books it.
   unbooked = Pairing {
     name,
     base,

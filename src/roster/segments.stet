@@ -47,7 +47,7 @@ fn Roster.finish(edit self, pairing: Id<Pairing>, added: [Segment], status: Stat
     invariant @only_booked(old self, added)
     invariant every later in at..added.size { @is_free(added[later]) }
 
-    proof departs_in_order(@rules, flights_of(start.segments + added))
+    proof duty.departs_in_order(@rules, flights_of(start.segments + added))
     proof duty.start_is_flyable(
       @rules,
       start.base,
