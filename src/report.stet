@@ -8,7 +8,7 @@ import ./roster { Leg, Pairing, Roster, Segment }
 // with no crew, and the reserves that weren't called.
 pub fn roster_text(roster: Roster) -> Text {
   var flyable = "", unsaved = "", uncalled = ""
-  for pairing in roster.pairings.by_id.values.sorted_by(each => each.window is not none) {
+  for pairing in roster.pairings.by_id.values.sorted_by(crew => crew.is_reserve()) {
     edit section = match pairing.status {
       :as_planned | :repaired | :called_out => flyable
       :broken => unsaved

@@ -40,7 +40,7 @@ pub fn Review.all_offers(self) -> Text {
 }
 
 pub fn Review.usage(self) -> Str {
-  has_reserves = @desk.roster.pairings.by_id.values.any(crew => crew.window is not none)
+  has_reserves = @desk.roster.pairings.by_id.values.any(crew => crew.is_reserve())
   if has_reserves { usage_with_reserves } else { usage }
 }
 
@@ -183,7 +183,7 @@ fn Review.waiting_crew(self, name: Text) -> Id<Pairing> {
 
 fn Review.reserve_on_call(self, name: Text) -> Id<Pairing> {
   id = @desk.roster.pairings.find(name) else fail Mistake { message: "there's no reserve {name}" }
-  if @desk.roster.pairings.at(id).window is none {
+  if not @desk.roster.pairings.at(id).is_reserve() {
     fail Mistake { message: "{name} isn't a reserve" }
   }
 

@@ -43,6 +43,8 @@ pub data Pairing {
   first_legs: List<Id<Leg>> = [],  // the legs that it was the first pairing planned to fly
 }
 
+internal fn Pairing.is_reserve(self) -> Bool { @window is not none }
+
 // Returns the airport where the pairing's segments leave its crew.
 pub fn Pairing.location(self) -> Str {
   if @segments.last() is some(segment) { segment.flight.to } else { @base }

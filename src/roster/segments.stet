@@ -87,7 +87,7 @@ fn Roster.pop_segment(edit self, pairing: Id<Pairing>) {
 
   edit cut = @pairings.at(pairing)
   segment = cut.segments.pop() else panic("the pairing has a segment")
-  cut.status = if cut.window is not none and cut.segments.is_empty() { :on_call } else { :broken }
+  cut.status = if cut.is_reserve() and cut.segments.is_empty() { :on_call } else { :broken }
   if segment.seat is some(seat) {
     @seats.at(seat).rider = none
   } else {
