@@ -7,7 +7,7 @@
 // circle in it, but it may close one that the crew has begun. For that, a further pass makes a view
 // that avoids the airport.
 import idmap { Id }
-import ./duty { Flight, Minutes, Rules }
+import ./duty { Minutes, Rules }
 import ./repairs { Step, open_seat }
 import ./roster { Leg, Pairing, Roster, Seat }
 
@@ -227,7 +227,7 @@ pub fn open_steps(
   legs = roster.legs_where((_, leg) => {
     flight = leg.flight
     flight.departs >= earliest
-      and is_in_time(pairing, roster.rules, flight)
+      and pairing.has_time_for(roster.rules, flight)
       and flight.arrives - flight.departs <= roster.rules.max_duty
   })
 
@@ -236,11 +236,6 @@ pub fn open_steps(
     if is_deadhead and open_seat(roster, leg, is_available) is none { return none }
     Step { leg, is_deadhead }
   })
-}
-
-fn is_in_time(pairing: Pairing, rules: Rules, flight: Flight) -> Bool {
-  if pairing.window is some(window) { return window.covers(flight) }
-  not rules.is_too_late(pairing.planned_arrival, flight.arrives)
 }
 
 // A way that a crew at some airport could take. Its rank includes its first leg.

@@ -25,11 +25,10 @@ pub fn Roster.complete(edit self, pairing: Id<Pairing>, bookings: [Booking]) fai
     == flights_of(waiting.segments) + existing(bookings.map(booking => @flight_of(booking)))
   if @rules.find_fault(waiting.base, flights) is some(fault) { fail Refusal.illegal(fault) }
 
-  home_at = flights[flights.size - 1].arrives
-  if waiting.window is some(window) {
-    if not flights.all(flight => window.covers(flight)) { fail Refusal.outside_window }
-  } else if @rules.is_too_late(waiting.planned_arrival, home_at) {
-    fail Refusal.too_late
+  // The last flight is the latest, so it's within max_late just if they all are.
+  proof duty.departs_in_order(@rules, flights)
+  if not flights.all(flight => waiting.has_time_for(@rules, flight)) {
+    fail if waiting.is_reserve() { Refusal.outside_window } else { Refusal.too_late }
   }
 
   accept = Accept { crew: waiting, owners: @owners_of(added) }
@@ -38,7 +37,7 @@ pub fn Roster.complete(edit self, pairing: Id<Pairing>, bookings: [Booking]) fai
   } else {
     if not bookings.any(booking => booking is :fly(_)) { fail Refusal.flies_nothing }
     @pairings.at(pairing).planned_duty = @rules.duty_periods(flights)
-    @pairings.at(pairing).planned_arrival = home_at
+    @pairings.at(pairing).planned_arrival = flights[flights.size - 1].arrives
     @finish(pairing, added, :called_out)
   }
 

@@ -52,6 +52,12 @@ pub fn Pairing.location(self) -> Str {
 
 pub fn Pairing.is_at_base(self) -> Bool { @location() == @base }
 
+// True if the flight is within a reserve's window, or lands within another pairing's max_late.
+internal fn Pairing.has_time_for(self, rules: Rules, flight: Flight) -> Bool {
+  if @window is some(window) { return window.covers(flight) }
+  not rules.is_too_late(@planned_arrival, flight.arrives)
+}
+
 // True if a reserve's flights are within its window, or another pairing's end within any max_late.
 pub spec fn Pairing.is_in_time(self, rules: Rules, flights: [Flight]) -> Bool {
   if @window is some(window) {
