@@ -71,8 +71,8 @@ fn trips_text(roster: Roster, id: Id<Pairing>, offers: [Repair]) -> Text {
 fn step_line(roster: Roster, pairing: Id<Pairing>, step: Step) -> Text {
   leg = roster.legs.at(step.leg)
   if step.is_deadhead { return "deadhead {leg_line(leg)}" }
-  if leg.crew is :stranded(owner) and not roster.is_own_leg(pairing, step.leg) {
-    "fly      {leg_line(leg)}, merged from {roster.pairings.at(owner).name}"
+  if leg.crew is :stranded(last) and not roster.is_own_leg(pairing, step.leg) {
+    "fly      {leg_line(leg)}, merged from {roster.pairings.at(last).name}"
   } else {
     "fly      {leg_line(leg)}"
   }

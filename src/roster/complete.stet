@@ -31,7 +31,7 @@ pub fn Roster.complete(edit self, pairing: Id<Pairing>, bookings: [Booking]) fai
     fail if waiting.is_reserve() { Refusal.outside_window } else { Refusal.too_late }
   }
 
-  accept = Accept { crew: waiting, owners: @owners_of(added) }
+  accept = Accept { crew: waiting, owners: @last_crews_of(added) }
   if waiting.status == :broken {
     @finish(pairing, added, :repaired)
   } else {
@@ -72,16 +72,16 @@ pub fn Roster.complete(edit self, pairing: Id<Pairing>, bookings: [Booking]) fai
   @accepts[pairing] = accept
 }
 
-// Returns the pairing that each of these segments' stranded legs belongs to.
-fn Roster.owners_of(self, segments: [Segment]) -> Map<Id<Leg>, Id<Pairing>> {
-  claim @are_owners(result, segments)
+// Returns the crew that was the last to lose each of these segments' stranded legs.
+fn Roster.last_crews_of(self, segments: [Segment]) -> Map<Id<Leg>, Id<Pairing>> {
+  claim @are_last_crews(result, segments)
 
-  var owners = Map<Id<Leg>, Id<Pairing>>()
+  var last_crews = Map<Id<Leg>, Id<Pairing>>()
   for segment in segments {
-    if @legs.at(segment.leg).crew is :stranded(owner) { owners[segment.leg] = owner }
+    if @legs.at(segment.leg).crew is :stranded(last) { last_crews[segment.leg] = last }
   }
 
-  owners
+  last_crews
 }
 
 // The rest of this file is only for the claims and their proofs.
@@ -193,11 +193,15 @@ pub spec fn Roster.has_recorded(self, before: Roster, id: Id<Pairing>) -> Bool {
     and @can_undo(id)
 }
 
-spec fn Roster.are_owners(self, owners: Map<Id<Leg>, Id<Pairing>>, segments: [Segment]) -> Bool {
-  every segment in segments { owners.has(segment.leg) == @is_stranded(segment.leg) }
+spec fn Roster.are_last_crews(
+  self,
+  last_crews: Map<Id<Leg>, Id<Pairing>>,
+  segments: [Segment],
+) -> Bool {
+  every segment in segments { last_crews.has(segment.leg) == @is_stranded(segment.leg) }
     and every leg: Id<Leg> {
-      if owners.get(leg) is some(owner) {
-        @legs.get(leg)?.crew == :stranded(owner) and any segment in segments { segment.leg == leg }
+      if last_crews.get(leg) is some(last) {
+        @legs.get(leg)?.crew == :stranded(last) and any segment in segments { segment.leg == leg }
       }
     }
 }

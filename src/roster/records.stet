@@ -69,8 +69,10 @@ pub spec fn Pairing.is_in_time(self, rules: Rules, flights: [Flight]) -> Bool {
 
 // What an accepted repair or trip replaced, which `undo` puts back.
 pub data Accept {
-  crew: Pairing,                      // as it was while it waited
-  owners: Map<Id<Leg>, Id<Pairing>>,  // the pairing that each leg it took was stranded from
+  crew: Pairing,  // as it was while it waited
+  // For each leg that it took, the crew that had lost it last. That's only half of what
+  // `is_own_leg` means, but other projects read the field by this name.
+  owners: Map<Id<Leg>, Id<Pairing>>,
 }
 
 pub type Booking = fly(Id<Leg>) | ride(Id<Seat>)

@@ -44,28 +44,28 @@ pub fn Roster.undo(edit self, pairing: Id<Pairing>) fails Refusal {
   }
 
   @pairings.at(pairing) = accept.crew
-  @give_back(accept.owners)
+  @restore_last_crews(accept.owners)
 }
 
-// Has each of these stranded legs belong to its owner.
-fn Roster.give_back(edit self, owners: Map<Id<Leg>, Id<Pairing>>) {
+// Has each of these stranded legs name the crew that lost it before the accept.
+fn Roster.restore_last_crews(edit self, last_crews: Map<Id<Leg>, Id<Pairing>>) {
   proved require every leg: Id<Leg> {
-    if owners.has(leg) { @is_stranded(leg) }
+    if last_crews.has(leg) { @is_stranded(leg) }
   }
 
-  claim @has_same_timetable(old self) and @has_legs_back(old self, owners)
+  claim @has_same_timetable(old self) and @has_legs_back(old self, last_crews)
 
-  for leg, owner in owners {
+  for leg, last in last_crews {
     invariant @has_same_timetable(old self)
     invariant every each: Id<Leg> {
-      if owners.get(each) is some(its_owner) and not _rest.has(each) {
-        @legs.get(each)?.crew == :stranded(its_owner)
+      if last_crews.get(each) is some(its_last) and not _rest.has(each) {
+        @legs.get(each)?.crew == :stranded(its_last)
       } else {
         @legs.get(each) == (old @legs).get(each)
       }
     }
 
-    @legs.at(leg).crew = :stranded(owner)
+    @legs.at(leg).crew = :stranded(last)
   }
 }
 
@@ -91,11 +91,15 @@ pub spec fn Roster.has_undone(self, before: Roster, id: Id<Pairing>) -> Bool {
     and @has_legs_back(before, accept.owners)
 }
 
-// True if these legs are stranded from their owners, and the others are as in `accepted`.
-spec fn Roster.has_legs_back(self, accepted: Roster, owners: Map<Id<Leg>, Id<Pairing>>) -> Bool {
+// True if these legs are stranded from these crews, and the others are as in `accepted`.
+spec fn Roster.has_legs_back(
+  self,
+  accepted: Roster,
+  last_crews: Map<Id<Leg>, Id<Pairing>>,
+) -> Bool {
   every leg: Id<Leg> {
-    if owners.get(leg) is some(owner) {
-      @legs.get(leg)?.crew == :stranded(owner)
+    if last_crews.get(leg) is some(last) {
+      @legs.get(leg)?.crew == :stranded(last)
     } else {
       @legs.get(leg) == accepted.legs.get(leg)
     }
