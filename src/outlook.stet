@@ -1,4 +1,4 @@
-// The best ways home for a broken pairing's crew, from each leg that's open to it.
+// The best ways home for a broken pairing's crew, from each leg that it can use.
 //
 // One pass through the legs, latest first, works them out. A way that ranks well may need more of
 // the duty period than the crew has left, so each leg keeps all that no other is as good as.
@@ -8,7 +8,7 @@
 // that avoids the airport.
 import idmap { Id }
 import ./duty { Minutes, Rules }
-import ./repairs { Step, open_seat }
+import ./repairs { Step, available_seat }
 import ./roster { Leg, Pairing, Roster, Seat }
 
 // What some steps cost. Lower is better, field by field.
@@ -42,8 +42,8 @@ pub Rank is Ordered
 
 pub fn Rank.plus(self, cost: Cost) -> Rank { Rank { cost: @cost.plus(cost), home_at: @home_at } }
 
-// A leg that's open to the crew. Airports are known by number here.
-pub data OpenLeg {
+// A leg that the crew can use. Airports are known by number here.
+pub data UsableLeg {
   step: Step,
   from: Size,
   to: Size,
@@ -69,14 +69,14 @@ data Span { start: Size = 0, end: Size = 0 }
 data View { avoided: List<Size>, spans: List<Span> }
 
 // The view that avoids no airport.
-pub const open_view = 0
+pub const full_view = 0
 
 pub type Outlook {
   rules: Rules,
   pub readonly base: Size,
-  pub readonly start: Size,          // the airport where the crew is at the break
-  pub readonly legs: List<OpenLeg>,  // in order of departure
-  departures: List<List<Size>>,      // the positions of each airport's legs, in the same order
+  pub readonly start: Size,            // the airport where the crew is at the break
+  pub readonly legs: List<UsableLeg>,  // in order of departure
+  departures: List<List<Size>>,        // the positions of each airport's legs, in the same order
   by_arrival: List<Size>,
   ways: List<Way> = [],
   views: List<View> = [],
@@ -92,9 +92,9 @@ pub fn Outlook.new(
   var airports = Map<Text, Size>()
   base = airports.get_or_insert(pairing.base, airports.size)
   start = airports.get_or_insert(pairing.location(), airports.size)
-  legs = open_steps(roster, pairing, earliest, is_available).map(step => {
+  legs = usable_steps(roster, pairing, earliest, is_available).map(step => {
     flight = roster.legs.at(step.leg).flight
-    OpenLeg {
+    UsableLeg {
       step,
       from: airports.get_or_insert(flight.from, airports.size),
       to: airports.get_or_insert(flight.to, airports.size),
@@ -174,7 +174,7 @@ fn Outlook.add_view(edit self, take avoided: List<Size>) {
     }
 
     if not avoided.is_empty() and not leg.step.is_deadhead {
-      spans[at] = @views[open_view].spans[at]
+      spans[at] = @views[full_view].spans[at]
     } else if not avoided.has(leg.to) {
       spans[at] = @add_ways(at, airports[leg.to])
     }
@@ -218,7 +218,7 @@ fn Outlook.add_ways(edit self, at: Size, there: Airport) -> Span {
 
 // Returns a step on each leg that's stranded or has a seat, unless it's too early, late or long.
 // They're in order of departure.
-pub fn open_steps(
+pub fn usable_steps(
   roster: Roster,
   pairing: Pairing,
   earliest: Int,
@@ -233,7 +233,7 @@ pub fn open_steps(
 
   legs.filter_map(leg => {
     is_deadhead = roster.legs.at(leg).crew is not :stranded(_)
-    if is_deadhead and open_seat(roster, leg, is_available) is none { return none }
+    if is_deadhead and available_seat(roster, leg, is_available) is none { return none }
     Step { leg, is_deadhead }
   })
 }

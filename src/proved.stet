@@ -93,7 +93,7 @@ spec fn can_apply(roster: Roster, repair: Repair, allowed: [(Leg, Seat)]) -> Boo
 
 // True if each time a seat was sought, one was found just if the leg had one.
 spec fn found_any_seat_there_was(roster: Roster, allowed: [(Leg, Seat)]) -> Bool {
-  every repairs.open_seat(_, leg, _) returned seat {
+  every repairs.available_seat(_, leg, _) returned seat {
     (seat is not none) == has_seat(roster, leg, allowed)
   }
 }

@@ -37,7 +37,7 @@ pub fn dropped_legs(roster: Roster, repair: Repair) -> List<Id<Leg>> {
 }
 
 // Returns a seat on this leg that no pairing holds, and that the caller's lookup allows.
-pub fn open_seat(
+pub fn available_seat(
   roster: Roster,
   leg: Id<Leg>,
   is_available: readonly fn(Leg, Seat) -> Bool,
@@ -81,7 +81,7 @@ fn booking_for(
 
   leg = roster.legs.get(step.leg) else fail Stale.leg_cancelled
   if not step.is_deadhead { return :fly(step.leg) }
-  :ride(open_seat(roster, step.leg, is_available) else fail Stale.no_seat(leg.name))
+  :ride(available_seat(roster, step.leg, is_available) else fail Stale.no_seat(leg.name))
 }
 
 // True if the pairing is still waiting at the same point, each leg to fly is stranded, each leg to
@@ -99,7 +99,8 @@ pub spec fn fits(roster: Roster, repair: Repair) -> Bool {
 // True if a seat was sought on one of the repair's deadheads, and there was none.
 pub spec fn lacked_a_seat(repair: Repair) -> Bool {
   any step in repair.steps {
-    step.is_deadhead and any open_seat(_, leg, _) returned seat { seat is none and leg == step.leg }
+    step.is_deadhead
+      and any available_seat(_, leg, _) returned seat { seat is none and leg == step.leg }
   }
 }
 

@@ -5,7 +5,7 @@
 // of deadheads. So the repairs come out best first, and no route is followed in vain.
 import idmap { Id }
 import ./duty { Minutes, Period, Rules }
-import ./outlook { Cost, Outlook, Rank, Way, duty_cost, open_view }
+import ./outlook { Cost, Outlook, Rank, Way, duty_cost, full_view }
 import ./repairs { Repair, Step }
 import ./roster { Leg, Pairing, Roster, Seat, flights_of }
 
@@ -71,7 +71,7 @@ fn Search.new(
   first = first_route(pairing, roster.rules)
   outlook = Outlook.new(roster, id, first.ready_at(pairing, roster.rules), is_available)
   var search = Search { roster, id, pairing, outlook, count, routes: [first] }
-  search.go_on_from(0, open_view)
+  search.go_on_from(0, full_view)
   search
 }
 
@@ -121,7 +121,7 @@ fn Search.go_on_from(edit self, at: Size, view: Size) {
     if leg.step.is_deadhead and visited.has(leg.to) { continue }
 
     next = @extended(at, position)
-    (next_view, barred) = if leg.step.is_deadhead { (view, visited[..]) } else { (open_view, []) }
+    (next_view, barred) = if leg.step.is_deadhead { (view, visited[..]) } else { (full_view, []) }
     lead = @lead(next, @routes.size, next_view) else continue
     if @is_outdone(next, position, barred) { continue }
 

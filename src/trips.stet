@@ -23,7 +23,7 @@ Cost is Ordered
 data Trip { cost: Cost, home_at: Minutes, steps: List<Step> }
 
 // What a trip is sought for, and the steps that it can take, in order of departure.
-type Call { roster: read Roster, base: Str, wanted: Id<Leg>?, open: [Step] }
+type Call { roster: read Roster, base: Str, wanted: Id<Leg>?, usable: [Step] }
 
 // The trips that begin with `start`, and whose next step isn't barred. If `none` is barred, `start`
 // by itself isn't one of them.
@@ -51,8 +51,8 @@ pub fn best_trips(
   claim every trip in result { trip.pairing == id and not rejected.has(trip) }
 
   reserve = roster.pairings.at(id)
-  open = outlook.open_steps(roster, reserve, 0, is_available)
-  call = Call { roster, base: reserve.base, wanted, open }
+  usable = outlook.usable_steps(roster, reserve, 0, is_available)
+  call = Call { roster, base: reserve.base, wanted, usable }
 
   var found = List<Repair>(), leads = Heap<Lead>(), unsearched: List<Branch> = [Branch {}]
   while found.size < count {
@@ -117,7 +117,7 @@ fn Call.best_in(self, branch: Branch) -> Trip? {
   // A crew can wait instead of riding round a circle, and that ranks higher. So the best trip has
   // no circle unless waiting would take it out of this branch, and only those need to be stopped.
   visited = @airports_since_flying(branch.start)
-  for step in @open {
+  for step in @usable {
     flight = @roster.legs.at(step.leg).flight
     for from in sweep.ready_routes(flight.from, flight.departs) {
       if from == root and branch.barred.has(step) { continue }

@@ -86,14 +86,15 @@ fn Roster.last_crews_of(self, segments: [Segment]) -> Map<Id<Leg>, Id<Pairing>> 
 
 // The rest of this file is only for the claims and their proofs.
 
-// True if each booking is open, and they save a broken pairing or are a trip for a reserve.
+// True if each booking is usable, and they save a broken pairing or are a trip for a reserve.
 pub spec fn Roster.can_complete(self, id: Id<Pairing>, bookings: [Booking]) -> Bool {
   every booking in bookings { @is_open(booking) }
     and (not @is_on_call(id) or any booking in bookings { booking is :fly(_) })
     and @is_saved_by(id, bookings.map(booking => @flight_of(booking)))
 }
 
-// A repair may fly a stranded leg, or ride in a free seat of a leg that has a crew.
+// True if the booking is usable: it flies a stranded leg, or rides in a free seat of a leg that has
+// a crew. Elsewhere "open" only means having no crew, but other projects' claims may use this name.
 pub spec fn Roster.is_open(self, booking: Booking) -> Bool {
   match booking {
     :fly(leg) => @is_stranded(leg)
@@ -144,7 +145,7 @@ pub spec fn Roster.is_repaired_since(self, before: Roster, id: Id<Pairing>) -> B
     and @pairings.get(id) is some(repaired)
     and repaired == Pairing { ..broken, status: :repaired, segments: repaired.segments }
     and broken.segments.is_prefix_of(repaired.segments)
-    and @took_open_legs(before, @gained(before, id))
+    and @took_usable_legs(before, @gained(before, id))
 }
 
 // True if this reserve was on call, and now has a trip that flies a leg.
@@ -156,7 +157,7 @@ pub spec fn Roster.is_called_out_since(self, before: Roster, id: Id<Pairing>) ->
     and (now.name, now.base, now.window) == (was.name, was.base, was.window)
     and now.segments.last()?.flight.arrives == now.planned_arrival
     and any segment in now.segments { segment.seat is none }
-    and @took_open_legs(before, now.segments)
+    and @took_usable_legs(before, now.segments)
 }
 
 // Returns the segments that have been added to a pairing.
@@ -167,7 +168,7 @@ pub spec fn Roster.gained(self, before: Roster, id: Id<Pairing>) -> [Segment] {
 }
 
 // True if each leg that's flown had lost its crew, and each that's ridden has one.
-spec fn Roster.took_open_legs(self, before: Roster, added: [Segment]) -> Bool {
+spec fn Roster.took_usable_legs(self, before: Roster, added: [Segment]) -> Bool {
   every segment in added {
     if segment.seat is none {
       before.is_stranded(segment.leg)
