@@ -9,6 +9,19 @@ pub fn Roster.complete(edit self, pairing: Id<Pairing>, bookings: [Booking]) fai
   claim if succeeds { are_booked(@gained(old self, pairing), bookings) }
   claim if succeeds { @has_recorded(old self, pairing) }
 
+  added = @checked_segments(pairing, bookings)
+  accept = Accept { crew: @pairings.at(pairing), owners: @last_crews_of(added) }
+  if @is_on_call(pairing) { @call_out(pairing, added) } else { @finish(pairing, added, :repaired) }
+
+  proof accept_can_be_undone(old self, self, pairing, added, accept)
+  @accepts[pairing] = accept
+}
+
+// Returns the segments that these bookings would add, or fails if they don't complete the pairing.
+fn Roster.checked_segments(self, pairing: Id<Pairing>, bookings: [Booking]) -> List<Segment> {
+  claim succeeds == @can_complete(pairing, bookings)
+  claim if succeeds { are_booked(result, bookings) and @can_gain(pairing, result) }
+
   if not @is_waiting(pairing) { fail Refusal.not_broken }
 
   added = bookings.map(booking => @free_segment(booking))
@@ -21,6 +34,8 @@ pub fn Roster.complete(edit self, pairing: Id<Pairing>, bookings: [Booking]) fai
 
   waiting = @pairings.at(pairing)
   flights = flights_of(waiting.segments + added)
+
+  // These are the very flights that `can_complete` judges.
   prove flights
     == flights_of(waiting.segments) + existing(bookings.map(booking => @flight_of(booking)))
   if @rules.find_fault(waiting.base, flights) is some(fault) { fail Refusal.illegal(fault) }
@@ -31,45 +46,22 @@ pub fn Roster.complete(edit self, pairing: Id<Pairing>, bookings: [Booking]) fai
     fail if waiting.is_reserve() { Refusal.outside_window } else { Refusal.too_late }
   }
 
-  accept = Accept { crew: waiting, owners: @last_crews_of(added) }
-  if waiting.status == :broken {
-    @finish(pairing, added, :repaired)
-  } else {
-    if not bookings.any(booking => booking is :fly(_)) { fail Refusal.flies_nothing }
-    @pairings.at(pairing).planned_duty = @rules.duty_periods(flights)
-    @pairings.at(pairing).planned_arrival = flights[flights.size - 1].arrives
-    @finish(pairing, added, :called_out)
+  if @is_on_call(pairing) and not bookings.any(booking => booking is :fly(_)) {
+    fail Refusal.flies_nothing
   }
 
-  spec kept = accept.crew.segments.size
-  prove every at, segment in added { @pairings.at(pairing).segments[kept + at] == segment }
-  prove every segment in added {
-    if segment.seat is none {
-      (old self).is_stranded(segment.leg) and @flies_from(pairing, kept, segment.leg)
-    } else {
-      not (old self).is_stranded(segment.leg) and not @is_stranded(segment.leg)
-    }
-  }
+  added
+}
 
-  prove every leg: Id<Leg> {
-    if accept.owners.has(leg) { @flies_from(pairing, kept, leg) }
-  }
+// Gives a reserve its trip, which is its plan from now on.
+fn Roster.call_out(edit self, reserve: Id<Pairing>, trip: [Segment]) {
+  proved require @is_on_call(reserve) and @can_gain(reserve, trip)
+  claim @pairings.get(reserve)?.segments == (old @pairings).at(reserve).segments + trip
 
-  prove every leg: Id<Leg> {
-    if @flies_from(pairing, kept, leg) { accept.owners.has(leg) }
-  }
-
-  prove (old self).has_legs_back(self, accept.owners)
-  prove @still_stands(pairing, accept)
-  prove every seat: Id<Seat> {
-    if @seats.get(seat)?.rider is some(place) {
-      @segment_at(place) is some(ride)
-        and @cabins.owner_of(seat) == ride.leg
-        and not (old self).is_stranded(ride.leg)
-    }
-  }
-
-  @accepts[pairing] = accept
+  flights = flights_of(trip)
+  @pairings.at(reserve).planned_duty = @rules.duty_periods(flights)
+  @pairings.at(reserve).planned_arrival = flights[flights.size - 1].arrives
+  @finish(reserve, trip, :called_out)
 }
 
 // Returns the crew that was the last to lose each of these segments' stranded legs.
@@ -129,6 +121,20 @@ spec fn existing(flights: [Flight?]) -> [Flight] {
   if flights.is_empty() { return [] }
   earlier = existing(flights[..flights.size - 1])
   if flights[flights.size - 1] is some(last) { earlier + [last] } else { earlier }
+}
+
+// True if the crew is waiting, and these segments are usable and make it legal in time. It's what
+// `can_complete` says of their bookings.
+spec fn Roster.can_gain(self, id: Id<Pairing>, added: [Segment]) -> Bool {
+  pairing = @pairings.get(id) else return false
+  flights = flights_of(pairing.segments + added)
+  pairing.status is (:broken | :on_call)
+    and every segment in added {
+      @is_free(segment) and @is_stranded(segment.leg) == (segment.seat is none)
+    }
+    and (pairing.status == :broken or any segment in added { segment.seat is none })
+    and is_legal(@rules, pairing.base, flights)
+    and pairing.is_in_time(@rules, flights)
 }
 
 // True if this pairing has been repaired or called out, and nothing else has changed.
@@ -205,4 +211,48 @@ spec fn Roster.are_last_crews(
         @legs.get(leg)?.crew == :stranded(last) and any segment in segments { segment.leg == leg }
       }
     }
+}
+
+// Once a crew has gained its segments, its accept has just the legs that it took, and nobody rides
+// on those.
+proof fn accept_can_be_undone(
+  before: Roster,
+  after: Roster,
+  id: Id<Pairing>,
+  added: [Segment],
+  accept: Accept,
+) {
+  require before.can_gain(id, added) and before.are_last_crews(accept.owners, added)
+  require before.pairings.get(id) == accept.crew
+  require after.pairings.get(id)?.segments == accept.crew.segments + added
+  require after.changed_only(before, id) and after.only_booked(before, added)
+
+  spec kept = accept.crew.segments.size
+  claim after.took_usable_legs(before, added)
+  claim every leg: Id<Leg> { accept.owners.has(leg) == after.flies_from(id, kept, leg) }
+  claim before.has_legs_back(after, accept.owners)
+  claim every seat: Id<Seat> {
+    if after.cabins.owner_of(seat) is some(leg) and accept.owners.has(leg) {
+      after.seats.get(seat)?.rider is none
+    }
+  }
+
+  // The crew holds each new segment's leg or seat. It flies just the legs that were stranded.
+  prove every at, segment in added { after.pairings.at(id).segments[kept + at] == segment }
+  prove every segment in added {
+    if segment.seat is none {
+      before.is_stranded(segment.leg) and after.flies_from(id, kept, segment.leg)
+    } else {
+      not before.is_stranded(segment.leg) and not after.is_stranded(segment.leg)
+    }
+  }
+
+  // No ride, whether old or new, is on a leg that was stranded.
+  prove every seat: Id<Seat> {
+    if after.seats.get(seat)?.rider is some(place) {
+      after.segment_at(place) is some(ride)
+        and after.cabins.owner_of(seat) == ride.leg
+        and not before.is_stranded(ride.leg)
+    }
+  }
 }

@@ -17,6 +17,7 @@ pub fn Roster.undo(edit self, pairing: Id<Pairing>) fails Refusal {
     }
   }
 
+  // Each leg that the accept took is in one of those segments, so none of them has a rider.
   prove every leg: Id<Leg> {
     if accept.owners.has(leg) {
       @legs.get(leg)?.crew is some(:assigned(place))
@@ -38,6 +39,7 @@ pub fn Roster.undo(edit self, pairing: Id<Pairing>) fails Refusal {
     @pop_segment(pairing)
   }
 
+  // The crew has its old segments, and just the legs that it took are stranded again.
   prove @pairings.at(pairing).segments == accept.crew.segments
   prove every leg: Id<Leg> {
     if accept.owners.has(leg) { @is_stranded(leg) } else { @legs.get(leg) == (old @legs).get(leg) }
