@@ -8,8 +8,9 @@
 // that avoids the airport.
 import idmap { Id }
 import ./duty { Minutes, Rules }
-import ./repairs { Step, available_seat }
+import ./repairs { Step }
 import ./roster { Leg, Pairing, Roster, Seat }
+import ./routes { shortest_rest, usable_steps }
 
 // What some steps cost. Lower is better, field by field.
 pub data Cost {
@@ -150,7 +151,7 @@ pub fn Outlook.avoiding(edit self, view: Size, airport: Size) -> Size {
 fn Outlook.add_view(edit self, take avoided: List<Size>) {
   var spans = List.filled(@legs.size, Span {})
   var airports = List.filled(@departures.size, Airport {})
-  min_rest = max(@rules.min_rest, @rules.min_connection)
+  rest = shortest_rest(@rules)
 
   // These are the first legs that a crew could take after the leg in hand, and after a rest too.
   var connecting = @legs.size, rested = @legs.size
@@ -165,7 +166,7 @@ fn Outlook.add_view(edit self, take avoided: List<Size>) {
       }
     }
 
-    while rested > 0 and @legs[rested - 1].departs >= leg.arrives + min_rest {
+    while rested > 0 and @legs[rested - 1].departs >= leg.arrives + rest {
       rested -= 1
       Span { start, end } = spans[rested]
       if start < end {
@@ -214,28 +215,6 @@ fn Outlook.add_ways(edit self, at: Size, there: Airport) -> Span {
   }
 
   Span { start, end: @ways.size }
-}
-
-// Returns a step on each leg that's stranded or has a seat, unless it's too early, late or long.
-// They're in order of departure.
-pub fn usable_steps(
-  roster: Roster,
-  pairing: Pairing,
-  earliest: Int,
-  is_available: readonly fn(Leg, Seat) -> Bool,
-) -> List<Step> {
-  legs = roster.legs_where((_, leg) => {
-    flight = leg.flight
-    flight.departs >= earliest
-      and pairing.has_time_for(roster.rules, flight)
-      and flight.arrives - flight.departs <= roster.rules.max_duty
-  })
-
-  legs.filter_map(leg => {
-    is_deadhead = roster.legs.at(leg).crew is not :stranded(_)
-    if is_deadhead and available_seat(roster, leg, is_available) is none { return none }
-    Step { leg, is_deadhead }
-  })
 }
 
 // A way that a crew at some airport could take. Its rank includes its first leg.

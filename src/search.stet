@@ -8,16 +8,14 @@ import ./duty { Minutes, Period, Rules }
 import ./outlook { Cost, Outlook, Rank, Way, duty_cost, full_view }
 import ./repairs { Repair, Step }
 import ./roster { Leg, Pairing, Roster, Seat, flights_of }
+import ./routes { Link, duty_so_far, legs_of }
 
 // A way for the crew to get from the break to some airport.
 data Route {
-  last: Link?,    // This is none for the route that stays at the break.
-  duty: Period?,  // This is the latest duty period, or none if the crew hasn't set out yet.
+  last: Link<Size>?,  // This has a position in the outlook, or is none for the route with no legs.
+  duty: Period?,      // This is the latest duty period, or none if the crew hasn't set out yet.
   cost: Cost,
 }
-
-// The positions of a route's last leg in the outlook, and of the route that leads to it.
-data Link { leg: Size, previous: Size }
 
 // A route to go on from, or to offer as it is. No repair that comes of it beats `at_best`.
 data Lead { at_best: Rank, route: Size, ahead: Ahead? }
@@ -142,15 +140,18 @@ fn Search.lead(self, route: Route, at: Size, view: Size) -> Lead? {
 fn Search.extended(self, previous: Size, position: Size) -> Route {
   route = @routes[previous]
   leg = @outlook.legs[position]
-  var start = leg.departs, cost = route.cost.plus(leg.cost)
-
-  // Unless the crew has rested, the wait for this leg is duty too.
-  if route.duty is some(duty) and not @roster.rules.is_rest(duty.end, leg.departs) {
-    start = duty.start
-    cost = cost.plus(duty_cost(@pairing, duty.end, leg.departs))
+  so_far = duty_so_far(@roster.rules, route.duty, leg.departs)
+  wait = if so_far.end < leg.departs {
+    duty_cost(@pairing, so_far.end, leg.departs)
+  } else {
+    Cost {}
   }
 
-  Route { last: Link { leg: position, previous }, duty: Period { start, end: leg.arrives }, cost }
+  Route {
+    last: Link { leg: position, previous },
+    duty: Period { start: so_far.start, end: leg.arrives },
+    cost: route.cost.plus(leg.cost).plus(wait),
+  }
 }
 
 // Returns the airports that the deadheads at the end of a route leave from. The crew can't ride
@@ -182,15 +183,8 @@ fn Route.is_as_good_as(self, other: Route) -> Bool {
 
 fn Route.duty_start(self) -> Minutes { @duty?.start else panic("a route with a leg has begun") }
 
-fn Search.steps_of(self, last: Size) -> List<Step> {
-  var steps = List<Step>(), at = last
-  while @routes[at].last is some(link) {
-    steps.push(@outlook.legs[link.leg].step)
-    at = link.previous
-  }
-
-  steps.reverse()
-  steps
+fn Search.steps_of(self, route: Size) -> List<Step> {
+  legs_of(route, at => @routes[at].last).map(leg => @outlook.legs[leg].step)
 }
 
 fn Search.repair(self, last: Size) -> Repair {

@@ -1,14 +1,13 @@
 // Finds the best trips for a reserve that's on call.
 //
-// A repair's search is guided by an outlook that leaves the duty limit aside. That's no guide to a
-// trip, which flies all that the limit allows. So a sweep goes through the legs once, earliest
-// first, and keeps at each airport just the routes that no other is as good as. That gives the best
-// trip. For the next, the other trips are divided into branches, and each of those is swept.
+// A sweep goes through the legs once, earliest first, and keeps at each airport just the routes
+// that no other is as good as. That gives the best trip. For the next, the other trips are divided
+// into branches, and each of those is swept.
 import idmap { Id }
 import ./duty { Minutes, Period, Rules }
-import ./outlook
 import ./repairs { Repair, Step }
 import ./roster { Leg, Pairing, Roster, Seat }
+import ./routes { Link, duty_so_far, legs_of, shortest_rest, usable_steps }
 
 // What a route is ranked by. Lower is better, field by field.
 data Cost {
@@ -51,7 +50,7 @@ pub fn best_trips(
   claim every trip in result { trip.pairing == id and not rejected.has(trip) }
 
   reserve = roster.pairings.at(id)
-  usable = outlook.usable_steps(roster, reserve, 0, is_available)
+  usable = usable_steps(roster, reserve, 0, is_available)
   call = Call { roster, base: reserve.base, wanted, usable }
 
   var found = List<Repair>(), leads = Heap<Lead>(), unsearched: List<Branch> = [Branch {}]
@@ -81,10 +80,7 @@ fn Branch.split_around(self, steps: [Step]) -> List<Branch> {
 }
 
 // A way from the base to some airport. The first route has no steps, and so no duty period.
-data Route { last: Link? = none, duty: Period? = none, cost: Cost = Cost {} }
-
-// A route's last step, and the position in `Sweep.routes` of the route that leads to it.
-data Link { step: Step, previous: Size }
+data Route { last: Link<Step>? = none, duty: Period? = none, cost: Cost = Cost {} }
 
 // The time from which a route's crew can leave again, either still on duty or after a rest.
 data Wait { until: Int, route: Size, is_rest: Bool }
@@ -174,17 +170,11 @@ fn Sweep.extended(self, previous: Size, step: Step) -> Route? {
   Route { duty, cost, .. } = @routes[previous]
   rules = @call.roster.rules
   flight = @call.roster.legs.at(step.leg).flight
-
-  // Unless the crew has rested, the wait for this leg is duty too.
-  so_far = if duty is some(period) and not rules.is_rest(period.end, flight.departs) {
-    period
-  } else {
-    Period { start: flight.departs, end: flight.departs }
-  }
-
+  so_far = duty_so_far(rules, duty, flight.departs)
   if flight.arrives - so_far.start > rules.max_duty { return none }
+
   Route {
-    last: Link { step, previous },
+    last: Link { leg: step, previous },
     duty: Period { start: so_far.start, end: flight.arrives },
     cost: Cost {
       wanted_credit: cost.wanted_credit - Int(not step.is_deadhead and step.leg == @call.wanted),
@@ -204,27 +194,20 @@ fn Sweep.offer(edit self, at: Size) {
 
 // Has a route's crew wait where it has landed.
 fn Sweep.wait(edit self, at: Size) {
-  Rules { min_connection, min_rest, .. } = @call.roster.rules
+  rules = @call.roster.rules
   landed = @routes[at].period().end
-  @waits.push(Wait { until: landed + min_connection, route: at, is_rest: false }, ends_first)
-  rested_at = landed + max(min_rest, min_connection)
-  @waits.push(Wait { until: rested_at, route: at, is_rest: true }, ends_first)
+  @waits.push(Wait { until: landed + rules.min_connection, route: at, is_rest: false }, ends_first)
+  @waits.push(Wait { until: landed + shortest_rest(rules), route: at, is_rest: true }, ends_first)
 }
 
-fn Sweep.trip(self, last: Size) -> Trip {
-  var steps = List<Step>(), at = last
-  while @routes[at].last is some(link) {
-    steps.push(link.step)
-    at = link.previous
-  }
-
-  steps.reverse()
-  (cost, home_at) = @routes[last].rank()
-  Trip { cost, home_at, steps }
+fn Sweep.trip(self, route: Size) -> Trip {
+  (cost, home_at) = @routes[route].rank()
+  Trip { cost, home_at, steps: legs_of(route, at => @routes[at].last) }
 }
 
 fn Call.airport_after(self, route: Route) -> Str {
-  if route.last is some(link) { @roster.legs.at(link.step.leg).flight.to } else { @base }
+  step = route.last?.leg else return @base
+  @roster.legs.at(step.leg).flight.to
 }
 
 fn Call.is_met_by(self, route: Route) -> Bool {
