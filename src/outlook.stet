@@ -43,6 +43,8 @@ pub Rank is Ordered
 
 pub fn Rank.plus(self, cost: Cost) -> Rank { Rank { cost: @cost.plus(cost), home_at: @home_at } }
 
+fn Rank.minus_duty(self, minutes: Int) -> Rank { @plus(Cost { added_duty: -minutes }) }
+
 // A leg that the crew can use. Airports are known by number here.
 pub data UsableLeg {
   step: Step,
@@ -148,6 +150,7 @@ pub fn Outlook.avoiding(edit self, view: Size, airport: Size) -> Size {
   @views.size - 1
 }
 
+// Works out every leg's ways for a crew that mustn't ride to these airports.
 fn Outlook.add_view(edit self, take avoided: List<Size>) {
   var spans = List.filled(@legs.size, Span {})
   var airports = List.filled(@departures.size, Airport {})
@@ -174,14 +177,23 @@ fn Outlook.add_view(edit self, take avoided: List<Size>) {
       }
     }
 
-    if not avoided.is_empty() and not leg.step.is_deadhead {
-      spans[at] = @views[full_view].spans[at]
-    } else if not avoided.has(leg.to) {
-      spans[at] = @add_ways(at, airports[leg.to])
-    }
+    spans[at] = @span_in_view(avoided, at, airports[leg.to])
   }
 
   @views.push(View { avoided, spans })
+}
+
+// Returns a leg's ways in the view that avoids these airports.
+fn Outlook.span_in_view(edit self, avoided: [Size], at: Size, there: Airport) -> Span {
+  is_full_view = avoided.is_empty()
+  is_flown = not @legs[at].step.is_deadhead
+
+  // A crew that has flown a leg may ride anywhere again, so the full view has its ways already.
+  if is_flown and not is_full_view { return @views[full_view].spans[at] }
+
+  // A ride to an avoided airport would close a circle, so it has no way home.
+  if avoided.has(@legs[at].to) { return Span {} }
+  @add_ways(at, there)
 }
 
 fn Outlook.choice(self, way: Size, wait: Cost) -> Choice {
@@ -206,10 +218,12 @@ fn Outlook.add_ways(edit self, at: Size, there: Airport) -> Span {
     @ways.push(Way { leg: at, next, onward, duty_end: leg.arrives })
   }
 
-  not_waited = Cost { added_duty: -leg.full_wait.plus(leg.cost).added_duty }
+  // Or the crew stays on duty. A choice is charged for a wait from minute 0, but this crew only
+  // waits from when it lands, so the time until then is taken off.
+  until_landing = leg.full_wait.added_duty + leg.cost.added_duty
   for choice in there.if_on_duty {
     if choice.duty_end - leg.departs > @rules.max_duty { break }
-    onward = choice.rank.plus(not_waited)
+    onward = choice.rank.minus_duty(until_landing)
     if best is some(rank) and rank <= onward { continue }
     @ways.push(Way { leg: at, next: choice.way, onward, duty_end: choice.duty_end })
   }
