@@ -1,5 +1,5 @@
-// A scheduler's review of a roster: the repairs and trips on offer, and what was decided about
-// them.
+// The desk holds a roster and the repairs and trips on offer, and carries out decisions on them.
+// `accept_best` and `call_out_best` decide for every crew at once.
 import idmap { Id }
 import ./repairs { Repair, Stale }
 import ./roster { Leg, Pairing, Refusal, Roster, Seat }

@@ -1,4 +1,4 @@
-// What's proved about the caller's seat lookup.
+// What's proved about the caller's seat lookup, and that an accept can be undone at once.
 //
 // A function that takes a lookup is proved for those that it's given, and the command's are simple
 // ones. So here the library is given a lookup that may say anything at any time, and one that
