@@ -13,7 +13,7 @@ pub type Desk {
   count: Size,  // how many repairs to offer for a pairing at a time
   offers: Map<Id<Pairing>, List<Repair>> = Map(),
   rejected: Map<Id<Pairing>, List<Repair>> = Map(),
-  wanted: Map<Id<Pairing>, Id<Leg>?> = Map(),  // the leg that each reserve's last call was for
+  wanted: Map<Id<Pairing>, Id<Leg>?> = Map(),  // the leg that each crew's offers have to fly
 }
   // Only a broken pairing or a reserve on call has offers. They're its own, and none has ever been
   // rejected.
@@ -45,7 +45,7 @@ pub fn Desk.retry(edit self, pairing: Id<Pairing>, is_available: readonly fn(Leg
   claim identical(@roster, old @roster)
 
   if not @roster.is_broken(pairing) { fail Refusal.not_broken }
-  @refill(pairing, is_available)
+  @refill(pairing, none, is_available)
 }
 
 // Replaces a reserve's offers with its best trips as things are now. If a leg is `wanted`, they all
@@ -63,19 +63,25 @@ pub fn Desk.call(
 
   if not @roster.is_on_call(reserve) { fail Refusal.not_on_call }
   if wanted is some(leg) and not @roster.legs.has(leg) { fail Refusal.no_such_leg }
-  @wanted[reserve] = wanted
-  @refill(reserve, is_available)
+  @refill(reserve, wanted, is_available)
 }
 
-fn Desk.refill(edit self, id: Id<Pairing>, is_available: readonly fn(Leg, Seat) -> Bool) {
+// Replaces a crew's offers, for a caller that knows that it's waiting. `wanted` is for a reserve.
+internal fn Desk.refill(
+  edit self,
+  id: Id<Pairing>,
+  wanted: Id<Leg>?,
+  is_available: readonly fn(Leg, Seat) -> Bool,
+) {
   proved require @roster.is_waiting(id)
   claim identical(@roster, old @roster)
 
+  @wanted[id] = wanted
   rejected = @rejected.get(id) else []
   @offers[id] = if @roster.is_broken(id) {
     search.best_repairs(@roster, id, @count, rejected, is_available)
   } else {
-    trips.best_trips(@roster, id, @wanted.get(id) else none, @count, rejected, is_available)
+    trips.best_trips(@roster, id, wanted, @count, rejected, is_available)
   }
 }
 
@@ -140,7 +146,7 @@ pub fn Desk.reject(
   repair = @offers_for(pairing).get(position) else fail NotOnOffer {}
   _ = @offers.swap_remove(pairing)  // A rejected repair mustn't be on offer, even for a moment.
   @rejected.get_or_insert(pairing, []).push(repair)
-  @refill(pairing, is_available)
+  @refill(pairing, @wanted.get(pairing) else none, is_available)
 }
 
 // Cancels another leg. That withdraws all offers, since any of them may have counted on it, and

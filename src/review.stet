@@ -3,7 +3,7 @@ import idmap { Id }
 import ./desk { Desk, NotOnOffer }
 import ./repairs { Stale }
 import ./report
-import ./roster { Leg, Pairing, Refusal, Roster }
+import ./roster { Leg, Pairing, Refusal, Roster, Seat }
 
 pub const usage =
   "accept PAIRING [N], reject PAIRING [N], retry PAIRING [without LEG...], undo NAME or done"
@@ -25,10 +25,7 @@ pub type Review {
 pub fn Review.new(take roster: Roster, count: Size) -> Review {
   broken = roster.broken_pairings()
   var desk = Desk.new(roster, count)
-  for pairing in broken {
-    desk.retry(pairing, (_, _) => true) catch _ { panic("the pairing is broken") }
-  }
-
+  for pairing in broken { desk.refill(pairing, none, (_, _) => true) }
   Review { desk }
 }
 
@@ -89,14 +86,14 @@ fn Review.accept(edit self, name: Str, number: Str) -> Text {
       and offer.pairing == pairing
       and repairs.is_made(old @desk.roster, @desk.roster, offer))
 
-  pairing = @waiting_crew(name)
-  position = @offer_position(pairing, number)
-  is_trip = @desk.roster.is_on_call(pairing)
-  @desk.accept(pairing, position, (_, _) => true) catch e {
+  id = @crew(name, "pairing")
+  position = position_of(number) else fail @not_on_offer(id, number)
+  is_trip = @desk.roster.is_on_call(id)
+  @desk.accept(id, position, (_, _) => true) catch e {
     reason = match e {
       Stale(stale) => "{stale}"
       Refusal(refusal) => "{refusal}"
-      NotOnOffer(_) => panic("the position was checked")
+      NotOnOffer(_) => fail @not_on_offer(id, number)
     }
 
     if is_trip {
@@ -117,7 +114,7 @@ fn Review.undo(edit self, name: Text) -> Text {
     identical(self, old self)
   }
 
-  id = @desk.roster.pairings.find(name) else fail Mistake { message: "there's no crew {name}" }
+  id = @crew(name, "crew")
   @desk.undo(id) catch refusal {
     :has_rider(_, rider) = refusal else fail Mistake { message: "{name} has no accept to undo" }
     state = if @desk.roster.pairings.at(id).status == :called_out {
@@ -130,78 +127,77 @@ fn Review.undo(edit self, name: Text) -> Text {
   }
 
   if @desk.roster.is_on_call(id) { return "{name} is on call again.\n" }
-  offers = @retry(name, []) catch _ { panic("the pairing is broken again") }
-  "{name} is broken again.\n{offers}"
+  "{name} is broken again.\n{@search(id, none, [])}"
 }
 
 fn Review.reject(edit self, name: Str, number: Str) -> Text {
-  pairing = @waiting_crew(name)
-  position = @offer_position(pairing, number)
-  avoided = @avoided.get(pairing) else []
-  @desk.reject(pairing, position, (leg, _) => not avoided.has(leg.name)) catch _ {
-    panic("the pairing and the position were checked")
-  }
-
-  @offers(pairing)
+  id = @crew(name, "pairing")
+  position = position_of(number) else fail @not_on_offer(id, number)
+  @desk.reject(id, position, @seat_lookup(id)) catch _ { fail @not_on_offer(id, number) }
+  @offers(id)
 }
 
-fn Review.retry(edit self, name: Str, leg_names: [Str]) -> Text {
-  pairing = @waiting_crew(name)
-  if @desk.roster.is_on_call(pairing) {
-    fail Mistake { message: "{name} is a reserve, so call it" }
-  }
-
-  avoided = @checked_leg_names(leg_names)
-  @desk.retry(pairing, (leg, _) => not avoided.has(leg.name)) catch _ {
-    panic("the pairing was checked")
-  }
-
-  @avoided[pairing] = avoided
-  @offers(pairing)
+fn Review.retry(edit self, name: Str, without: [Str]) -> Text {
+  id = @crew(name, "pairing")
+  if @desk.roster.is_on_call(id) { fail Mistake { message: "{name} is a reserve, so call it" } }
+  if not @desk.roster.is_broken(id) { fail @not_waiting(id) }
+  @search(id, none, @known_legs(without))
 }
 
-fn Review.call(edit self, name: Str, wanted_name: Str?, leg_names: [Str]) -> Text {
-  reserve = @reserve_on_call(name)
-  wanted = wanted_name.map(leg => @leg(leg))
-  avoided = @checked_leg_names(leg_names)
-  @desk.call(reserve, wanted, (leg, _) => not avoided.has(leg.name)) catch _ {
-    panic("the reserve and the leg were checked")
-  }
-
-  @avoided[reserve] = avoided
-  @offers(reserve)
-}
-
-fn Review.waiting_crew(self, name: Text) -> Id<Pairing> {
-  id = @desk.roster.pairings.find(name) else fail Mistake { message: "there's no pairing {name}" }
-  match @desk.roster.pairings.at(id).status {
-    :broken | :on_call => id
-    :as_planned | :repaired => fail Mistake { message: "{name} isn't broken" }
-    :called_out => fail Mistake { message: "{name} has been called out" }
-  }
-}
-
-fn Review.reserve_on_call(self, name: Text) -> Id<Pairing> {
-  id = @desk.roster.pairings.find(name) else fail Mistake { message: "there's no reserve {name}" }
+fn Review.call(edit self, name: Str, wanted: Str?, without: [Str]) -> Text {
+  id = @crew(name, "reserve")
   if not @desk.roster.pairings.at(id).is_reserve() {
     fail Mistake { message: "{name} isn't a reserve" }
   }
 
   if not @desk.roster.is_on_call(id) { fail Mistake { message: "{name} has been called out" } }
-  id
+  @search(id, wanted.map(leg => @leg(leg)), @known_legs(without))
+}
+
+// Replaces a crew's offers with ones that ride on none of these legs, and shows them.
+fn Review.search(edit self, id: Id<Pairing>, wanted: Id<Leg>?, take avoided: List<Text>) -> Text {
+  proved require @desk.roster.is_waiting(id)
+
+  @avoided[id] = avoided
+  @desk.refill(id, wanted, @seat_lookup(id))
+  @offers(id)
+}
+
+// Returns a lookup that allows any seat, unless its leg was in the crew's last `without`.
+fn Review.seat_lookup(self, id: Id<Pairing>) -> fn(Leg, Seat) -> Bool {
+  is_not_on(copy (@avoided.get(id) else []), _, _)
+}
+
+fn is_not_on(avoided: List<Text>, leg: Leg, _seat: Seat) -> Bool { not avoided.has(leg.name) }
+
+// Finds a crew by its name. If there's none, the mistake calls it this kind of crew.
+fn Review.crew(self, name: Text, kind: Str) -> Id<Pairing> {
+  @desk.roster.pairings.find(name) else fail Mistake { message: "there's no {kind} {name}" }
 }
 
 fn Review.leg(self, name: Text) -> Id<Leg> {
   @desk.roster.legs.find(name) else fail Mistake { message: "there's no leg {name}" }
 }
 
-fn Review.checked_leg_names(self, names: [Str]) -> List<Text> {
+fn Review.known_legs(self, names: [Str]) -> List<Text> {
   for name in names { _ = @leg(name) }
   names.map(name => copy name)
 }
 
-fn Review.offer_position(self, pairing: Id<Pairing>, number: Str) -> Size {
-  if number.to_int() is some(n) and 1 <= n <= @desk.offers_for(pairing).size { return n - 1 }
-  kind = if @desk.roster.is_on_call(pairing) { "trip" } else { "repair" }
-  fail Mistake { message: "{@desk.roster.pairings.at(pairing).name} has no {kind} {number}" }
+// The scheduler numbers the offers from 1.
+fn position_of(number: Str) -> Size? {
+  if number.to_int() is some(n) and n >= 1 { Size.of(n - 1) } else { none }
+}
+
+// Says why a crew has no offer with this number.
+fn Review.not_on_offer(self, id: Id<Pairing>, number: Str) -> Mistake {
+  if not @desk.roster.is_waiting(id) { return @not_waiting(id) }
+  kind = if @desk.roster.is_on_call(id) { "trip" } else { "repair" }
+  Mistake { message: "{@desk.roster.pairings.at(id).name} has no {kind} {number}" }
+}
+
+fn Review.not_waiting(self, id: Id<Pairing>) -> Mistake {
+  crew = @desk.roster.pairings.at(id)
+  state = if crew.status == :called_out { "has been called out" } else { "isn't broken" }
+  Mistake { message: "{crew.name} {state}" }
 }
