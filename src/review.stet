@@ -5,13 +5,6 @@ import ./repairs { Stale }
 import ./report
 import ./roster { Leg, Pairing, Refusal, Roster, Seat }
 
-pub const usage =
-  "accept PAIRING [N], reject PAIRING [N], retry PAIRING [without LEG...], undo NAME or done"
-
-const usage_with_reserves =
-  "accept NAME [N], reject NAME [N], retry PAIRING [without LEG...], open, "
-    + "call RESERVE [for LEG] [without LEG...], undo NAME or done"
-
 // A line that makes no sense, and so changes nothing.
 pub data Mistake { message: Text }
 
@@ -36,9 +29,20 @@ pub fn Review.all_offers(self) -> Text {
     + roster.reserves_on_call().map(id => "{report.heading(roster.pairings.at(id))}\n").join("")
 }
 
+// Lists what a scheduler can type.
 pub fn Review.usage(self) -> Str {
   has_reserves = @desk.roster.pairings.by_id.values.any(crew => crew.is_reserve())
-  if has_reserves { usage_with_reserves } else { usage }
+  if has_reserves { usage_with_reserves } else { usage_without_reserves }
+}
+
+// `usage` lends its text, so each form is worked out as the program is built.
+const usage_with_reserves = usage_line(true)
+const usage_without_reserves = usage_line(false)
+
+fn usage_line(has_reserves: Bool) -> Text {
+  crew = if has_reserves { "NAME" } else { "PAIRING" }
+  calls = if has_reserves { "open, call RESERVE [for LEG] [without LEG...], " } else { "" }
+  "accept {crew} [N], reject {crew} [N], retry PAIRING [without LEG...], {calls}undo NAME or done"
 }
 
 fn Review.offers(self, pairing: Id<Pairing>) -> Text {

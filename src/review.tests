@@ -85,7 +85,7 @@ test "a repair that another has spoiled is refused with the reason" {
 test "a line that makes no sense is a mistake" {
   var review = start()
   expect review.decide(each("accept", "yes A", "retry A without", "accept A 1 2")) fails Mistake {
-    message: "expected {usage}",
+    message: "expected {usage_without_reserves}",
   }
 
   number = each("0", "2", "-1", "x")
@@ -294,4 +294,22 @@ test "an undo with nothing to take back is a mistake" {
   )
   expect review.decide(line) fails Mistake { message }
   expect review.usage().contains("undo NAME")
+}
+
+test "the usage line mentions calls on a day with reserves" {
+  expect Review.new(day(two_reserves), 1).usage()
+    == "accept NAME [N], reject NAME [N], retry PAIRING [without LEG...], open, "
+      + "call RESERVE [for LEG] [without LEG...], undo NAME or done"
+}
+
+test "a line that's wrong about both its crew and a leg is refused for the crew" {
+  var review = Review.new(day(one_way_home), 1)
+  _ = review.decide("accept B")
+  (line, message) = each(
+    ("retry B without x", "B isn't broken"),
+    ("retry R without x", "R is a reserve, so call it"),
+    ("call A for x", "A isn't a reserve"),
+    ("{each("accept", "reject")} B x", "B isn't broken"),
+  )
+  expect review.decide(line) fails Mistake { message }
 }
