@@ -155,6 +155,7 @@ fn Outlook.add_view(edit self, take avoided: List<Size>) {
   var spans = List.filled(@legs.size, Span {})
   var airports = List.filled(@departures.size, Airport {})
   rest = shortest_rest(@rules)
+  is_full_view = avoided.is_empty()
 
   // These are the first legs that a crew could take after the leg in hand, and after a rest too.
   var connecting = @legs.size, rested = @legs.size
@@ -177,23 +178,21 @@ fn Outlook.add_view(edit self, take avoided: List<Size>) {
       }
     }
 
-    spans[at] = @span_in_view(avoided, at, airports[leg.to])
+    if not is_full_view {
+      // A crew that has flown a leg may ride anywhere again, so the full view has its ways already.
+      if not leg.step.is_deadhead {
+        spans[at] = @views[full_view].spans[at]
+        continue
+      }
+
+      // A ride to an avoided airport would close a circle, so its span stays empty.
+      if avoided.has(leg.to) { continue }
+    }
+
+    spans[at] = @add_ways(at, airports[leg.to])
   }
 
   @views.push(View { avoided, spans })
-}
-
-// Returns a leg's ways in the view that avoids these airports.
-fn Outlook.span_in_view(edit self, avoided: [Size], at: Size, there: Airport) -> Span {
-  is_full_view = avoided.is_empty()
-  is_flown = not @legs[at].step.is_deadhead
-
-  // A crew that has flown a leg may ride anywhere again, so the full view has its ways already.
-  if is_flown and not is_full_view { return @views[full_view].spans[at] }
-
-  // A ride to an avoided airport would close a circle, so it has no way home.
-  if avoided.has(@legs[at].to) { return Span {} }
-  @add_ways(at, there)
 }
 
 fn Outlook.choice(self, way: Size, wait: Cost) -> Choice {
