@@ -5,16 +5,13 @@ import ./desk { Desk }
 import ./model {
   Plan, Shape, all_ways, expect_best_offers, expect_rules_hold, is_on_sale, plans, random_day,
 }
-import ./repairs { Repair, Step }
+import ./repairs { Repair }
 import ./roster { Booking, Pairing, Roster, Segment }
+import ./samples { steps_of }
 
 // Returns the segments that a pairing has gained.
 fn added_segments(before: Roster, after: Roster, id: Id<Pairing>) -> List<Segment> {
   copy after.pairings.at(id).segments[before.pairings.at(id).segments.size..]
-}
-
-pub fn steps_of(segments: [Segment]) -> List<Step> {
-  segments.map(segment => Step { leg: segment.leg, is_deadhead: segment.seat is not none })
 }
 
 // Goes through the pairings in their turns, and expects `after` to give each a repair that's the

@@ -1,17 +1,15 @@
 import ./duty { Minutes }
-import ./samples { expect_same_roster }
-
-fn Roster.leg(self, name: Text) -> Id<Leg> { @legs.find(name) else panic("no leg {name}") }
+import ./samples { expect_same_roster, leg_named }
 
 fn Roster.seat(self, leg: Text, name: Str) -> Id<Seat> {
-  @find_seat(@leg(leg), name) else panic("no seat {name}")
+  @find_seat(leg_named(self, leg), name) else panic("no seat {name}")
 }
 
 // Turns "out back/1A" into bookings to fly the leg `out`, and to ride in seat 1A of `back`.
 fn Roster.bookings(self, text: Str) -> List<Booking> {
   text.words().map(word => match word.cut('/') {
     (leg, some(seat)) => Booking.ride(@seat(leg, seat))
-    (leg, none) => Booking.fly(@leg(leg))
+    (leg, none) => Booking.fly(leg_named(self, leg))
   })
 }
 
@@ -42,8 +40,8 @@ test "a pairing holds the legs that it flies and the seats that it rides in" {
   var roster = sample()
   pairing = roster.plan("A", "out back/1B")
   expect roster.pairings.at(pairing).status == :as_planned
-  expect roster.legs.at(roster.leg("out")).crew == :assigned(Place { pairing, position: 0 })
-  expect roster.legs.at(roster.leg("back")).crew == :elsewhere
+  expect roster.legs.at(leg_named(roster, "out")).crew == :assigned(Place { pairing, position: 0 })
+  expect roster.legs.at(leg_named(roster, "back")).crew == :elsewhere
   expect roster.seats.at(roster.seat("back", "1B")).rider == Place { pairing, position: 1 }
 }
 
@@ -66,7 +64,7 @@ test "a name can be used once" {
   var roster = sample()
   _ = roster.plan("A", "out back")
   expect roster.plan("A", "out/1A back/1A") fails Refusal.name_in_use
-  expect roster.add_seat(roster.leg("out"), "1A") fails Refusal.name_in_use
+  expect roster.add_seat(leg_named(roster, "out"), "1A") fails Refusal.name_in_use
   expect roster.add_leg("out", Flight {
     from: "A",
     to: "B",
@@ -84,10 +82,10 @@ test "a cancellation cuts off the crew and the riders, and frees what came later
   flying = roster.plan("A", "out west east back/1A")
   riding = roster.plan("B", "out/1A west/1A east/1A back")
   riding_later = roster.plan("C", "out/1B back/1B")
-  _ = roster.add_seat(roster.leg("out"), "1C")
+  _ = roster.add_seat(leg_named(roster, "out"), "1C")
   _ = roster.add_leg("early", Flight { from: "DEN", to: "ORD", departs: 130, arrives: 200 })
   unaffected = roster.plan("D", "out/1C early")
-  west = roster.leg("west")
+  west = leg_named(roster, "west")
   roster.cancel(west)
 
   for pairing in [flying, riding, riding_later] {
@@ -96,8 +94,8 @@ test "a cancellation cuts off the crew and the riders, and frees what came later
 
   expect roster.pairings.at(unaffected).status == :as_planned
   expect roster.leg_names(unaffected) == "out early"
-  expect roster.legs.at(roster.leg("east")).crew == :stranded(flying)
-  expect roster.legs.at(roster.leg("back")).crew == :stranded(riding)
+  expect roster.legs.at(leg_named(roster, "east")).crew == :stranded(flying)
+  expect roster.legs.at(leg_named(roster, "back")).crew == :stranded(riding)
   expect roster.seats.at(roster.seat("back", "1A")).rider is none
   expect roster.legs.find("west") is none and roster.seats.size() == 9
   expect roster.cancel(west) fails Refusal.no_such_leg
@@ -106,7 +104,7 @@ test "a cancellation cuts off the crew and the riders, and frees what came later
 test "the earliest cancellation is the break, in whichever order they come" {
   var roster = sample()
   pairing = roster.plan("A", "out west east back")
-  for name in each(["west", "back"], ["back", "west"]) { roster.cancel(roster.leg(name)) }
+  for name in each(["west", "back"], ["back", "west"]) { roster.cancel(leg_named(roster, name)) }
   expect roster.leg_names(pairing) == "out"
 }
 
@@ -114,7 +112,7 @@ test "a broken pairing is completed by a deadhead or by another's stranded leg" 
   var roster = sample()
   first = roster.plan("A", "out west east back/1A")
   second = roster.plan("B", "out/1A west/1A east/1A back")
-  roster.cancel(roster.leg("west"))
+  roster.cancel(leg_named(roster, "west"))
 
   expect roster.complete(first, roster.bookings("back/1A")) fails Refusal.no_crew("back")
   roster.complete(first, roster.bookings("back"))
@@ -131,7 +129,7 @@ test "a broken pairing is completed by a deadhead or by another's stranded leg" 
 test "a completion has to be legal, and can't fly a leg that has a crew elsewhere" {
   var roster = sample()
   pairing = roster.plan("A", "out west east back/1A")
-  roster.cancel(roster.leg("west"))
+  roster.cancel(leg_named(roster, "west"))
 
   expect roster.complete(pairing, []) fails Refusal.illegal(:ends_away)
   expect roster.complete(pairing, roster.bookings("east")) fails Refusal.illegal(:wrong_airport(1))
@@ -144,7 +142,7 @@ test "a completion has to be legal, and can't fly a leg that has a crew elsewher
 
 test "the id of a cancelled leg, or of one of its seats, can't be used again" {
   var roster = sample()
-  leg = roster.leg("back")
+  leg = leg_named(roster, "back")
   plans = [roster.bookings("out back"), roster.bookings("out back/1A")]
   roster.cancel(leg)
   expect roster.add_seat(leg, "1C") fails Refusal.no_such_leg
@@ -155,7 +153,7 @@ test "the id of a cancelled leg, or of one of its seats, can't be used again" {
 test "a new pairing can't ride on a leg that has no crew, until another flies it" {
   var roster = sample()
   flying = roster.plan("A", "out west east back")
-  roster.cancel(roster.leg("west"))
+  roster.cancel(leg_named(roster, "west"))
   expect roster.plan("B", "out/1A back/1A") fails Refusal.no_crew("back")
 
   roster.complete(flying, roster.bookings("back"))
@@ -164,7 +162,7 @@ test "a new pairing can't ride on a leg that has no crew, until another flies it
 
 test "a leg stays its first pairing's own, though later ones were planned to fly it" {
   var roster = sample()
-  back = roster.leg("back")
+  back = leg_named(roster, "back")
   var crews = List<Id<Pairing>>()
   for name in ["A", "B", "C"] {
     leg = roster.add_leg(name, Flight { from: "ORD", to: "DEN", departs: 0, arrives: 100 })
@@ -185,11 +183,11 @@ test "a completion may be just as late as the limit allows, counted from the ori
     _ = roster.add_seat(leg, "1A")
   }
 
-  roster.cancel(roster.leg("back"))
+  roster.cancel(leg_named(roster, "back"))
   expect roster.complete(pairing, roster.bookings("over/1A")) fails Refusal.too_late
   roster.complete(pairing, roster.bookings("due/1A"))
 
-  roster.cancel(roster.leg("due"))
+  roster.cancel(leg_named(roster, "due"))
   expect roster.complete(pairing, roster.bookings("over/1A")) fails Refusal.too_late
 }
 
@@ -197,7 +195,7 @@ test "a completion may be just as late as the limit allows, counted from the ori
 fn with_reserve(from: Minutes = 0, until: Minutes = 400) -> (Roster, Id<Pairing>) {
   var roster = sample(max_late: 0)
   _ = roster.plan("A", "out west east back")
-  roster.cancel(roster.leg("west"))
+  roster.cancel(leg_named(roster, "west"))
   leg = roster.add_leg("direct", Flight { from: "ORD", to: "SFO", departs: 10, arrives: 200 })
   _ = roster.add_seat(leg, "1A")
   reserve = roster.add_reserve("R", "ORD", Window { from, until })
@@ -238,8 +236,9 @@ test "a made-up trip is refused if it flies nothing, or breaks a pairing's rules
 test "a reserve that loses its first flight is on call again" {
   var (roster, reserve) = with_reserve()
   roster.complete(reserve, roster.bookings("direct/1A east back"))
-  roster.cancel(roster.leg("direct"))
-  expect roster.is_on_call(reserve) and roster.legs.at(roster.leg("back")).crew is :stranded(_)
+  roster.cancel(leg_named(roster, "direct"))
+  expect roster.is_on_call(reserve)
+    and roster.legs.at(leg_named(roster, "back")).crew is :stranded(_)
 
   roster.complete(reserve, roster.bookings("out/1A back"))
   expect roster.pairings.at(reserve).planned_duty == [Period { start: 0, end: 400 }]
@@ -253,13 +252,13 @@ test "a reserve that loses a later flight is broken, and is held to UNTIL and no
     _ = roster.add_seat(leg, "1A")
   }
 
-  roster.cancel(roster.leg("back"))
+  roster.cancel(leg_named(roster, "back"))
   expect roster.is_broken(reserve) and roster.leg_names(reserve) == "out"
   expect roster.complete(reserve, roster.bookings("over/1A")) fails Refusal.outside_window
   roster.complete(reserve, roster.bookings("due/1A"))
   expect roster.pairings.at(reserve).status == :repaired
 
-  roster.cancel(roster.leg("out"))
+  roster.cancel(leg_named(roster, "out"))
   expect roster.is_on_call(reserve)
 }
 
@@ -270,7 +269,7 @@ fn with_two_stranded() -> (Roster, Id<Pairing>, Id<Pairing>) {
   _ = roster.add_seat(leg, "1A")
   a = roster.plan("A", "out west/1A east/1A back/1A")
   b = roster.plan("B", "out/1A west east back")
-  roster.cancel(roster.leg("west"))
+  roster.cancel(leg_named(roster, "west"))
   (roster, a, b)
 }
 
@@ -287,7 +286,7 @@ test "an undo puts a reserve on call again, with the plan that it had" {
   var (roster, reserve) = with_reserve(0, 500)
   if each(false, true) {
     roster.complete(reserve, roster.bookings("direct/1A east back"))
-    roster.cancel(roster.leg("direct"))
+    roster.cancel(leg_named(roster, "direct"))
   }
 
   before = copy roster
@@ -336,7 +335,7 @@ test "a pairing as planned has nothing to undo, and its ride stops an undo too" 
 test "any cancellation makes the earlier accepts final, unless it's refused" {
   var (roster, a, b) = with_two_stranded()
   roster.complete(a, roster.bookings("home/1A"))
-  unused = roster.leg("late")
+  unused = leg_named(roster, "late")
   roster.cancel(unused)
   roster.complete(b, roster.bookings("back"))
   expect roster.cancel(unused) fails Refusal.no_such_leg

@@ -1,13 +1,16 @@
 // Helpers that the tests share.
 import idmap { Id }
 import ./day_file
-import ./repairs { Repair }
-import ./roster { Leg, Pairing, Roster, Seat }
+import ./repairs { Repair, Step }
+import ./roster { Leg, Pairing, Roster, Seat, Segment }
 
 // Loads a day with 30-minute connections, 10-hour duty periods and 10-hour rests.
 pub fn day(lines: Str) -> Roster {
   day_file.load("min_connection 30\nmax_duty 600\nmin_rest 600\n{lines}")
 }
+
+// Declares a leg that has one deadhead seat.
+pub fn seated(name: Str, flight: Str) -> Text { "leg {name} {flight}\nseats {name} 1A\n" }
 
 pub fn any_seat(_leg: Leg, _seat: Seat) -> Bool { true }
 
@@ -17,6 +20,10 @@ pub fn leg_named(roster: Roster, name: Text) -> Id<Leg> {
 
 pub fn pairing_named(roster: Roster, name: Text) -> Id<Pairing> {
   roster.pairings.find(name) else panic("no pairing {name}")
+}
+
+pub fn steps_of(segments: [Segment]) -> List<Step> {
+  segments.map(segment => Step { leg: segment.leg, is_deadhead: segment.seat is not none })
 }
 
 pub fn expect_same_roster(roster: Roster, expected: Roster) {

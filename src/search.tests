@@ -1,7 +1,7 @@
 import random { Rng }
 import ./duty { Flight }
 import ./model { Shape, all_ways, is_on_sale, plans, random_day }
-import ./samples { any_seat, day, leg_named, pairing_named, summary, two_stranded }
+import ./samples { any_seat, day, leg_named, pairing_named, seated, summary, two_stranded }
 
 // Returns the best repairs of the pairing A, as `summary` describes them.
 fn offers(lines: Str, count: Size = 9) -> List<Text> {
@@ -19,9 +19,6 @@ const stranded = """
   cancel lost
 
   """
-
-// Declares a leg that has one deadhead seat.
-fn seated(name: Str, flight: Str) -> Text { "leg {name} {flight}\nseats {name} 1A\n" }
 
 test "a deadhead home needs a seat, a connection and room in the duty period" {
   expect offers(stranded + "leg full DEN ORD 09:00 11:00") == []

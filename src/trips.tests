@@ -1,8 +1,5 @@
 import ./clock
-import ./samples { any_seat, day, leg_named, pairing_named, summary }
-
-// Declares a leg that has one deadhead seat.
-fn seated(name: Str, flight: Str) -> Text { "leg {name} {flight}\nseats {name} 1A\n" }
+import ./samples { any_seat, day, leg_named, pairing_named, seated, summary }
 
 // Declares a leg that has no crew, since the other legs of its pairing are cancelled.
 fn uncrewed(name: Str, flight: Str) -> Text {

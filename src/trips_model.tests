@@ -3,7 +3,6 @@ import idmap { Id }
 import random { Rng }
 import ./desk { Desk }
 import ./cancel_model { pairings_after }
-import ./desk_model { steps_of }
 import ./duty { Window }
 import ./model {
   Plan, Shape, Way, all_ways, duty_minutes, expect_best_offers, expect_rules_hold, is_on_sale,
@@ -11,6 +10,7 @@ import ./model {
 }
 import ./repairs { Repair, Step }
 import ./roster { Leg, Pairing, Roster, flights_of }
+import ./samples { steps_of }
 import ./trips
 
 // Returns every trip that begins with these steps. Its rank is the legs that it flies (negated),
