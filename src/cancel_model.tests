@@ -1,9 +1,10 @@
-// Compares cancellation with a plain model, on the random days of model.tests.
+// Compares cancellation with a plain model, on random days.
 import idmap { Id }
 import random { Rng }
 import ./desk { Desk }
 import ./duty { Window }
-import ./model { Shape, expect_rules_hold, is_on_sale, random_day }
+import ./model { expect_rules_hold }
+import ./random_days { Shape, is_on_sale, random_day }
 import ./report
 import ./roster { Leg, Pairing, Roster, Segment }
 import ./samples { leg_named }

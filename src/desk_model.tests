@@ -2,9 +2,8 @@
 import idmap { Id }
 import random { Rng }
 import ./desk { Desk }
-import ./model {
-  Plan, Shape, all_ways, expect_best_offers, expect_rules_hold, is_on_sale, plans, random_day,
-}
+import ./model { Plan, all_ways, expect_best_offers, expect_rules_hold, plans }
+import ./random_days { Shape, is_on_sale, random_day }
 import ./repairs { Repair }
 import ./roster { Booking, Pairing, Roster, Segment }
 import ./samples { steps_of }

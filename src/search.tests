@@ -1,6 +1,7 @@
 import random { Rng }
 import ./duty { Flight }
-import ./model { Shape, all_ways, is_on_sale, plans, random_day }
+import ./model { all_ways, plans }
+import ./random_days { Shape, is_on_sale, random_day }
 import ./samples { any_seat, day, leg_named, pairing_named, seated, summary, two_stranded }
 
 // Returns the best repairs of the pairing A, as `summary` describes them.

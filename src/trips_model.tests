@@ -3,11 +3,8 @@ import idmap { Id }
 import random { Rng }
 import ./desk { Desk }
 import ./cancel_model { pairings_after }
-import ./duty { Window }
-import ./model {
-  Plan, Shape, Way, all_ways, duty_minutes, expect_best_offers, expect_rules_hold, is_on_sale,
-  random_day,
-}
+import ./model { Plan, Way, all_ways, duty_minutes, expect_best_offers, expect_rules_hold }
+import ./random_days { Shape, is_on_sale, stormy_day }
 import ./repairs { Repair, Step }
 import ./roster { Leg, Pairing, Roster, flights_of }
 import ./samples { steps_of }
@@ -54,24 +51,6 @@ fn trip_by(id: Id<Pairing>, way: Way) -> Repair {
 fn flies(way: Way, wanted: Id<Leg>?) -> Bool {
   leg = wanted else return true
   way.steps.has(Step { leg, is_deadhead: false })
-}
-
-// Returns a day with three reserves, on which many pairings have lost their first leg.
-pub fn stormy_day(edit rng: Rng, shape: Shape) -> Roster {
-  var roster = random_day(edit rng, shape)
-  for id in roster.pairings.by_id.ids() {
-    if rng.chance(0.6) and roster.pairings.at(id).segments.first() is some(first) {
-      roster.cancel(first.leg)
-    }
-  }
-
-  for number in 0..3 {
-    from = rng.below(8)
-    window = Window { from, until: from + rng.between(12, 32) }
-    _ = roster.add_reserve("R{number}", if rng.chance(0.5) { "ORD" } else { "DEN" }, window)
-  }
-
-  roster
 }
 
 // Returns no leg, one that has no crew, and one that may have.

@@ -3,10 +3,10 @@
 import idmap { Id }
 import random { Rng }
 import ./desk { Desk }
-import ./model { Shape, expect_rules_hold, is_on_sale }
+import ./model { expect_rules_hold }
+import ./random_days { Shape, is_on_sale, stormy_day }
 import ./roster { Booking, Leg, Pairing, Refusal, Roster }
 import ./samples { expect_same_roster }
-import ./trips_model { stormy_day }
 
 data Accepted { crew: Id<Pairing>, bookings: List<Booking> }
 
