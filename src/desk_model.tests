@@ -2,7 +2,7 @@
 import idmap { Id }
 import random { Rng }
 import ./desk { Desk }
-import ./model { Plan, all_ways, expect_best_offers, expect_rules_hold, plans }
+import ./model { Plan, all_repairs, expect_best_offers, expect_rules_hold, plans }
 import ./random_days { Shape, is_on_sale, random_day }
 import ./repairs { Repair }
 import ./roster { Booking, Pairing, Roster, Segment }
@@ -17,7 +17,7 @@ fn added_segments(before: Roster, after: Roster, id: Id<Pairing>) -> List<Segmen
 // model's best at that point, and to have no other change.
 fn expect_best_were_accepted(before: Roster, after: Roster, planned: Map<Id<Pairing>, Plan>) {
   turns = before.broken_pairings().sorted_by(id => {
-    choices = min(all_ways(before, id, planned[id], []).size, 2)
+    choices = min(all_repairs(before, id, planned[id]).size, 2)
     (before.pairings.at(id).is_at_base(), choices)
   })
 
@@ -25,10 +25,10 @@ fn expect_best_were_accepted(before: Roster, after: Roster, planned: Map<Id<Pair
   for _round in turns {
     for id in turns {
       if not roster.is_broken(id) { continue }
-      ways = all_ways(roster, id, planned[id], [])
-      best = ways.min_by(way => way.rank) else continue
+      ways = all_repairs(roster, id, planned[id])
+      best = ways.first() else continue
       added = added_segments(before, after, id)
-      expect ways.any(way => way.steps == steps_of(added) and way.rank == best.rank)
+      expect ways.any(way => way.offer.steps == steps_of(added) and way.rank == best.rank)
 
       var bookings = List<Booking>()
       for segment in added {
@@ -61,7 +61,7 @@ test "accept_best gives each crew its best repair, until none has one" (seed: u6
       expect_rules_hold(roster)
       expect_best_were_accepted(before, roster, planned)
       for id, plan in planned {
-        if roster.is_broken(id) { expect all_ways(roster, id, plan, []).is_empty() }
+        if roster.is_broken(id) { expect all_repairs(roster, id, plan).is_empty() }
         if roster.is_broken(id) or not before.is_broken(id) {
           expect roster.pairings.at(id) == before.pairings.at(id)
         }
@@ -91,15 +91,15 @@ fn Session.reject(edit self, id: Id<Pairing>, position: Size) {
 }
 
 fn Session.expect_fresh_offers(self, id: Id<Pairing>) {
-  ways = all_ways(@desk.roster, id, @planned[id], [], @full)
-  expect_best_offers(@desk.roster, id, @desk.offers_for(id), @count, @rejected, ways)
+  ways = all_repairs(@desk.roster, id, @planned[id], @full)
+  expect_best_offers(@desk.offers_for(id), @count, @rejected, ways)
 }
 
 // The offer may be an old one. It has to be accepted just if the model still has it.
 fn Session.accept(edit self, id: Id<Pairing>, position: Size) {
   before = copy @desk.roster
   steps = copy @desk.offers_for(id)[position].steps
-  is_open = all_ways(before, id, @planned[id], [], @full).any(way => way.steps == steps)
+  is_open = all_repairs(before, id, @planned[id], @full).any(way => way.offer.steps == steps)
   @desk.accept(
     id,
     position,

@@ -54,57 +54,106 @@ fn flights(roster: Roster, pairing: Pairing) -> List<Flight> {
   pairing.segments.map(segment => roster.legs.at(segment.leg).flight)
 }
 
-// What a repair is ranked by: added duty, deadheads, the pairing's own legs and the time it's home.
-pub data Way { steps: List<Step>, rank: (Int, Int, Int, Int) }
+// A repair or a trip, and what it's ranked by. Lower is better.
+pub data Way { offer: Repair, rank: (Int, Int, Int, Int) }
 
-// Returns every repair that begins with these steps. `full` names legs on which the lookup allows
-// no seat.
-pub fn all_ways(
+// Returns every repair of a broken pairing, best first. Its rank is its added duty, its deadheads,
+// the pairing's own legs (negated) and the time it's home. `full` names legs on which the lookup
+// allows no seat.
+pub fn all_repairs(roster: Roster, id: Id<Pairing>, planned: Plan, full: [Text] = []) -> List<Way> {
+  repairs_after([], roster, id, planned, free_steps(roster, full)).sorted_by(way => way.rank)
+}
+
+// Returns every repair that begins with these steps.
+fn repairs_after(
+  steps: List<Step>,
   roster: Roster,
   id: Id<Pairing>,
   planned: Plan,
-  steps: List<Step>,
-  full: [Text] = [],
+  free: [Step],
 ) -> List<Way> {
   pairing = roster.pairings.at(id)
   trip = flights(roster, pairing) + steps.map(step => roster.legs.at(step.leg).flight)
   minutes = duty_minutes(roster.rules, pairing.base, trip) else return []
+  if ends_in_circle(roster, steps) { return [] }
   if trip.first() is some(first)
       and pairing.segments.is_empty()
       and first.departs < planned.minutes[0] {
     return []
   }
 
-  // Deadheads in a row mustn't come back to an airport.
-  for at in reverse 0..steps.size {
-    if not steps[at].is_deadhead { break }
-    if roster.legs.at(steps[at].leg).flight.from == trip[trip.size - 1].to { return [] }
-  }
-
   var ways = List<Way>()
   if trip.last() is some(last)
       and last.to == pairing.base
       and is_in_time(roster.rules, pairing, planned, last) {
-    added = minutes.count(minute => not planned.minutes.has(minute))
+    added_duty = minutes.count(minute => not planned.minutes.has(minute))
+    deadheads = steps.count(step => step.is_deadhead)
     own = steps.count(step => is_own(roster, id, planned, step.leg))
-    ways.push(Way {
-      steps,
-      rank: (added, steps.count(step => step.is_deadhead), -own, last.arrives),
-    })
+    offer = Repair { pairing: id, kept: pairing.segments.size, steps, added_duty, deadheads }
+    ways.push(Way { offer, rank: (added_duty, deadheads, -own, last.arrives) })
   }
 
-  for leg in roster.legs.by_id.ids() {
-    is_deadhead = roster.legs.at(leg).crew is not :stranded(_)
-    if is_deadhead and full.has(roster.legs.at(leg).name) { continue }
-    seats = roster.cabins.members_of(leg).map(seat => roster.seats.at(seat))
-    if is_deadhead and not seats.any(seat => seat.rider is none and seat.name != "sold") {
-      continue
-    }
-
-    ways.append(all_ways(roster, id, planned, steps + [Step { leg, is_deadhead }], full))
+  for step in free {
+    ways.append(repairs_after(steps + [step], roster, id, planned, free))
   }
 
   ways
+}
+
+// Returns every trip of a reserve that flies any `wanted` leg, best first. Its rank is the legs
+// that it flies (negated), its deadheads, its minutes on duty and the time it's home.
+pub fn all_trips(
+  roster: Roster,
+  id: Id<Pairing>,
+  wanted: Id<Leg>? = none,
+  full: [Text] = [],
+) -> List<Way> {
+  ways = trips_after([], roster, id, free_steps(roster, full)).sorted_by(way => way.rank)
+  leg = wanted else return ways
+  ways.filter(way => way.offer.steps.has(Step { leg, is_deadhead: false }))
+}
+
+// Returns every trip that begins with these steps.
+fn trips_after(steps: List<Step>, roster: Roster, id: Id<Pairing>, free: [Step]) -> List<Way> {
+  reserve = roster.pairings.at(id)
+  window = reserve.window else panic("it's a reserve")
+  trip = steps.map(step => roster.legs.at(step.leg).flight)
+  minutes = duty_minutes(roster.rules, reserve.base, trip) else return []
+  if ends_in_circle(roster, steps) { return [] }
+  if minutes.any(minute => minute < window.from or minute >= window.until) { return [] }
+
+  var ways = List<Way>()
+  deadheads = steps.count(step => step.is_deadhead)
+  flown = steps.size - deadheads
+  if trip.last() is some(last) and last.to == reserve.base and flown > 0 {
+    offer = Repair { pairing: id, kept: 0, steps, added_duty: minutes.size, deadheads }
+    ways.push(Way { offer, rank: (-flown, deadheads, minutes.size, last.arrives) })
+  }
+
+  for step in free { ways.append(trips_after(steps + [step], roster, id, free)) }
+  ways
+}
+
+// A crew can fly any leg that has no crew, and ride on any other that has a seat for it.
+fn free_steps(roster: Roster, full: [Text]) -> List<Step> {
+  roster.legs.by_id.ids().filter_map(leg => {
+    if roster.legs.at(leg).crew is :stranded(_) { return Step { leg, is_deadhead: false } }
+    seats = roster.cabins.members_of(leg).map(seat => roster.seats.at(seat))
+    if full.has(roster.legs.at(leg).name) { return none }
+    if not seats.any(seat => seat.rider is none and seat.name != "sold") { return none }
+    Step { leg, is_deadhead: true }
+  })
+}
+
+// True if the deadheads in a row at the end of these steps come back to an airport.
+fn ends_in_circle(roster: Roster, steps: [Step]) -> Bool {
+  last = steps.last() else return false
+  for step in reverse steps {
+    if not step.is_deadhead { break }
+    if roster.legs.at(step.leg).flight.from == roster.legs.at(last.leg).flight.to { return true }
+  }
+
+  false
 }
 
 pub fn expect_rules_hold(roster: Roster) {
@@ -135,54 +184,41 @@ pub fn expect_rules_hold(roster: Roster) {
   expect roster.seats.values.count(seat => seat.rider is not none) == ridden.size
 }
 
-// Checks a pairing's repairs against the model's, and returns them.
+// Checks the whole list of a pairing's repairs and some short ones, and returns the whole list.
 fn checked_repairs(roster: Roster, id: Id<Pairing>, planned: Plan) -> List<Repair> {
-  ways = all_ways(roster, id, planned, []).sorted_by(way => way.rank)
-  way_of = Map.of(ways, way => (way.steps, way))
-  found = search.best_repairs(roster, id, ways.size + 1, [], is_on_sale)
-  expect found.map(repair => way_of[repair.steps].rank) == ways.map(way => way.rank)
-  expect Set.of(found.map(repair => repair.steps)).size == ways.size
-  for repair in found {
-    (added_duty, deadheads, _, _) = way_of[repair.steps].rank
-    expect repair.added_duty == added_duty and repair.deadheads == deadheads
-  }
+  ways = all_repairs(roster, id, planned)
+  found = checked_search(roster, id, ways.size + 1, [], ways)
 
   // A short list is where the search drops routes.
   for count in 1..=3 {
     for rejected in 0..=min(2, found.size) {
-      best = search.best_repairs(roster, id, count, found[..rejected], is_on_sale)
-      expect best.map(repair => way_of[repair.steps].rank)
-        == ways[rejected..].first_items(count).map(way => way.rank)
+      _ = checked_search(roster, id, count, found[..rejected], ways)
     }
   }
 
   found
 }
 
-// Checks all that the search promises of a list of up to `count` offers. `ways` are the model's.
-pub fn expect_best_offers(
+// Returns the search's offers, which have to be the best of the model's ways.
+fn checked_search(
   roster: Roster,
   id: Id<Pairing>,
-  offers: [Repair],
   count: Size,
   rejected: [Repair],
   ways: [Way],
-) {
-  way_of = Map.of(ways, way => (way.steps, way))
-  for offer in offers {
-    expect way_of.has(offer.steps) and not rejected.has(offer)
-    expect offer == repair_by(roster, id, way_of[offer.steps])
-  }
-
-  open = ways.filter(way => not rejected.has(repair_by(roster, id, way)))
-  expect offers.map(offer => way_of[offer.steps].rank)
-    == open.map(way => way.rank).sorted().first_items(count)
-  expect Set.of(offers.map(offer => offer.steps)).size == offers.size
+) -> List<Repair> {
+  offers = search.best_repairs(roster, id, count, rejected, is_on_sale)
+  expect_best_offers(offers, count, rejected, ways)
+  offers
 }
 
-fn repair_by(roster: Roster, id: Id<Pairing>, way: Way) -> Repair {
-  kept = roster.pairings.at(id).segments.size
-  Repair { pairing: id, kept, steps: way.steps, added_duty: way.rank.0, deadheads: way.rank.1 }
+// Expects the offers to be exactly the best `count` of the model's ways that aren't rejected, each
+// rightly costed and there just once. Ways that tie may come in any order.
+pub fn expect_best_offers(offers: [Repair], count: Size, rejected: [Repair], ways: [Way]) {
+  left = ways.filter(way => not rejected.has(way.offer))
+  rank_of = Map.of(left, way => (way.offer, way.rank))
+  expect offers.all(offer => rank_of.has(offer)) and Set.of(offers).size == offers.size
+  expect offers.map(offer => rank_of[offer]) == left.first_items(count).map(way => way.rank)
 }
 
 // Checks short lists of offers after rejections of the best, and of any. Returns every repair.
@@ -192,13 +228,12 @@ fn repairs_checked_after_rejections(
   id: Id<Pairing>,
   planned: Plan,
 ) -> List<Repair> {
-  ways = all_ways(roster, id, planned, []).sorted_by(way => way.rank)
-  every_repair = ways.map(way => repair_by(roster, id, way))
+  ways = all_repairs(roster, id, planned)
+  every_repair = ways.map(way => way.offer)
   for count in 1..=3 {
     some_count = rng.below(min(ways.size, 6) + 1)
     for rejected in [[], copy every_repair[..some_count], rng.sample(every_repair, some_count)] {
-      offers = search.best_repairs(roster, id, count, rejected, is_on_sale)
-      expect_best_offers(roster, id, offers, count, rejected, ways)
+      _ = checked_search(roster, id, count, rejected, ways)
     }
   }
 
@@ -295,12 +330,11 @@ test "a scheduler who keeps rejecting is offered every repair, best first" (seed
   for _ in 0..10 {
     roster = crowded_day(edit rng)
     id = pairing_named(roster, "A")
-    ways = all_ways(roster, id, Plan { minutes: [0, 1] }, [])
+    ways = all_repairs(roster, id, Plan { minutes: [0, 1] })
     count = rng.between(1, 3)
     var rejected = List<Repair>()
     loop {
-      offers = search.best_repairs(roster, id, count, rejected, is_on_sale)
-      expect_best_offers(roster, id, offers, count, rejected, ways)
+      offers = checked_search(roster, id, count, rejected, ways)
       rejected.push(rng.choice(offers) else break)
     }
   }
@@ -335,14 +369,11 @@ test "a roundabout repair is offered in its turn" {
     """)
   id = pairing_named(roster, "A")
   planned = Plan { minutes: List.filled_by(9 * 60, minute => 6 * 60 + minute) }
-  ways = all_ways(roster, id, planned, []).sorted_by(way => way.rank)
+  ways = all_repairs(roster, id, planned)
   expect ways.size == 5
-  expect ways.any(way => {
-    summary(roster, repair_by(roster, id, way)) == "b2 *north3 *west *back *home +0"
-  })
+  expect ways.any(way => summary(roster, way.offer) == "b2 *north3 *west *back *home +0")
 
   count = each(1..=5)
-  rejected = ways[..each(0, 1)].map(way => repair_by(roster, id, way))
-  offers = search.best_repairs(roster, id, count, rejected, is_on_sale)
-  expect_best_offers(roster, id, offers, count, rejected, ways)
+  rejected = ways[..each(0, 1)].map(way => way.offer)
+  _ = checked_search(roster, id, count, rejected, ways)
 }

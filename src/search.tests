@@ -1,6 +1,6 @@
 import random { Rng }
 import ./duty { Flight }
-import ./model { all_ways, plans }
+import ./model { all_repairs, plans }
 import ./random_days { Shape, is_on_sale, random_day }
 import ./samples { any_seat, day, leg_named, pairing_named, seated, summary, two_stranded }
 
@@ -147,7 +147,7 @@ fn expect_no_wasted_route(roster: Roster, id: Id<Pairing>, count: Size, ways: [m
   best = ways.filter(way => way.rank <= ways[min(count, ways.size) - 1].rank)
   for at in Set.of(search.routes.filter_map(route => route.last?.previous)) {
     steps = search.steps_of(at)
-    expect steps.is_empty() or best.any(way => way.steps.first_items(steps.size) == steps)
+    expect steps.is_empty() or best.any(way => way.offer.steps.first_items(steps.size) == steps)
   }
 }
 
@@ -181,7 +181,7 @@ test "the search only goes on from routes that begin the best repairs" (seed: u6
     for leg in rng.sample(roster.legs.by_id.ids(), rng.between(1, 8)) { roster.cancel(leg) }
     add_flights(edit roster, edit rng)
     for id in roster.broken_pairings() {
-      ways = all_ways(roster, id, planned[id], []).sorted_by(way => way.rank)
+      ways = all_repairs(roster, id, planned[id])
       for count in [1, 3, 30] { expect_no_wasted_route(roster, id, count, ways) }
     }
   }
