@@ -1,40 +1,12 @@
-// Compares cancellation with a plain model, on random days.
-import idmap { Id }
+// Compares cancellation with the model in model.tests, on random days.
 import random { Rng }
 import ./desk { Desk }
 import ./duty { Window }
-import ./model { expect_rules_hold }
+import ./model { expect_rules_hold, pairings_after }
 import ./random_days { Shape, is_on_sale, random_day }
 import ./report
-import ./roster { Leg, Pairing, Roster, Segment }
+import ./roster { Leg, Roster }
 import ./samples { leg_named }
-
-// Returns the pairings as the cancellations should leave them. It goes through all of their flights
-// in order of departure, and a crew takes each one until one is cancelled or has nobody to fly it.
-pub fn pairings_after(roster: Roster, cancelled: [Id<Leg>]) -> List<Pairing> {
-  planned = roster.pairings.by_id.values
-  var pairings = planned.map(pairing => Pairing { ..pairing, segments: [] })
-  var flights = List<(Size, Size, Segment)>()
-  for number, pairing in planned {
-    for position, segment in pairing.segments { flights.push((number, position, segment)) }
-  }
-
-  // A leg's own crew comes before its riders.
-  flights.sort_by(((_, _, segment)) => (segment.flight.departs, segment.seat is not none))
-  var grounded = Set.of(cancelled)
-  for (number, position, segment) in flights {
-    edit pairing = pairings[number]
-    if pairing.segments.size == position and not grounded.has(segment.leg) {
-      pairing.segments.push(segment)
-    } else {
-      is_unused_reserve = pairing.window is not none and pairing.segments.is_empty()
-      pairing.status = if is_unused_reserve { :on_call } else { :broken }
-      if segment.seat is none { grounded.add(segment.leg) }
-    }
-  }
-
-  pairings
-}
 
 test "cancellations cut just the crews that can't go on, in any order" (seed: u64, shape: Shape) {
   set_time_limit(120s)

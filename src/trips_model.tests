@@ -1,10 +1,10 @@
-// Compares the reserves' trips with a model that tries every sequence of legs, on random days.
+// Compares the reserves' trips with the model in model.tests, on random days.
 import idmap { Id }
 import random { Rng }
 import ./desk { Desk }
-import ./cancel_model { pairings_after }
 import ./model {
   Plan, Way, all_repairs, all_trips, duty_minutes, expect_best_offers, expect_rules_hold,
+  pairings_after,
 }
 import ./random_days { Shape, is_on_sale, stormy_day }
 import ./repairs { Repair }
