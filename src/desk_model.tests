@@ -1,10 +1,10 @@
 // Compares the desk's decisions with the model in model.tests, on random days.
 import idmap { Id }
 import random { Rng }
-import ./desk { Desk }
-import ./model { Plan, all_repairs, expect_best_offers, expect_rules_hold, plans }
+import ./checked_desk { Session }
+import ./desk
+import ./model { Plan, all_repairs, expect_rules_hold, plans }
 import ./random_days { Shape, is_on_sale, random_day }
-import ./repairs { Repair }
 import ./roster { Booking, Pairing, Roster, Segment }
 import ./samples { steps_of }
 
@@ -70,47 +70,17 @@ test "accept_best gives each crew its best repair, until none has one" (seed: u6
   }
 }
 
-// A desk, and what the model remembers of the decisions made at it.
-type Session {
-  desk: Desk,
-  count: Size,
-  planned: Map<Id<Pairing>, Plan>,
-  rejected: List<Repair> = [],
-  full: List<Text> = [],  // the legs whose seats have all been sold, for now
-}
-
-fn Session.retry(edit self, id: Id<Pairing>) {
-  @desk.retry(id, (leg, seat) => is_on_sale(leg, seat) and not @full.has(leg.name))
-  @expect_fresh_offers(id)
-}
-
-fn Session.reject(edit self, id: Id<Pairing>, position: Size) {
-  @rejected.push(@desk.offers_for(id)[position])
-  @desk.reject(id, position, (leg, seat) => is_on_sale(leg, seat) and not @full.has(leg.name))
-  @expect_fresh_offers(id)
-}
-
-fn Session.expect_fresh_offers(self, id: Id<Pairing>) {
-  ways = all_repairs(@desk.roster, id, @planned[id], @full)
-  expect_best_offers(@desk.offers_for(id), @count, @rejected, ways)
-}
-
-// The offer may be an old one. It has to be accepted just if the model still has it.
-fn Session.accept(edit self, id: Id<Pairing>, position: Size) {
-  before = copy @desk.roster
-  steps = copy @desk.offers_for(id)[position].steps
-  is_open = all_repairs(before, id, @planned[id], @full).any(way => way.offer.steps == steps)
-  @desk.accept(
-    id,
-    position,
-    (leg, seat) => is_on_sale(leg, seat) and not @full.has(leg.name),
-  ) catch _ {
-    expect not is_open and @desk.roster.pairings.by_id.values == before.pairings.by_id.values
-    return
+fn decide_at_random(edit session: Session, edit rng: Rng) {
+  id = rng.choice(session.desk.roster.broken_pairings()) else return
+  offered = session.desk.offers_for(id).size
+  match rng.below(4) {
+    0 if offered > 0 => session.accept(id, rng.below(offered))
+    1 if offered > 0 => session.reject(id, rng.below(offered))
+    2 => session.full = rng.sample(session.desk.roster.legs.by_id.values.map(leg => leg.name), 6)
+    else => session.retry(id)
   }
 
-  expect is_open and @desk.offers_for(id).is_empty()
-  expect steps_of(added_segments(before, @desk.roster, id)) == steps
+  expect_rules_hold(session.desk.roster)
 }
 
 // Crews get their offers together, and then compete for seats and legs while more are cancelled.
@@ -119,25 +89,11 @@ test "the desk agrees with the model through any decisions" (seed: u64, shape: S
   var rng = random.new(seed)
   for _ in 0..10 {
     roster = random_day(edit rng, shape)
-    count = rng.between(1, 3)
-    var session = Session { desk: Desk.new(roster, count), count, planned: plans(roster) }
+    var session = Session.new(roster, rng.between(1, 3), plans(roster))
     for _ in 0..3 {
-      for leg in rng.sample(session.desk.roster.legs.by_id.ids(), 4) { session.desk.cancel(leg) }
+      for leg in rng.sample(session.desk.roster.legs.by_id.ids(), 4) { session.cancel(leg) }
       for id in session.desk.roster.broken_pairings() { session.retry(id) }
-      for _ in 0..8 { session.decide_at_random(edit rng) }
+      for _ in 0..8 { decide_at_random(edit session, edit rng) }
     }
   }
-}
-
-fn Session.decide_at_random(edit self, edit rng: Rng) {
-  id = rng.choice(@desk.roster.broken_pairings()) else return
-  offered = @desk.offers_for(id).size
-  match rng.below(4) {
-    0 if offered > 0 => @accept(id, rng.below(offered))
-    1 if offered > 0 => @reject(id, rng.below(offered))
-    2 => @full = rng.sample(@desk.roster.legs.by_id.values.map(leg => leg.name), 6)
-    else => @retry(id)
-  }
-
-  expect_rules_hold(@desk.roster)
 }

@@ -1,14 +1,12 @@
 // Compares the reserves' trips with the model in model.tests, on random days.
 import idmap { Id }
 import random { Rng }
-import ./desk { Desk }
-import ./model {
-  Plan, Way, all_repairs, all_trips, duty_minutes, expect_best_offers, expect_rules_hold,
-  pairings_after,
-}
+import ./checked_desk { Session }
+import ./desk
+import ./model { all_trips, expect_best_offers, expect_rules_hold }
 import ./random_days { Shape, is_on_sale, stormy_day }
-import ./repairs { Repair }
-import ./roster { Leg, Pairing, Roster, flights_of }
+import ./repairs
+import ./roster { Leg, Roster }
 import ./samples { steps_of }
 import ./trips
 
@@ -85,69 +83,6 @@ test "call_out_best gives each reserve its best trip in turn, and changes no pai
   }
 }
 
-// A desk with reserves, and what the model remembers of the decisions made at it.
-type Session {
-  desk: Desk,
-  count: Size,
-  rejected: List<Repair> = [],
-  wanted: Map<Id<Pairing>, Id<Leg>?> = Map(),
-  planned: Map<Id<Pairing>, List<Int>> = Map(),  // the minutes of duty of each accepted trip
-}
-
-fn Session.search(edit self, edit rng: Rng, id: Id<Pairing>) {
-  if @desk.roster.is_broken(id) {
-    @desk.retry(id, is_on_sale)
-  } else {
-    @wanted[id] = legs_to_call_for(edit rng, @desk.roster)[rng.below(2)]
-    @desk.call(id, @wanted[id], is_on_sale)
-  }
-
-  @expect_fresh_offers(id)
-}
-
-fn Session.reject(edit self, id: Id<Pairing>, position: Size) {
-  @rejected.push(@desk.offers_for(id)[position])
-  @desk.reject(id, position, is_on_sale)
-  @expect_fresh_offers(id)
-}
-
-// Returns a reserve's trips, or its repairs if it's broken.
-fn Session.ways(self, id: Id<Pairing>) -> List<Way> {
-  if @desk.roster.is_broken(id) {
-    return all_repairs(@desk.roster, id, Plan { minutes: @planned[id] })
-  }
-
-  all_trips(@desk.roster, id, @wanted[id])
-}
-
-fn Session.expect_fresh_offers(self, id: Id<Pairing>) {
-  expect_best_offers(@desk.offers_for(id), @count, @rejected, @ways(id))
-}
-
-// The offer may be an old one. It has to be accepted just if the model still has it.
-fn Session.accept(edit self, id: Id<Pairing>, position: Size) {
-  before = copy @desk.roster
-  steps = copy @desk.offers_for(id)[position].steps
-  is_open = @ways(id).any(way => way.offer.steps == steps)
-  @desk.accept(id, position, is_on_sale) catch _ {
-    expect not is_open and @desk.roster.pairings.by_id.values == before.pairings.by_id.values
-    return
-  }
-
-  crew = @desk.roster.pairings.at(id)
-  expect is_open and steps_of(crew.segments) == steps_of(before.pairings.at(id).segments) + steps
-  if before.is_on_call(id) {
-    @planned[id] = duty_minutes(before.rules, crew.base, flights_of(crew.segments))
-      else panic("the trip is legal")
-  }
-}
-
-fn Session.cancel(edit self, leg: Id<Leg>) {
-  expected = pairings_after(@desk.roster, [leg])
-  @desk.cancel(leg)
-  expect @desk.roster.pairings.by_id.values == expected
-}
-
 // Reserves get their offers together, compete for legs and seats, and lose flights of their trips.
 test "the desk agrees with the model through any decisions on reserves" (seed: u64, shape: Shape) {
   set_time_limit(120s)
@@ -155,16 +90,17 @@ test "the desk agrees with the model through any decisions on reserves" (seed: u
   for _ in 0..10 {
     roster = stormy_day(edit rng, shape)
     reserves = roster.reserves_on_call()
-    count = rng.between(1, 3)
-    var session = Session { desk: Desk.new(roster, count), count }
+    var session = Session.new(roster, rng.between(1, 3), Map())
     for _ in 0..20 {
       id = reserves[rng.below(reserves.size)]
       offered = session.desk.offers_for(id).size
       if not session.desk.roster.is_waiting(id) {
         segment = rng.choice(session.desk.roster.pairings.at(id).segments) else panic("no trip")
         if rng.chance(0.5) { session.cancel(segment.leg) }
+      } else if offered == 0 and session.desk.roster.is_broken(id) {
+        session.retry(id)
       } else if offered == 0 {
-        session.search(edit rng, id)
+        session.call(id, legs_to_call_for(edit rng, session.desk.roster)[rng.below(2)])
       } else if rng.chance(0.3) {
         session.reject(id, rng.below(offered))
       } else {

@@ -21,7 +21,7 @@ fn replay(start: Roster, accepts: [Accepted]) -> Roster? {
 }
 
 // A desk, its roster after the last cancellation, and the accepts since then that still stand.
-type Session {
+type History {
   desk: Desk,
   start: Roster,
   accepts: List<Accepted> = [],
@@ -30,7 +30,7 @@ type Session {
 }
 
 // The offer may be an old one, and may be refused.
-fn Session.accept(edit self, edit rng: Rng, crew: Id<Pairing>) {
+fn History.accept(edit self, edit rng: Rng, crew: Id<Pairing>) {
   if @desk.offers_for(crew).is_empty() or rng.chance(0.5) {
     if @desk.roster.is_broken(crew) {
       @desk.retry(crew, is_on_sale)
@@ -51,7 +51,7 @@ fn Session.accept(edit self, edit rng: Rng, crew: Id<Pairing>) {
   @accepts.push(Accepted { crew, bookings })
 }
 
-fn Session.undo(edit self, crew: Id<Pairing>) {
+fn History.undo(edit self, crew: Id<Pairing>) {
   before = copy @desk
   others = @accepts.filter(accepted => accepted.crew != crew)
   if others.size == @accepts.size {
@@ -71,31 +71,31 @@ fn Session.undo(edit self, crew: Id<Pairing>) {
   for id in @start.pairings.by_id.ids() { expect @desk.offers_for(id) == before.offers_for(id) }
 }
 
-fn Session.cancel(edit self, leg: Id<Leg>) {
+fn History.cancel(edit self, leg: Id<Leg>) {
   @desk.cancel(leg)
   @start = @desk.roster
   @accepts.clear()
 }
 
 // Pairings and reserves compete for legs and seats, and ride with each other.
-fn decide_at_random(edit rng: Rng, shape: Shape) -> Session {
+fn decide_at_random(edit rng: Rng, shape: Shape) -> History {
   start = stormy_day(edit rng, shape)
   crews = start.pairings.by_id.ids()
-  var session = Session { desk: Desk.new(start, 3), start }
+  var history = History { desk: Desk.new(start, 3), start }
   for _ in 0..100 {
     crew = crews[rng.below(crews.size)]
-    if rng.chance(0.02) and rng.choice(session.desk.roster.legs.by_id.ids()) is some(leg) {
-      session.cancel(leg)
-    } else if session.desk.roster.is_waiting(crew) and rng.chance(0.9) {
-      session.accept(edit rng, crew)
+    if rng.chance(0.02) and rng.choice(history.desk.roster.legs.by_id.ids()) is some(leg) {
+      history.cancel(leg)
+    } else if history.desk.roster.is_waiting(crew) and rng.chance(0.9) {
+      history.accept(edit rng, crew)
     } else {
-      session.undo(crew)
+      history.undo(crew)
     }
 
-    expect_rules_hold(session.desk.roster)
+    expect_rules_hold(history.desk.roster)
   }
 
-  session
+  history
 }
 
 test "an undo leaves the roster as if that accept had never been made" (seed: u64, shape: Shape) {
@@ -111,9 +111,9 @@ test "an undo agrees with the model on days when crews often ride with each othe
   var undone = 0, refused = 0
   for seed in 0..300 {
     var rng = random.new(u64(seed))
-    session = decide_at_random(edit rng, shape)
-    undone += session.undone
-    refused += session.refused
+    history = decide_at_random(edit rng, shape)
+    undone += history.undone
+    refused += history.refused
   }
 
   expect undone >= 1000 and refused >= 100
