@@ -133,8 +133,13 @@ test "three repairs are offered, or as many as --offers says" with scenarios {
 
 // Runs the command on a day with 30-minute connections, 12-hour duty periods and 10-hour rests.
 fn run_day(lines: Str, options: Str = "", input: Str = "") -> CommandResult {
-  write_file("day.txt", "min_connection 30\nmax_duty 720\nmin_rest 600\n{lines}")
-  run_command("day.txt {options}", input: input)
+  var result = CommandResult {}
+  with_tool(() => {
+    write_file("day.txt", "min_connection 30\nmax_duty 720\nmin_rest 600\n{lines}")
+    result = run_command("day.txt {options}", input: input)
+  })
+
+  result
 }
 
 // P2 is to ride home on F3, which P1 won't be there to fly.
@@ -163,9 +168,7 @@ test "a crew whose ride home has lost its crew is broken, and can fly that leg" 
         fly      F3 SFO 12:45 -> ORD 17:00
 
     """
-  with_tool(() => {
-    expect run_day(lost_ride, "--accept-best") == CommandResult { stdout: roster }
-  })
+  expect run_day(lost_ride, "--accept-best") == CommandResult { stdout: roster }
 }
 
 test "a lost ride breaks further pairings, and cuts a broken one further back" with scenarios {
@@ -210,12 +213,10 @@ test "a lost ride breaks further pairings, and cuts a broken one further back" w
       F6 ATL 15:30 -> ORD 17:00
 
     """
-  with_tool(() => {
-    for cancellations in ["cancel F8 F2", "cancel F2 F8"] {
-      result = run_day(day + cancellations)
-      expect result.exit_code == 1 and result.stdout == roster
-    }
-  })
+  for cancellations in ["cancel F8 F2", "cancel F2 F8"] {
+    result = run_day(day + cancellations)
+    expect result.exit_code == 1 and result.stdout == roster
+  }
 }
 
 test "once a repair flies a leg that had no crew, a retry offers a seat on it" with scenarios {
@@ -234,10 +235,8 @@ test "once a repair flies a leg that had no crew, a retry offers a seat on it" w
         fly      F1 ORD 06:00 -> DEN 08:30
 
     """
-  with_tool(() => {
-    result = run_day(day, input: "accept P2\naccept P3\nretry P3\naccept P3\n")
-    expect result.exit_code == 1 and result.stdout == roster
-  })
+  result = run_day(day, input: "accept P2\naccept P3\nretry P3\naccept P3\n")
+  expect result.exit_code == 1 and result.stdout == roster
 }
 
 // P1 was to be home at 12:00. It can wait on duty for F8, or rest until F9.
@@ -256,23 +255,19 @@ const late_ways_home = """
 test "a crew gets the best repair that max_late allows, or isn't saved" with scenarios {
   outbound = "    fly      F1 ORD 06:00 -> DEN 08:30\n"
   repaired = "Roster\n  P1 (ORD): repaired\n{outbound}    deadhead"
-  with_tool(() => {
-    expect run_day(late_ways_home, "--accept-best")
-      == CommandResult { stdout: "{repaired} F9 DEN 09:00+3 -> ORD 11:30+3, seat 9A\n" }
-    expect run_day(late_ways_home + "max_late 240", "--accept-best")
-      == CommandResult { stdout: "{repaired} F8 DEN 13:30 -> ORD 16:00, seat 8A\n" }
-    expect run_day(late_ways_home + "max_late 239", "--accept-best") == CommandResult {
-      exit_code: 1,
-      stdout: "Roster\n\nNot saved\n  P1 (ORD): crew stranded at DEN from 08:30\n{outbound}",
-    }
-  })
+  expect run_day(late_ways_home, "--accept-best")
+    == CommandResult { stdout: "{repaired} F9 DEN 09:00+3 -> ORD 11:30+3, seat 9A\n" }
+  expect run_day(late_ways_home + "max_late 240", "--accept-best")
+    == CommandResult { stdout: "{repaired} F8 DEN 13:30 -> ORD 16:00, seat 8A\n" }
+  expect run_day(late_ways_home + "max_late 239", "--accept-best") == CommandResult {
+    exit_code: 1,
+    stdout: "Roster\n\nNot saved\n  P1 (ORD): crew stranded at DEN from 08:30\n{outbound}",
+  }
 }
 
 test "a second max_late exits with 2" with scenarios {
-  with_tool(() => {
-    expect run_day("max_late 240\nmax_late 300\n{late_ways_home}")
-      == CommandResult { exit_code: 2, stderr: "repair: line 5: max_late is set twice\n" }
-  })
+  expect run_day("max_late 240\nmax_late 300\n{late_ways_home}")
+    == CommandResult { exit_code: 2, stderr: "repair: line 5: max_late is set twice\n" }
 }
 
 test "a crew is held to its own plan, and not to that of a leg that it could fly" with scenarios {
@@ -306,10 +301,8 @@ test "a crew is held to its own plan, and not to that of a leg that it could fly
       F3 SFO 11:00 -> ORD 15:00
 
     """
-  with_tool(() => {
-    result = run_day(day, input: "accept P1\naccept P2\n")
-    expect result.exit_code == 0 and result.stdout == roster
-  })
+  result = run_day(day, input: "accept P1\naccept P2\n")
+  expect result.exit_code == 0 and result.stdout == roster
 }
 
 // P1 can ride home on F90, which leaves F3 with no crew.
@@ -350,22 +343,18 @@ test "the first reserve whose window fits is called out" with scenarios {
       R5 (BOS): on call from 00:00 to 23:00+2
 
     """
-  with_tool(() => {
-    expect run_day(day, "--accept-best") == CommandResult { stdout: roster }
-  })
+  expect run_day(day, "--accept-best") == CommandResult { stdout: roster }
 }
 
 test "a reserve whose window ends before it begins exits with 2" with scenarios {
-  with_tool(() => {
-    expect run_day(
-      one_open_leg + "reserve R1 ORD 06:00 23:00\nreserve R2 ORD 22:00 06:00\n",
-      "--accept-best",
-    )
-      == CommandResult {
-        exit_code: 2,
-        stderr: "repair: line 14: reserve R2: UNTIL has to be after FROM\n",
-      }
-  })
+  expect run_day(
+    one_open_leg + "reserve R1 ORD 06:00 23:00\nreserve R2 ORD 22:00 06:00\n",
+    "--accept-best",
+  )
+    == CommandResult {
+      exit_code: 2,
+      stderr: "repair: line 14: reserve R2: UNTIL has to be after FROM\n",
+    }
 }
 
 // Neither crew can be saved, and six legs have no crew.
@@ -408,9 +397,7 @@ test "reserves go in the order of their lines, and can ride with each other" wit
         fly      F10 ORD 06:00 -> DFW 08:00
 
     """
-  with_tool(() => {
-    expect run_day(day, "--accept-best") == CommandResult { exit_code: 1, stdout: roster }
-  })
+  expect run_day(day, "--accept-best") == CommandResult { exit_code: 1, stdout: roster }
 }
 
 test "the pairings have the first pick, and max_late doesn't hold a reserve" with scenarios {
@@ -450,9 +437,7 @@ test "the pairings have the first pick, and max_late doesn't hold a reserve" wit
       R1 (DEN): on call from 09:00 to 23:00
 
     """
-  with_tool(() => {
-    expect run_day(day, "--accept-best") == CommandResult { exit_code: 1, stdout: roster }
-  })
+  expect run_day(day, "--accept-best") == CommandResult { exit_code: 1, stdout: roster }
 }
 
 test "a reserve keeps the duty limit, and may rest away from its base" with scenarios {
@@ -492,9 +477,7 @@ test "a reserve keeps the duty limit, and may rest away from its base" with scen
       F4 DEN 17:00 -> SFO 19:30
 
     """
-  with_tool(() => {
-    expect run_day(day, "--accept-best") == CommandResult { exit_code: 1, stdout: roster }
-  })
+  expect run_day(day, "--accept-best") == CommandResult { exit_code: 1, stdout: roster }
 }
 
 test "a scheduler calls reserves that compete for legs" with scenarios {
@@ -518,13 +501,11 @@ test "a scheduler calls reserves that compete for legs" with scenarios {
       F4 MSP 13:00 -> ORD 14:30
 
     """
-  with_tool(() => {
-    result = run_day(
-      six_open_legs + "reserve R1 ORD 10:00 20:00\nreserve R2 ORD 10:00 20:00\n",
-      input: "open\ncall R1 for F12\ncall R2\naccept R1\naccept R2\ncall R2\nreject R2\naccept R2\ndone\n",
-    )
-    expect result.exit_code == 1 and result.stdout == roster and result.stderr.contains("covers")
-  })
+  result = run_day(
+    six_open_legs + "reserve R1 ORD 10:00 20:00\nreserve R2 ORD 10:00 20:00\n",
+    input: "open\ncall R1 for F12\ncall R2\naccept R1\naccept R2\ncall R2\nreject R2\naccept R2\ndone\n",
+  )
+  expect result.exit_code == 1 and result.stdout == roster and result.stderr.contains("covers")
 }
 
 // P1 and R1 can both get to F3.
@@ -556,31 +537,25 @@ test "a reserve may be given the leg that a pairing wanted, which then rides on 
         fly      F3 SFO 12:45 -> ORD 17:00
 
     """
-  with_tool(() => {
-    result = run_day(
-      contested_leg,
-      input: "call R1 for F3 without F91\naccept R1\naccept P1\nretry P1\naccept P1\n",
-    )
-    expect result.exit_code == 0 and result.stdout == roster
-  })
+  result = run_day(
+    contested_leg,
+    input: "call R1 for F3 without F91\naccept R1\naccept P1\nretry P1\naccept P1\n",
+  )
+  expect result.exit_code == 0 and result.stdout == roster
 }
 
 test "calling a reserve that's been called out stops a script" with scenarios {
-  with_tool(() => {
-    result = run_day(contested_leg, input: "call R1\naccept R1\ncall R1\n")
-    expect result.exit_code == 2 and result.stdout == ""
-    expect result.stderr.ends_with("repair: decision 3: R1 has been called out\n")
-  })
+  result = run_day(contested_leg, input: "call R1\naccept R1\ncall R1\n")
+  expect result.exit_code == 2 and result.stdout == ""
+  expect result.stderr.ends_with("repair: decision 3: R1 has been called out\n")
 }
 
 test "a day with a reserve has a dialogue even if nothing is broken" with scenarios {
   heading = "R1 (ORD): on call from 13:00 to 22:00+1\n"
-  with_tool(() => {
-    result = run_day("reserve R1 ORD 13:00 22:00+1", input: "call R1\n")
-    expect result.exit_code == 0 and result.stdout == "Roster\n\nReserves not called\n  {heading}"
-    expect result.stderr.starts_with("{heading}Type ") and result.stderr.contains("call RESERVE")
-    expect result.stderr.ends_with("{heading}  no trip found\n")
-  })
+  result = run_day("reserve R1 ORD 13:00 22:00+1", input: "call R1\n")
+  expect result.exit_code == 0 and result.stdout == "Roster\n\nReserves not called\n  {heading}"
+  expect result.stderr.starts_with("{heading}Type ") and result.stderr.contains("call RESERVE")
+  expect result.stderr.ends_with("{heading}  no trip found\n")
 }
 
 // P1 can rejoin its trip by F7, or ride home on F8 or F9.
@@ -613,11 +588,9 @@ test "an undo leaves a pairing broken again" with scenarios {
       F3 SFO 12:45 -> ORD 17:00
 
     """
-  with_tool(() => {
-    result = run_day(three_ways_home, input: "accept P1\nundo P1\n")
-    expect result.exit_code == 1 and result.stdout == roster
-    expect result.stderr.contains("P1 is broken again.\nP1 (ORD): crew stranded at DEN")
-  })
+  result = run_day(three_ways_home, input: "accept P1\nundo P1\n")
+  expect result.exit_code == 1 and result.stdout == roster
+  expect result.stderr.contains("P1 is broken again.\nP1 (ORD): crew stranded at DEN")
 }
 
 test "a reserve that's undone gives back the leg that a pairing wanted" with scenarios {
@@ -632,14 +605,12 @@ test "a reserve that's undone gives back the leg that a pairing wanted" with sce
       R1 (ORD): on call from 08:00 to 22:00
 
     """
-  with_tool(() => {
-    result = run_day(
-      three_ways_home + reserve_for_f3,
-      input: "call R1\naccept R1\naccept P1\nundo R1\naccept P1\n",
-    )
-    expect result.exit_code == 0 and result.stdout == roster
-    expect result.stderr.contains("R1 is on call again.\n")
-  })
+  result = run_day(
+    three_ways_home + reserve_for_f3,
+    input: "call R1\naccept R1\naccept P1\nundo R1\naccept P1\n",
+  )
+  expect result.exit_code == 0 and result.stdout == roster
+  expect result.stderr.contains("R1 is on call again.\n")
 }
 
 test "an undo keeps the rejections, and what was undone can be accepted again" with scenarios {
@@ -653,25 +624,21 @@ test "an undo keeps the rejections, and what was undone can be accepted again" w
       F3 SFO 12:45 -> ORD 17:00
 
     """
-  with_tool(() => {
-    result = run_day(
-      three_ways_home,
-      input: "reject P1\nretry P1 without F8\naccept P1\nundo P1\naccept P1 2\nundo P1\naccept P1\n",
-    )
-    expect result.exit_code == 0 and result.stdout == roster
-  })
+  result = run_day(
+    three_ways_home,
+    input: "reject P1\nretry P1 without F8\naccept P1\nundo P1\naccept P1 2\nundo P1\naccept P1\n",
+  )
+  expect result.exit_code == 0 and result.stdout == roster
 }
 
 test "an undo with no accept to take back stops a script" with scenarios {
-  with_tool(() => {
-    twice = run_day(three_ways_home, input: "accept P1\nundo P1\nundo P1\n")
-    expect twice.exit_code == 2 and twice.stdout == ""
-    expect twice.stderr.ends_with("repair: decision 3: P1 has no accept to undo\n")
+  twice = run_day(three_ways_home, input: "accept P1\nundo P1\nundo P1\n")
+  expect twice.exit_code == 2 and twice.stdout == ""
+  expect twice.stderr.ends_with("repair: decision 3: P1 has no accept to undo\n")
 
-    uncalled = run_day(three_ways_home + reserve_for_f3, input: "call R1\nundo R1\n")
-    expect uncalled.exit_code == 2 and uncalled.stdout == ""
-    expect uncalled.stderr.ends_with("repair: decision 2: R1 has no accept to undo\n")
-  })
+  uncalled = run_day(three_ways_home + reserve_for_f3, input: "call R1\nundo R1\n")
+  expect uncalled.exit_code == 2 and uncalled.stdout == ""
+  expect uncalled.stderr.ends_with("repair: decision 2: R1 has no accept to undo\n")
 }
 
 // P1 can wait for F9, but P2 needs the seat on F8.
@@ -701,13 +668,11 @@ test "an undo frees the seat that another crew needed" with scenarios {
         deadhead F8 DEN 13:00 -> ORD 15:30, seat 8A
 
     """
-  with_tool(() => {
-    result = run_day(
-      contested_seat,
-      input: "accept P1\naccept P2\nundo P1\naccept P2\nretry P1\naccept P1\n",
-    )
-    expect result.exit_code == 0 and result.stdout == roster
-  })
+  result = run_day(
+    contested_seat,
+    input: "accept P1\naccept P2\nundo P1\naccept P2\nretry P1\naccept P1\n",
+  )
+  expect result.exit_code == 0 and result.stdout == roster
 }
 
 test "accepts can be undone in any order, and other crews keep their seats" with scenarios {
@@ -737,10 +702,8 @@ test "accepts can be undone in any order, and other crews keep their seats" with
       F10 ATL 13:00 -> ORD 15:00
 
     """
-  with_tool(() => {
-    result = run_day(day, input: "accept P1\naccept P3\naccept P2\nundo P1\nundo P3\naccept P1 2\n")
-    expect result.exit_code == 1 and result.stdout == roster
-  })
+  result = run_day(day, input: "accept P1\naccept P3\naccept P2\nundo P1\nundo P3\naccept P1 2\n")
+  expect result.exit_code == 1 and result.stdout == roster
 }
 
 test "an undone merge gives the leg back to its own pairing, which wins it a tie" with scenarios {
@@ -771,19 +734,15 @@ test "an undone merge gives the leg back to its own pairing, which wins it a tie
       F8 DEN 11:30 -> ORD 13:30
 
     """
-  with_tool(() => {
-    result = run_day(day, input: "accept P2 2\nundo P2\nretry P1\naccept P1\n")
-    expect result.exit_code == 1 and result.stdout == roster
-  })
+  result = run_day(day, input: "accept P2 2\nundo P2\nretry P1\naccept P1\n")
+  expect result.exit_code == 1 and result.stdout == roster
 }
 
 test "a script goes on after an undo that's refused" with scenarios {
   accepts = "call R1\naccept R1\nretry P1\naccept P1\n"
-  with_tool(() => {
-    result = run_day(contested_leg, input: accepts + "undo R1\nopen\n")
-    expect result.exit_code == 0 and result.stdout == run_day(contested_leg, input: accepts).stdout
-    expect result.stderr.ends_with("Undo P1 first.\nEvery leg has a crew.\n")
-  })
+  result = run_day(contested_leg, input: accepts + "undo R1\nopen\n")
+  expect result.exit_code == 0 and result.stdout == run_day(contested_leg, input: accepts).stdout
+  expect result.stderr.ends_with("Undo P1 first.\nEvery leg has a crew.\n")
 }
 
 // P1 has two equal ways home. The one through MSP takes the seat on B1, which P2 needs.
@@ -811,10 +770,8 @@ const two_equal_repairs = """
 
 test "the order of the cancellations doesn't decide between equal repairs" with scenarios {
   options = each("", "--accept-best")
-  with_tool(() => {
-    expect run_day("{two_equal_repairs}cancel F2 F4", options)
-      == run_day("{two_equal_repairs}cancel F4 F2", options)
-  })
+  expect run_day("{two_equal_repairs}cancel F2 F4", options)
+    == run_day("{two_equal_repairs}cancel F4 F2", options)
 }
 
 test "a scheduler can save both crews, wherever the cancellations are" with scenarios {
@@ -831,11 +788,9 @@ test "a scheduler can save both crews, wherever the cancellations are" with scen
 
     """
   day = each("{two_equal_repairs}cancel F2 F4", "cancel F4\n{two_equal_repairs}cancel F2")
-  with_tool(() => {
-    decisions = "retry P1 without B0\nretry P2 without A2\naccept P1\naccept P2\n"
-    result = run_day(day, input: decisions)
-    expect result.exit_code == 0 and result.stdout == roster
-  })
+  decisions = "retry P1 without B0\nretry P2 without A2\naccept P1\naccept P2\n"
+  result = run_day(day, input: decisions)
+  expect result.exit_code == 0 and result.stdout == roster
 }
 
 // The only way home to ROR is by F8, X1 and X2, whose times are left to each test.
@@ -861,10 +816,8 @@ test "a way home that's a minute over the duty limit is no repair" with scenario
         fly      F1 ROR 00:00 -> ORD 10:00
 
     """
-  with_tool(() => {
-    expect run_day("{long_way_home} 18:00+4 20:01+4", "--accept-best")
-      == CommandResult { exit_code: 1, stdout: roster }
-  })
+  expect run_day("{long_way_home} 18:00+4 20:01+4", "--accept-best")
+    == CommandResult { exit_code: 1, stdout: roster }
 }
 
 test "a way home may reach the duty limit, or avoid it by the shortest rest" with scenarios {
@@ -878,10 +831,8 @@ test "a way home may reach the duty limit, or avoid it by the shortest rest" wit
         deadhead X2 GUM {departs} -> ROR {arrives}, seat 1A
 
     """
-  with_tool(() => {
-    expect run_day("{long_way_home} {departs} {arrives}", "--accept-best")
-      == CommandResult { stdout: roster }
-  })
+  expect run_day("{long_way_home} {departs} {arrives}", "--accept-best")
+    == CommandResult { stdout: roster }
 }
 
 test "a ride home isn't offered again with a round trip of deadheads after it" with scenarios {
@@ -897,11 +848,9 @@ test "a ride home isn't offered again with a round trip of deadheads after it" w
     pairing P1 ORD F1 F2
     cancel F2
     """
-  with_tool(() => {
-    result = run_day(day, "--offers 30", input: "accept P1 2\n")
-    expect result.exit_code == 2 and result.stdout == ""
-    expect result.stderr.contains("P1 has no repair 2")
-  })
+  result = run_day(day, "--offers 30", input: "accept P1 2\n")
+  expect result.exit_code == 2 and result.stdout == ""
+  expect result.stderr.contains("P1 has no repair 2")
 }
 
 test "a crew may ride home and out again, if it then flies a leg" with scenarios {
@@ -930,8 +879,6 @@ test "a crew may ride home and out again, if it then flies a leg" with scenarios
         deadhead F7 DEN 15:30 -> ORD 17:00, seat 1A
 
     """
-  with_tool(() => {
-    result = run_day(day, input: "accept P1 2\n")
-    expect result.exit_code == 0 and result.stdout == roster
-  })
+  result = run_day(day, input: "accept P1 2\n")
+  expect result.exit_code == 0 and result.stdout == roster
 }
