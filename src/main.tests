@@ -142,18 +142,32 @@ fn run_day(lines: Str, options: Str = "", input: Str = "") -> CommandResult {
   result
 }
 
-// P2 is to ride home on F3, which P1 won't be there to fly.
-const lost_ride = """
+// Most days begin as one of these two. In both, P1 is stranded at DEN from 08:30.
+// Here it was to go on by SFO, so F3 has no crew.
+const lost_middle_leg = """
   leg F1 ORD DEN 06:00 08:30
   leg F2 DEN SFO 09:15 11:45
   leg F3 SFO ORD 12:45 17:00
+  pairing P1 ORD F1 F2 F3
+  cancel F2
+  """
+
+// Here it was to fly straight home, and be there at 12:00.
+const lost_last_leg = """
+  leg F1 ORD DEN 06:00 08:30
+  leg F2 DEN ORD 09:30 12:00
+  pairing P1 ORD F1 F2
+  cancel F2
+  """
+
+// P2 is to ride home on F3, which P1 won't be there to fly.
+const lost_ride = """
+  {lost_middle_leg}
   leg F4 ORD SFO 07:00 11:30
   leg F9 DEN ORD 10:00 12:30
   seats F3 1A 1B
   seats F9 9A
-  pairing P1 ORD F1 F2 F3
   pairing P2 ORD F4 F3/1A
-  cancel F2
 
   """
 
@@ -239,16 +253,13 @@ test "once a repair flies a leg that had no crew, a retry offers a seat on it" w
   expect result.exit_code == 1 and result.stdout == roster
 }
 
-// P1 was to be home at 12:00. It can wait on duty for F8, or rest until F9.
+// P1 can wait on duty for F8, or rest until F9.
 const late_ways_home = """
-  leg F1 ORD DEN 06:00 08:30
-  leg F2 DEN ORD 09:30 12:00
+  {lost_last_leg}
   leg F8 DEN ORD 13:30 16:00
   leg F9 DEN ORD 09:00+3 11:30+3
   seats F8 8A
   seats F9 9A
-  pairing P1 ORD F1 F2
-  cancel F2
 
   """
 
@@ -307,15 +318,11 @@ test "a crew is held to its own plan, and not to that of a leg that it could fly
 
 // P1 can ride home on F90, which leaves F3 with no crew.
 const one_open_leg = """
-  leg F1 ORD DEN 06:00 08:30
-  leg F2 DEN SFO 09:15 11:45
-  leg F3 SFO ORD 12:45 17:00
-  pairing P1 ORD F1 F2 F3
+  {lost_middle_leg}
   leg F90 DEN ORD 10:00 12:30
   leg F91 ORD SFO 08:00 12:15
   seats F90 12A
   seats F91 3C 3D
-  cancel F2
 
   """
 
@@ -403,10 +410,7 @@ test "reserves go in the order of their lines, and can ride with each other" wit
 test "the pairings have the first pick, and max_late doesn't hold a reserve" with scenarios {
   day = """
     max_late 0
-    leg F1 ORD DEN 06:00 08:30
-    leg F2 DEN SFO 09:15 11:45
-    leg F3 SFO ORD 12:45 17:00
-    pairing P1 ORD F1 F2 F3
+    {lost_middle_leg}
     leg F10 DEN ASE 06:00 07:00
     leg F11 ASE SFO 08:00 10:00
     leg F12 SFO DEN 13:00 15:30
@@ -417,7 +421,7 @@ test "the pairings have the first pick, and max_late doesn't hold a reserve" wit
     seats F91 12A
     reserve R1 DEN 09:00 23:00
     reserve R2 SFO 09:00 23:00
-    cancel F2 F11
+    cancel F11
     """
   roster = """
     Roster
@@ -510,10 +514,7 @@ test "a scheduler calls reserves that compete for legs" with scenarios {
 
 // P1 and R1 can both get to F3.
 const contested_leg = """
-  leg F1 ORD DEN 06:00 08:30
-  leg F2 DEN SFO 09:15 11:45
-  leg F3 SFO ORD 12:45 17:00
-  pairing P1 ORD F1 F2 F3
+  {lost_middle_leg}
   leg F90 DEN SFO 09:30 12:00
   leg F91 ORD SFO 08:00 12:15
   leg F92 ORD SFO 07:00 11:15
@@ -522,7 +523,6 @@ const contested_leg = """
   seats F91 3C
   seats F92 7D
   reserve R1 ORD 06:00 18:00
-  cancel F2
   """
 
 test "a reserve may be given the leg that a pairing wanted, which then rides on it" with scenarios {
@@ -560,17 +560,13 @@ test "a day with a reserve has a dialogue even if nothing is broken" with scenar
 
 // P1 can rejoin its trip by F7, or ride home on F8 or F9.
 const three_ways_home = """
-  leg F1 ORD DEN 06:00 08:30
-  leg F2 DEN SFO 09:15 11:45
-  leg F3 SFO ORD 12:45 17:00
+  {lost_middle_leg}
   leg F7 DEN SFO 09:30 12:00
   leg F8 DEN ORD 15:00 17:30
   leg F9 DEN ORD 15:30 18:00
   seats F7 7A
   seats F8 8A
   seats F9 9A
-  pairing P1 ORD F1 F2 F3
-  cancel F2
 
   """
 
@@ -643,17 +639,15 @@ test "an undo with no accept to take back stops a script" with scenarios {
 
 // P1 can wait for F9, but P2 needs the seat on F8.
 const contested_seat = """
-  leg F1 ORD DEN 06:00 08:30
-  leg F2 DEN ORD 09:30 12:00
+  {lost_last_leg}
   leg F3 ORD DEN 04:00 06:30
   leg F4 DEN ORD 07:30 10:00
   leg F8 DEN ORD 13:00 15:30
   leg F9 DEN ORD 15:00 17:30
   seats F8 8A
   seats F9 9A
-  pairing P1 ORD F1 F2
   pairing P2 ORD F3 F4
-  cancel F2 F4
+  cancel F4
 
   """
 
