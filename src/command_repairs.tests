@@ -202,3 +202,76 @@ test "a scheduler can save both crews, wherever the cancellations are" with scen
   result = run_day(day, input: decisions)
   expect result.exit_code == 0 and result.stdout == roster
 }
+
+test "--accept-best takes crews away from base first, and first those with one repair"
+    with scenarios {
+  day = """
+    leg F1 ORD DEN 06:00 08:00
+    leg F2 DEN ORD 12:00 14:00
+    leg F3 ORD DEN 06:00 08:00
+    leg F4 DEN ORD 09:00 11:00
+    leg F5 ORD DEN 02:00 04:00
+    leg F6 DEN ORD 09:00 11:00
+    leg F7 ORD DEN 07:00 09:00
+    leg F9 DEN ORD 13:00 15:00
+    seats F7 7A
+    seats F9 9A
+    pairing P1 ORD F1 F2
+    pairing P2 ORD F3 F4
+    pairing P3 ORD F5 F6
+    cancel F1 F4 F6
+    """
+  roster = """
+    Roster
+      P2 (ORD): repaired
+        fly      F3 ORD 06:00 -> DEN 08:00
+        deadhead F9 DEN 13:00 -> ORD 15:00, seat 9A
+      P3 (ORD): repaired
+        fly      F5 ORD 02:00 -> DEN 04:00
+        fly      F2 DEN 12:00 -> ORD 14:00
+
+    Not saved
+      P1 (ORD): crew still at base
+
+    """
+  expect run_day(day, "--accept-best") == CommandResult { exit_code: 1, stdout: roster }
+}
+
+test "a crew at its base ends its trip there, or sets out no earlier than planned" with scenarios {
+  day = """
+    leg F1 ORD MSP 06:00 07:30
+    leg F2 MSP ORD 08:00 09:30
+    leg F3 ORD ATL 10:00 12:00
+    leg F4 ATL ORD 13:00 15:00
+    leg F5 DEN SFO 08:00 10:30
+    leg F6 SFO DEN 12:00 14:30
+    leg F7 DFW AUS 08:00 09:00
+    leg F8 AUS DFW 12:00 13:00
+    leg F90 DEN SFO 07:59 10:30
+    leg F91 DFW AUS 08:00 09:30
+    seats F90 1A
+    seats F91 1A
+    pairing P1 ORD F1 F2 F3 F4
+    pairing P2 DEN F5 F6
+    pairing P3 DFW F7 F8
+    cancel F3 F5 F7
+    """
+  roster = """
+    Roster
+      P1 (ORD): repaired
+        fly      F1 ORD 06:00 -> MSP 07:30
+        fly      F2 MSP 08:00 -> ORD 09:30
+      P3 (DFW): repaired
+        deadhead F91 DFW 08:00 -> AUS 09:30, seat 1A
+        fly      F8 AUS 12:00 -> DFW 13:00
+
+    Not saved
+      P2 (DEN): crew still at base
+
+    Legs with no crew
+      F6 SFO 12:00 -> DEN 14:30
+      F4 ATL 13:00 -> ORD 15:00
+
+    """
+  expect run_day(day, "--accept-best") == CommandResult { exit_code: 1, stdout: roster }
+}

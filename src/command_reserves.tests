@@ -230,3 +230,36 @@ test "a day with a reserve has a dialogue even if nothing is broken" with scenar
   expect result.stderr.starts_with("{heading}Type ") and result.stderr.contains("call RESERVE")
   expect result.stderr.ends_with("{heading}  no trip found\n")
 }
+
+// R1 can get to F3 only by riding on F9.
+const one_trip = """
+  {lost_middle_leg}
+  leg F9 ORD SFO 08:00 12:15
+  seats F3 1A
+  seats F9 9A
+  reserve R1 ORD 08:00 22:00
+  """
+
+test "a call for a leg with a crew finds nothing, and `without` only rules out a ride"
+    with scenarios {
+  roster = """
+    Roster
+      R1 (ORD): reserve called out
+        deadhead F9 ORD 08:00 -> SFO 12:15, seat 9A
+        fly      F3 SFO 12:45 -> ORD 17:00
+
+    Not saved
+      P1 (ORD): crew stranded at DEN from 08:30
+        fly      F1 ORD 06:00 -> DEN 08:30
+
+    """
+  result = run_day(one_trip, input: "call R1 for F9\ncall R1 without F3\naccept R1\n")
+  expect result.exit_code == 1 and result.stdout == roster
+  expect result.stderr.contains("no trip found")
+}
+
+test "a retry of a reserve stops a script, whose blank lines and comments count" with scenarios {
+  result = run_day(one_trip, input: "# the morning's calls\n\nretry R1\n")
+  expect result.exit_code == 2 and result.stdout == ""
+  expect result.stderr.ends_with("repair: decision 3: R1 is a reserve, so call it\n")
+}

@@ -182,3 +182,36 @@ test "an undone merge gives the leg back to its own pairing, which wins it a tie
   result = run_day(day, input: "accept P2 2\nundo P2\nretry P1\naccept P1\n")
   expect result.exit_code == 1 and result.stdout == roster
 }
+
+test "a repair can be undone once the crew that rode with it has been" with scenarios {
+  day = """
+    {lost_middle_leg}
+    leg F4 ORD SFO 07:00 11:30
+    leg F5 SFO ORD 12:15 16:30
+    leg F9 DEN SFO 09:30 12:00
+    seats F3 1A
+    seats F9 9A
+    pairing P2 ORD F4 F5
+    cancel F5
+    """
+  roster = """
+    Roster
+      P1 (ORD): repaired
+        fly      F1 ORD 06:00 -> DEN 08:30
+        deadhead F9 DEN 09:30 -> SFO 12:00, seat 9A
+        fly      F3 SFO 12:45 -> ORD 17:00
+
+    Not saved
+      P2 (ORD): crew stranded at SFO from 11:30
+        fly      F4 ORD 07:00 -> SFO 11:30
+
+    """
+  result = run_day(
+    day,
+    input: "accept P2\nretry P1\naccept P1\nundo P2\nundo P1\nundo P2\nretry P1\naccept P1\n",
+  )
+  expect result.exit_code == 1 and result.stdout == roster
+  expect result.stderr.contains(
+    "P2 is still repaired, as P1 rides on F3, which would have no crew. Undo P1 first."
+  )
+}

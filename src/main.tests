@@ -173,3 +173,79 @@ test "three repairs are offered, or as many as --offers says" with scenarios {
     }
   })
 }
+
+test "a rejection keeps the last `without`, and nothing is read after `done`" with scenarios {
+  day = """
+    {lost_last_leg}
+    leg F3 ORD DEN 06:00 08:30
+    leg F4 DEN ORD 09:30 12:00
+    leg F5 ORD DEN 06:00 08:30
+    leg F6 DEN ORD 09:30 12:00
+    leg F7 DEN ORD 10:00 12:30
+    leg F8 DEN ORD 11:00 13:30
+    leg F9 DEN ORD 12:00 14:30
+    seats F7 7A 7B
+    seats F8 8A
+    seats F9 9A
+    pairing P2 ORD F3 F4
+    pairing P3 ORD F5 F6
+    cancel F4 F6
+    """
+  roster = """
+    Roster
+      P1 (ORD): repaired
+        fly      F1 ORD 06:00 -> DEN 08:30
+        deadhead F9 DEN 12:00 -> ORD 14:30, seat 9A
+      P2 (ORD): repaired
+        fly      F3 ORD 06:00 -> DEN 08:30
+        deadhead F8 DEN 11:00 -> ORD 13:30, seat 8A
+
+    Not saved
+      P3 (ORD): crew stranded at DEN from 08:30
+        fly      F5 ORD 06:00 -> DEN 08:30
+
+    """
+  result = run_day(
+    day,
+    "--offers 1",
+    input: "retry P1 without F8\nreject P1\naccept P1\nreject P2\naccept P2\ndone\naccept P3\n",
+  )
+  expect result.exit_code == 1 and result.stdout == roster
+}
+
+test "a day with nothing broken has no dialogue, whatever the order of its lines" with scenarios {
+  day = """
+    # A quiet day.
+    cancel F7 F7
+    pairing P1 ORD F1 F2/12B  # P1 rides home.
+    seats F2 12A 12B
+
+    leg F2 DEN ORD 23:00 01:15+1
+    leg F7 DEN ORD 10:00 12:30
+    leg F1 ORD DEN 06:00 08:30
+    min_connection 30
+    max_duty 720
+    min_rest 600
+    """
+  roster = """
+    Roster
+      P1 (ORD): as planned
+        fly      F1 ORD 06:00 -> DEN 08:30
+        deadhead F2 DEN 23:00 -> ORD 01:15+1, seat 12B
+
+    """
+  with_tool(() => {
+    write_file("quiet", day)
+    expect run_command("quiet", input: "accept P1\n") == CommandResult { stdout: roster }
+  })
+}
+
+test "a day with a pairing that's illegal as planned is refused whole" with scenarios {
+  day = """
+    leg F1 ORD DEN 06:00 08:30
+    leg F2 DEN ORD 08:59 11:30
+    pairing P1 ORD F1 F2
+    """
+  stderr = "repair: line 6: pairing P1: the connection is too short at F2\n"
+  expect run_day(day) == CommandResult { exit_code: 2, stderr }
+}
