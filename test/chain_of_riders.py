@@ -6,7 +6,8 @@ The optional argument is the number of pairings.
 import sys
 
 sys.dont_write_bytecode = True
-from large_day import run, write_day
+from support.days import write_day
+from support.program import run
 
 count = int(sys.argv[1]) if len(sys.argv) > 1 else 5000
 airports = ["ORD", "DEN"]
@@ -16,6 +17,7 @@ legs = {
 pairings = {f"P{n}": (airports[n % 2], [f"F{n}/1A", f"F{n + 1}"]) for n in range(count)}
 write_day(legs, pairings, {"F0"})
 
-roster = run("--offers", "1").stdout
-assert roster.count("crew still at base") == count
-assert roster.split("\nLegs with no crew\n")[1].count("\n") == count
+result = run("--offers", "1")
+assert result.exit_code == 1
+assert result.roster.count("crew still at base") == count
+assert result.roster.split("\nLegs with no crew\n")[1].count("\n") == count

@@ -3,32 +3,12 @@
 
 Each time limit is a multiple of what a like run takes, so it's the same test on a slow machine.
 """
-import math
-import os
 import random
-import resource
-import subprocess
 import sys
 
 sys.dont_write_bytecode = True
-from large_day import HUBS, write_day
-from long_trips import closing, plan_trips
-
-
-def run(*options, limit=600):
-    """Returns the roster and the dialogue, and the seconds of processor time that they took."""
-    before = resource.getrusage(resource.RUSAGE_CHILDREN)
-    result = subprocess.run(
-        [os.environ["PROGRAM"], "day", *options],
-        stdin=subprocess.DEVNULL,
-        capture_output=True,
-        text=True,
-        preexec_fn=lambda: resource.setrlimit(resource.RLIMIT_CPU, (math.ceil(limit),) * 2),
-    )
-    after = resource.getrusage(resource.RUSAGE_CHILDREN)
-    seconds = after.ru_utime + after.ru_stime - before.ru_utime - before.ru_stime
-    assert result.returncode in (0, 1), f"{options} stopped after {seconds:.1f} s: {result.stderr}"
-    return (result.stdout, result.stderr), seconds
+from support.days import HUBS, closing, plan_trips, write_day
+from support.program import run
 
 
 def check_way_over_the_limit():
@@ -43,11 +23,13 @@ def check_way_over_the_limit():
 
     for options in [[], ["--accept-best"]]:
         write_day(legs, pairings, cancelled)
-        expected, without = run(*options)
+        without = run(*options)
         write_day(legs | {"X2": ("GUM", "ROR", 9840, 10020)}, pairings, cancelled)
-        output, seconds = run(*options, limit=4 * without)
-        print("a way over the limit", *options, f"took {seconds:.1f} s, and {without:.1f} s without")
-        assert output == expected and output[0].count("(ROR): crew stranded") == 10
+        result = run(*options, limit=4 * without.seconds)
+        times = f"took {result.seconds:.1f} s, and {without.seconds:.1f} s without"
+        print("a way over the limit", *options, times)
+        assert result.roster == without.roster and result.dialogue == without.dialogue
+        assert result.roster.count("(ROR): crew stranded") == 10
 
 
 def check_one_ride_home(crews, *options, due=540, max_late=None):
@@ -61,14 +43,15 @@ def check_one_ride_home(crews, *options, due=540, max_late=None):
         pairings[f"Q{n}"] = (hub, [f"O{n}", f"B{n}"])
     write_day(legs, pairings, {f"B{n}" for n in range(crews)}, max_late)
 
-    (_, offers), one = run("--offers", "1")
-    (roster, dialogue), seconds = run(*options, limit=8 * one)
-    print(f"{crews} with one ride home", *options, f"took {seconds:.1f} s, and {one:.1f} s for one offer")
-    assert offers.count("deadhead L") == crews
+    one = run("--offers", "1")
+    result = run(*options, limit=8 * one.seconds)
+    times = f"took {result.seconds:.1f} s, and {one.seconds:.1f} s for one offer"
+    print(f"{crews} with one ride home", *options, times)
+    assert one.dialogue.count("deadhead L") == crews
     if "--accept-best" in options:
-        assert roster.count("deadhead L") == crews and "Not saved" not in roster
+        assert result.roster.count("deadhead L") == crews and "Not saved" not in result.roster
     else:
-        assert dialogue == offers
+        assert result.dialogue == one.dialogue
 
 
 check_one_ride_home(60)

@@ -3,21 +3,13 @@
 
 The time limit is a multiple of what the same file takes with no cancellations, as in long_trips.py.
 """
-import os
 import random
 import re
-import subprocess
 import sys
 
 sys.dont_write_bytecode = True
-from large_day import HUBS, check_roster, clock, write_day
-from long_trips import closing, plan_trips, run
-
-
-def add_reserves(reserves):
-    with open("day", "a") as day:
-        for name, (base, start, end) in reserves.items():
-            print("reserve", name, base, clock(start), clock(end), file=day)
+from support.days import HUBS, add_reserves, check_roster, closing, plan_trips, write_day
+from support.program import run, usual_seconds
 
 
 def crews(roster):
@@ -33,15 +25,16 @@ def crews(roster):
 
 def check_storm(title, legs, pairings, reserves, cancelled):
     write_day(legs, pairings, set())
-    calm = sum(run()[1] for _ in range(5)) / 5
+    calm = usual_seconds()
 
     write_day(legs, pairings, cancelled)
-    without, repairing = run("--accept-best")
+    without = run("--accept-best")
     add_reserves(reserves)
-    roster, seconds = run("--accept-best")
-    limit = 2 * repairing + calm * 4 * len(reserves)
+    result = run("--accept-best")
+    roster, seconds = result.roster, result.seconds
+    limit = 2 * without.seconds + calm * 4 * len(reserves)
 
-    before, after = crews(without), crews(roster)
+    before, after = crews(without.roster), crews(roster)
     assert all(after[name] == before[name] for name in pairings)
     flown = 0
     called = [name for name in reserves if "called out" in after.get(name, [""])[0]]
@@ -60,10 +53,9 @@ def check_storm(title, legs, pairings, reserves, cancelled):
 
 def check_call(name):
     """Rejects a reserve's best trip three times, and expects the list to move up each time."""
-    decisions = f"call {name}\n" + f"reject {name}\n" * 3
-    result = subprocess.run([os.environ["PROGRAM"], "day"], input=decisions, capture_output=True, text=True)
-    lists = [re.split(r"  \d\. ", reply)[1:] for reply in result.stderr.split(f"{name} (")[2:]]
-    assert [len(trips) for trips in lists] == [3] * 4, result.stderr[-1000:]
+    dialogue = run(decisions=[f"call {name}"] + [f"reject {name}"] * 3).dialogue
+    lists = [re.split(r"  \d\. ", reply)[1:] for reply in dialogue.split(f"{name} (")[2:]]
+    assert [len(trips) for trips in lists] == [3] * 4, dialogue[-1000:]
     assert all(before[1:] == after[:2] for before, after in zip(lists, lists[1:]))
 
 

@@ -3,25 +3,13 @@
 
 The optional argument is the number of legs.
 """
-import os
 import random
 import re
-import subprocess
 import sys
-import time
 
 sys.dont_write_bytecode = True
-from large_day import write_day
-from long_trips import closing, plan_trips
-
-
-def decide(lines):
-    start = time.monotonic()
-    decisions = "".join(f"{line}\n" for line in lines)
-    result = subprocess.run([os.environ["PROGRAM"], "day"], input=decisions, capture_output=True, text=True)
-    assert result.returncode in (0, 1), result.stderr[-1000:]
-    print(f"{len(lines)} decisions took {time.monotonic() - start:.1f} s")
-    return result
+from support.days import add_reserves, closing, plan_trips, write_day
+from support.program import run
 
 
 def offers(dialogue):
@@ -32,22 +20,22 @@ def offers(dialogue):
 random.seed(1)
 legs, pairings = plan_trips(days=3, count=int(sys.argv[1]) if len(sys.argv) > 1 else 8000)
 write_day(legs, pairings, closing(legs, {"H0"}, 600, 2000))
-with open("day", "a") as day:
-    print("reserve R1 H1 05:00 05:00+3", file=day)
+add_reserves({"R1": ("H1", 300, 3 * 1440 + 300)})
 
 # All the offers are from before any accept, so no crew rides on a leg that another has taken.
-untouched = decide([])
-first_offers = offers(untouched.stderr)
+untouched = run()
+first_offers = offers(untouched.dialogue)
 accepts = ["call R1", "accept R1"] + [f"accept {name}" for name in first_offers]
-accepted = re.findall(r"^(\w+) is (?:repaired|called out)\.$", decide(accepts).stderr, re.MULTILINE)
+replies = run(decisions=accepts).dialogue
+accepted = re.findall(r"^(\w+) is (?:repaired|called out)\.$", replies, re.MULTILINE)
 assert "R1" in accepted and len(accepted) > 100
 
 random.shuffle(accepted)
 undos = [f"undo {name}" for name in accepted]
-undone = decide(accepts + undos + [f"retry {name}" for name in first_offers])
-assert undone.stderr.count(" again.\n") == len(accepted)
-assert undone.stdout == untouched.stdout
+undone = run(decisions=accepts + undos + [f"retry {name}" for name in first_offers])
+assert undone.dialogue.count(" again.\n") == len(accepted)
+assert undone.roster == untouched.roster
 
 # The offers show whose each stranded leg is.
-assert offers(undone.stderr.rsplit(" again.\n", 1)[1]) == first_offers
-print(f"{len(legs)} legs, {len(accepted)} accepts undone")
+assert offers(undone.dialogue.rsplit(" again.\n", 1)[1]) == first_offers
+print(f"{len(legs)} legs, {len(accepted)} accepts undone in {undone.seconds:.1f} s")
