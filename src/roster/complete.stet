@@ -13,7 +13,9 @@ pub fn Roster.complete(edit self, pairing: Id<Pairing>, bookings: [Booking]) fai
   accept = Accept { crew: @pairings.at(pairing), owners: @last_crews_of(added) }
   if @is_on_call(pairing) { @call_out(pairing, added) } else { @finish(pairing, added, :repaired) }
 
+  // The roster may only keep an accept that says just what its crew gained.
   proof accept_can_be_undone(old self, self, pairing, added, accept)
+  prove @still_stands(pairing, accept)
   @accepts[pairing] = accept
 }
 
@@ -55,8 +57,12 @@ fn Roster.checked_segments(self, pairing: Id<Pairing>, bookings: [Booking]) -> L
 
 // Gives a reserve its trip, which is its plan from now on.
 fn Roster.call_out(edit self, reserve: Id<Pairing>, trip: [Segment]) {
+  spec was = (old @pairings).at(reserve)
   proved require @is_on_call(reserve) and @can_gain(reserve, trip)
-  claim @pairings.get(reserve)?.segments == (old @pairings).at(reserve).segments + trip
+  claim @has_completed(old self, reserve) and @only_booked(old self, trip)
+  claim @pairings.get(reserve) is some(now)
+    and now.segments == was.segments + trip
+    and now.first_legs == was.first_legs
 
   flights = flights_of(trip)
   @pairings.at(reserve).planned_duty = @rules.duty_periods(flights)
